@@ -1,0 +1,25 @@
+test "the line holds the weight along the slope, and the drag of the ground" {
+  plan = Plan { load: 100, slope: 30, ground: :grass }
+
+  // 981 N × (0.5 + 0.4 × 0.866)
+  expect plan.line_load() == 830
+  expect Plan { ..plan, slope: 90 }.line_load() == 981
+  expect Plan { ..plan, slope: 0 }.line_load() == 392
+  expect Plan { ..plan, slope: 0, ground: :carried }.line_load() == 0
+}
+
+test "without friction, neither the ground nor a pulley takes anything" {
+  plan = Plan { load: 200, slope: 30, ground: :scree, is_frictionless: true }
+  expect plan.line_load() == 981
+  expect plan.lineup() == [100; most_places]
+}
+
+test "the heaviest load is in range on every slope and ground" {
+  for slope in 0..=90 {
+    for ground in Ground.all { expect Plan { load: 600, slope, ground }.line_load() <= 6865 }
+  }
+}
+
+test "a plan reads back as it was saved" (plan: Plan) {
+  expect json.try_decode<Plan>(json.encode(plan)) == plan
+}
