@@ -4,7 +4,7 @@ import ./bag { Bag }
 import ./rig { Rig }
 import ./tension { Lineup, most_places }
 
-pub const gravity = 9.81
+pub const gravity_in_hundredths = 981
 
 // Each range is wide enough for any stretcher haul, and catches a slip of the finger.
 pub type Kilograms = Int where 10 <= it <= 600
@@ -15,13 +15,15 @@ pub type Haulers = Int where 1 <= it <= 12
 pub type HaulerPull = Int where 50 <= it <= 600
 pub type RopeLength = Int where 10 <= it <= 600
 
-// `friction` is a rough coefficient for a stretcher that slides on this ground.
-pub table Ground | label: Str         | friction: F64 {
-  carried        | "Carried clear"    | 0.0
-  ice            | "Ice or hard snow" | 0.1
-  snow           | "Soft snow"        | 0.25
-  grass          | "Grass or dirt"    | 0.4
-  scree          | "Rock or scree"    | 0.6
+type Percent = Int where 0 <= it <= 100
+
+// `drag` is a rough coefficient of friction for a stretcher that slides on this ground.
+pub table Ground | label: Str         | drag: Percent {
+  carried        | "Carried clear"    | 0
+  ice            | "Ice or hard snow" | 10
+  snow           | "Soft snow"        | 25
+  grass          | "Grass or dirt"    | 40
+  scree          | "Rock or scree"    | 60
 }
 
 pub Ground is Json
@@ -53,15 +55,27 @@ pub fn Plan.lineup(self) -> Lineup {
 
 pub fn Plan.team_pull(self) -> Int { @haulers * @pull_each }
 
-pub type LineLoad = Int where 0 <= it <= 7000
+pub type LineLoad = Int where 0 <= it <= 12_000
 
-// The tension that keeps the stretcher moving up the slope, to the nearest newton.
+// The tension that keeps the stretcher moving up the slope, rounded up to a whole newton.
 pub fn Plan.line_load(self) -> LineLoad {
-  line_load_on(@load, @slope, if @is_frictionless { 0.0 } else { @ground.friction })
+  line_load_on(@load, @slope, if @is_frictionless { 0 } else { @ground.drag })
 }
 
-fn line_load_on(load: Kilograms, slope: Degrees, friction: F64) -> LineLoad {
-  angle = F64(slope).to_radians()
-  newtons = F64(load) * gravity * (angle.sin() + friction * angle.cos())
-  newtons.round().to_int(low: 0, high: 7000) else panic("no load on any slope needs 7 kN")
+// The line holds weight × (sin slope + drag × cos slope).
+fn line_load_on(load: Kilograms, slope: Degrees, drag: Percent) -> LineLoad {
+  claim never panics
+
+  along: Int = sines[slope] * 100
+  across: Int = sines[90 - slope] * drag
+  (load * gravity_in_hundredths * (along + across)).ceil_div(100 * 100 * million)
+}
+
+// The sine of each whole degree. With these in a table, the proofs need no floats.
+const million = 1_000_000
+type Millionths = Int where 0 <= it <= million
+const sines: List<Millionths> = List.filled_by(91, degrees => sine(degrees))
+
+fn sine(degrees: Int) -> Millionths {
+  (F64(degrees).to_radians().sin() * F64(million)).round().to_int_clamped(0, million)
 }

@@ -1,0 +1,79 @@
+// The forces in a rig on a planned haul, in newtons. They're rounded up, so none is understated.
+import ./bag { is_no_better, worse_bag_gives_worse_lineup }
+import ./plan { LineLoad, Plan }
+import ./rig { Rig }
+import ./tension { Tensions, delivered, tensions, whole_pull }
+
+pub data Forces {
+  // The tension in the stretcher's line.
+  load: LineLoad,
+  shares: Tensions,
+  // The share of the haulers' pull that reaches the stretcher, which is the real advantage.
+  gain: Int,
+} where gain > 0
+
+pub fn forces(rig: Rig, plan: Plan) -> Forces {
+  claim result.load == plan.line_load()
+  claim result.gain == delivered(rig, plan.is_redirected, plan.lineup())
+
+  shares = tensions(rig, plan.is_redirected, plan.lineup())
+  Forces { load: plan.line_load(), gain: shares.on_load(), shares }
+}
+
+// The tension in a strand that has this share of the haulers' pull.
+pub fn Forces.newtons(self, share: Int) -> Int { (@load * share).ceil_div(@gain) }
+
+// What the haulers have to pull between them.
+pub fn Forces.effort(self) -> Int {
+  // It's enough to move the load, and a newton less wouldn't be.
+  claim (result - 1) * @gain < @load * whole_pull <= result * @gain
+
+  @newtons(whole_pull)
+}
+
+pub fn Forces.effort_each(self, haulers: Int) -> Int { @effort().ceil_div(haulers) }
+
+// A gain such as "2.71:1". Only one that's exactly whole is shown as whole.
+pub fn gain_text(gain: Int) -> Text {
+  if gain % whole_pull == 0 { "{gain / whole_pull}:1" } else { "{hundredths_text(gain)}:1" }
+}
+
+// A share such as "0.90", rounded down.
+pub fn hundredths_text(share: Int) -> Text {
+  "{share / whole_pull}.{(share % whole_pull * 100 / whole_pull).zero_pad(2)}"
+}
+
+// The percentage of the promised advantage that survives, rounded down.
+pub fn Forces.surviving_percent(self, rig: Rig) -> Int {
+  @gain * 100 / (rig.promised() * whole_pull)
+}
+
+// Friction is zero if it's switched off, or if the bag holds only perfect pulleys.
+spec fn has_no_friction(plan: Plan) -> Bool {
+  plan.is_frictionless
+    or (plan.bag.pulleys.size > 0 and every pulley in plan.bag.pulleys { pulley.efficiency == 100 })
+}
+
+// With friction set to zero, every rig shows its exact whole-number advantage.
+pub proof fn no_friction_keeps_the_promise(rig: Rig, plan: Plan) {
+  require has_no_friction(plan)
+
+  spec promised = rig.base.strands * rig.top.strands
+  claim forces(rig, plan).gain == promised * whole_pull
+  claim gain_text(forces(rig, plan).gain) == "{promised}:1"
+  claim forces(rig, plan).surviving_percent(rig) == 100
+
+  tension.perfect_pulleys_deliver_the_promise(rig, plan.is_redirected, plan.lineup())
+}
+
+// Making any pulley less efficient, or several at once, never lowers the effort shown.
+pub proof fn worse_pulleys_never_lower_the_effort(rig: Rig, worse: Plan, better: Plan) {
+  require worse == Plan { ..better, bag: worse.bag } and is_no_better(worse.bag, better.bag)
+  claim forces(rig, worse).gain <= forces(rig, better).gain
+  claim forces(rig, worse).effort() >= forces(rig, better).effort()
+  claim forces(rig, worse).effort_each(worse.haulers)
+    >= forces(rig, better).effort_each(better.haulers)
+
+  worse_bag_gives_worse_lineup(worse.bag, better.bag)
+  tension.worse_pulleys_deliver_no_more(rig, better.is_redirected, worse.lineup(), better.lineup())
+}
