@@ -1,0 +1,60 @@
+// Which rigs the team can use, and which one it should.
+import ./forces { forces }
+import ./needs { pulleys_needed, rope_needed }
+import ./plan { Plan }
+import ./rig { Rig, all_rigs }
+
+// How far the team falls short of what a rig needs. Each is zero if the team has enough.
+pub data Shortfall { pulleys: Int, meters_of_rope: Int, newtons: Int }
+
+pub fn shortfall(rig: Rig, plan: Plan) -> Shortfall {
+  Shortfall {
+    pulleys: max(0, pulleys_needed(rig, plan) - plan.bag.pulleys.size),
+    meters_of_rope: max(0, rope_needed(rig, plan) - plan.rope),
+    newtons: max(0, forces(rig, plan).effort() - plan.team_pull()),
+  }
+}
+
+pub fn Shortfall.can_be_built(self) -> Bool { @pulleys == 0 and @meters_of_rope == 0 }
+
+pub fn Shortfall.is_nothing(self) -> Bool { @can_be_built() and @newtons == 0 }
+
+spec fn is_workable(rig: Rig, plan: Plan) -> Bool {
+  pulleys_needed(rig, plan) <= plan.bag.pulleys.size
+    and rope_needed(rig, plan) <= plan.rope
+    and forces(rig, plan).effort() <= plan.haulers * plan.pull_each
+}
+
+// The simplest rig that the team can build and pull, or none if there's no such rig.
+pub fn recommend(plan: Plan) -> Rig? {
+  claim if result is some(rig) { is_workable(rig, plan) }
+  claim every other: Rig {
+    if is_workable(other, plan) {
+      result is some(rig) and rig.complexity() <= other.complexity()
+    }
+  }
+
+  // Nobody who follows the advice runs out of pulleys or rope. These count from the rig's own
+  // strands, so they don't rely on needs.stet.
+  claim if result is some(rig) {
+    spec redirects = if plan.is_redirected { 1 } else { 0 }
+    spec bends = rig.base.strands + rig.top.strands - 2 + redirects
+    bends <= plan.bag.pulleys.size
+      and plan.haul_length + (bends + 1) * plan.working_space < plan.rope
+  }
+
+  prove every other: Rig { all_rigs.has(other) } by { rig.every_rig_is_listed(other) }
+  all_rigs.filter(rig => shortfall(rig, plan).is_nothing()).min_by(rig => rig.complexity())
+}
+
+// Of the rigs that the team has the gear for, the one that takes the least effort. This says what
+// to change when nothing can be recommended.
+pub fn easiest_to_pull(plan: Plan) -> Rig? {
+  all_rigs
+    .filter(rig => shortfall(rig, plan).can_be_built())
+    .min_by(rig => forces(rig, plan).effort())
+}
+
+pub fn haulers_needed(rig: Rig, plan: Plan) -> Int {
+  forces(rig, plan).effort().ceil_div(plan.pull_each)
+}

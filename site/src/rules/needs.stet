@@ -1,0 +1,50 @@
+// What a rig asks of the team on a planned haul: pulleys, rope and resets.
+import ./plan { Plan }
+import ./rig { Rig }
+
+// Meters of rope for the knots, and for a tail that the haulers can hold.
+pub const spare_rope = 3
+
+pub fn pulleys_needed(rig: Rig, plan: Plan) -> Int {
+  rig.pulleys() + (if plan.is_redirected { 1 } else { 0 })
+}
+
+// How many times the rope crosses the working space when the rig is stretched out. The stretcher's
+// line crosses once, each traveling pulley has a strand on either side, and a redirect adds one.
+pub fn crossings(rig: Rig, plan: Plan) -> Int {
+  1 + 2 * rig.traveling_pulleys() + (if plan.is_redirected { 1 } else { 0 })
+}
+
+// The most rope is out at the start, when the stretcher is a whole haul below the working space.
+pub fn rope_needed(rig: Rig, plan: Plan) -> Int {
+  plan.haul_length + crossings(rig, plan) * plan.working_space + spare_rope
+}
+
+// The largest working space in which the rig would fit the team's rope, if there's any.
+pub fn space_that_fits(rig: Rig, plan: Plan) -> Int? {
+  space = (plan.rope - plan.haul_length - spare_rope) / crossings(rig, plan)
+  if space >= 1 { space } else { none }
+}
+
+// The meters of rope that pass through the haulers' hands.
+pub fn rope_pulled(rig: Rig, plan: Plan) -> Int { plan.haul_length * rig.promised() }
+
+// How far the pulleys that meet first have to travel, over the whole haul. Those of a plain rig
+// move with the stretcher. Those of a stacked rig's top ride on the base's last strand, which runs
+// as many times faster as the base has strands.
+pub fn pulley_travel(rig: Rig, plan: Plan) -> Int {
+  plan.haul_length * (if rig.is_stacked() { rig.base.strands } else { 1 })
+}
+
+// Each reset slides every traveling pulley back out. None is needed after the last stroke.
+pub fn resets(rig: Rig, plan: Plan) -> Int {
+  claim if rig.base == :direct { result == 0 }
+
+  // The strokes bring the stretcher all the way, and one fewer wouldn't.
+  claim if rig.base != :direct {
+    result * plan.working_space < pulley_travel(rig, plan) <= (result + 1) * plan.working_space
+  }
+
+  if rig.base == :direct { return 0 }
+  pulley_travel(rig, plan).ceil_div(plan.working_space) - 1
+}
