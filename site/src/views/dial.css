@@ -1,0 +1,25 @@
+.dial { display: grid; gap: 0.125rem }
+
+label {
+  display: flex;
+  align-items: center;
+  justify-content: space-between;
+  gap: 0.5rem;
+}
+
+.entry { display: flex; align-items: center; gap: 0.375rem }
+
+.entry input {
+  width: 3.75rem;
+  min-height: 1.875rem;
+  padding: 0 0.5rem;
+  font-variant-numeric: tabular-nums;
+  text-align: end;
+}
+
+.unit { width: 1.125rem; color: var(--muted-foreground); font-weight: 400 }
+
+input[type="range"] { width: 100%; margin: 0 }
+
+small { color: var(--muted-foreground); font-size: 0.8125rem; line-height: 1.35 }
+small[role="alert"] { color: var(--bad) }

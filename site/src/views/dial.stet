@@ -1,0 +1,47 @@
+// A whole number that can be typed or slid. A typed one counts once it's finished, so the page
+// never plans for the 1 and the 18 on the way to 180.
+pub view Dial(
+  label: Str,
+  unit: Str,
+  number: Int,
+  low: Int,
+  high: Int,
+  on.change: Int,
+  hint: Str = "",
+) {
+  // A refusal is only shown while the number that it mentions still stands.
+  var refused_at: Int? = none
+
+  fn enter(text: Str) {
+    if text.trim().to_int() is some(entered) and low <= entered <= high {
+      @refused_at = none
+      on.change(entered)
+    } else {
+      @refused_at = number
+    }
+  }
+
+  <div class="dial">
+    <label>
+      <span>{label}</span>
+      <span class="entry">
+        <input inputmode="numeric" aria-label={label} value="{number}" on.change={enter(value)}/>
+        <span class="unit">{unit}</span>
+      </span>
+    </label>
+    <input
+      type="range"
+      aria-label="{label} slider"
+      tabindex="-1"
+      min={low}
+      max={high}
+      value="{number}"
+      on.input={enter(value)}
+    />
+    if @refused_at == number {
+      <small role="alert">"Enter a whole number from {low} to {high}. It's still {number}."</small>
+    } else if not hint.is_empty() {
+      <small>{hint}</small>
+    }
+  </div>
+}
