@@ -1,0 +1,51 @@
+import ../rules/needs { crossings, pulleys_needed }
+import ../rules/plan { Plan }
+import ../rules/tension { tensions }
+
+fn layout_of(plan: Plan, closed: F64 = 0.0) -> Layout {
+  lay_out(
+    plan.rig,
+    plan.is_redirected,
+    tensions(plan.rig, plan.is_redirected, plan.lineup()),
+    closed,
+  )
+}
+
+test "the drawing has as many pulleys and lanes as the figures count" (plan: Plan) {
+  layout = layout_of(plan)
+  expect layout.wheels.map(wheel => wheel.place).sorted()
+    == List.filled_by(pulleys_needed(plan.rig, plan), place => Int(place))
+  expect layout.top_lane() + 1 == crossings(plan.rig, plan)
+}
+
+// The tension in the strand that has an end at this point, or 0 if none has.
+fn tension_at(layout: Layout, lane: Int, x: F64) -> Int {
+  layout.strands.first_where(it => it.lane == lane and (it.from == x or it.to == x))?.share else 0
+}
+
+test "each pulley that's drawn passes on its own share of the tension" (plan: Plan) {
+  layout = layout_of(plan)
+  for wheel in layout.wheels {
+    pulled = tension_at(layout, wheel.lane + 1, wheel.x)
+    expect pulled > 0
+    expect tension_at(layout, wheel.lane, wheel.x) == pulled * plan.lineup()[wheel.place] / 100
+  }
+}
+
+test "the forces on each grab that's drawn balance" (plan: Plan) {
+  layout = layout_of(plan)
+  for grab in layout.grabs {
+    on_lane = layout.strands.filter(it => it.lane == grab.lane)
+    downhill = on_lane.filter(it => it.to == grab.x).sum(it => it.share)
+    beyond = on_lane.filter(it => it.from == grab.x).sum(it => it.share)
+    through_pulleys = layout.wheels
+      .filter(it => it.grab == grab)
+      .sum(it => tension_at(layout, it.lane, it.x) + tension_at(layout, it.lane + 1, it.x))
+    expect downhill == beyond + through_pulleys
+  }
+}
+
+test "every strand has room for its label until the haul starts" (plan: Plan) {
+  expect layout_of(plan).strands.all(it => it.to - it.from >= label_room)
+  expect layout_of(plan, closed: 1.0).strands.all(it => it.to > it.from)
+}
