@@ -7,13 +7,16 @@
   --radius: 10px;
   --page: light-dark(#eef2f6, #0c121b);
   --panel: light-dark(#fff, #151d29);
+  --sheet: light-dark(#f6f8fb, #101722);
+  --ink: light-dark(#16345c, #d5e2f3);
+  --steel: light-dark(#46556a, #a9b8cc);
   --good: light-dark(#17713f, #62d296);
   --bad: light-dark(#b3261e, #ff9187);
   --base-rope: light-dark(#d9500f, #ff8a4c);
   --top-rope: light-dark(#0b7c8c, #45c6d8);
 }
 
-body { background: var(--page) }
+html, body { background: var(--page) }
 
 .page {
   max-width: 96rem;

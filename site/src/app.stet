@@ -1,6 +1,6 @@
 import ./views/figures { Figures }
 import ./views/inputs { HaulPanel, TeamPanel }
-import ./views/rig_picker { RigPicker }
+import ./views/rig_panel { RigPanel }
 import ./planner
 
 view Page() {
@@ -9,7 +9,7 @@ view Page() {
     <main class="workbench">
       <div class="column haul-column"><HaulPanel/></div>
       <div class="column rig-column">
-        <section class="panel" aria-label="The rig"><RigPicker/></section>
+        <RigPanel plan={planner.plan}/>
         <Figures plan={planner.plan}/>
       </div>
       <div class="column team-column"><TeamPanel/></div>

@@ -5,12 +5,12 @@ import ../rules/tension { Tensions, whole_pull }
 
 pub const sheet_length = 700.0
 pub const wheel_radius = 25.0
-pub const stretcher_x = 72.0
+pub const stretcher_x = 76.0
 pub const anchor_wheel_x = 552.0
 pub const anchor_x = 594.0
 
-const first_grab_x = 164.0
-const uphill_haulers_x = 646.0
+const first_grab_x = 178.0
+const uphill_haulers_x = 656.0
 const downhill_haulers_x = 150.0
 
 // From a grab to the hubs of its pulleys.
@@ -61,7 +61,7 @@ fn grab_positions(rig: Rig, closed: F64) -> (F64, F64) {
     return (first_grab_x + (last_x - first_grab_x) * closed, last_x)
   }
 
-  top_start = first_grab_x + sling_length + label_room + 16.0
+  top_start = first_grab_x + sling_length + label_room + 20.0
   top_travel = (last_x - top_start) * closed
   (first_grab_x + top_travel / F64(rig.base.strands), top_start + top_travel)
 }

@@ -1,4 +1,5 @@
 // How quantities are written on the page.
+import ../rules/forces { Forces, hundredths_text }
 import ../rules/plan { gravity_in_hundredths }
 
 pub fn newtons(force: Int) -> Text { "{force.with_commas()} N" }
@@ -6,4 +7,19 @@ pub fn newtons(force: Int) -> Text { "{force.with_commas()} N" }
 // The mass that weighs as much as this force, to the nearest kilogram.
 pub fn kilograms(force: Int) -> Text {
   "{((force * 100 + gravity_in_hundredths / 2) / gravity_in_hundredths).with_commas()} kg"
+}
+
+// The ways to label a strand. Riggers count in multiples of the haulers' pull.
+pub table Unit | label: Str {
+  newtons      | "N"
+  kilograms    | "kg"
+  pulls        | "× pull"
+}
+
+pub fn Unit.tension(self, share: Int, found: Forces) -> Text {
+  match self {
+    :newtons => newtons(found.newtons(share))
+    :kilograms => kilograms(found.newtons(share))
+    :pulls => "{hundredths_text(share)}×"
+  }
 }

@@ -1,0 +1,56 @@
+import test_tabs { BrowserTab, css, open_tab }
+import ./helpers { enter }
+
+with test_tabs
+
+// From the stretcher's line to the strand that the haulers hold.
+fn strand_labels(tab: BrowserTab) -> List<Text> { tab.texts(css(".tension text")) }
+
+test "every strand of the example is labeled with its tension" {
+  tab = open_tab("/")
+
+  // The pull is 348.9 N, and these are 4.807, 1.292, 1.615, 1.9, 0, 0.9 and 1 times that.
+  expect strand_labels(tab) == ["1,677 N", "451 N", "564 N", "663 N", "0 N", "314 N", "349 N"]
+  expect tab.texts(css(".tension.held text")) == ["349 N"]
+  expect tab.texts(css(".wheel text")) == ["C", "80%", "B", "85%", "A", "90%"]
+  expect tab.texts(css(".head-count")) == ["×3"]
+}
+
+test "strands can be read in kilograms, or in multiples of the pull" {
+  tab = open_tab("/")
+  tab.click("× pull")
+  expect strand_labels(tab) == ["4.80×", "1.29×", "1.61×", "1.90×", "0.00×", "0.90×", "1.00×"]
+  tab.click("kg")
+  expect strand_labels(tab) == ["171 kg", "46 kg", "57 kg", "68 kg", "0 kg", "32 kg", "36 kg"]
+}
+
+test "a redirect adds a strand, which is the tightest that the haulers meet" {
+  tab = open_tab("/")
+  tab.click("1:1 Direct pull")
+  expect strand_labels(tab) == ["1,677 N"]
+  tab.click("Redirect to pull downhill")
+  expect strand_labels(tab) == ["1,677 N", "1,864 N"]
+}
+
+test "a pulley that the team doesn't have is marked" {
+  tab = open_tab("/")
+  expect tab.count(css(".wheel.missing")) == 0
+  tab.click("Stack 5:1")
+  expect tab.texts(css(".wheel.missing text")) == ["?", "50%"]
+}
+
+test "a stretcher that's carried over flat ground puts no tension anywhere" {
+  tab = open_tab("/")
+  enter(tab, "Slope", "0")
+  tab.type("Ground", "carried")
+  expect strand_labels(tab) == List.filled(7, Text("0 N"))
+}
+
+test "the largest rig stands on end to fit a phone" {
+  tab = open_tab("/")
+  tab.click("5:1 Double Z")
+  tab.click("Stack 5:1")
+  tab.resize(360, 740)
+  expect not tab.overflows_horizontally(css("html"))
+  expect tab.count(css("svg.upright")) == 1
+}

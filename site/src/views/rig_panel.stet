@@ -1,0 +1,47 @@
+// The chosen rig: its picker, its drawing and a few words on how to build it.
+import ../rules/plan { Plan }
+import ../rules/rig { Arrangement }
+import ./diagram { Diagram }
+import ./rig_picker { RigPicker }
+import ./words { Unit }
+
+pub view RigPanel(plan: Plan) {
+  var unit = Unit.newtons
+
+  <section class="panel">
+    <RigPicker/>
+    <header>
+      <h2>{plan.rig.title()}</h2>
+      <div class="segmented" role="group" aria-label="Show tension in">
+        for choice in Unit.all {
+          <button class="small" aria-pressed={@unit == choice} on.click={@unit = choice}>
+            {choice.label}
+          </button>
+        }
+      </div>
+    </header>
+    <Diagram plan={plan} unit={@unit}/>
+    <p class="hint how-to">{how_to_build(plan)}</p>
+  </section>
+}
+
+table reeving(arrangement: Arrangement) -> Str {
+  :direct => "Haul straight on the stretcher's line."
+  :two    => "Tie a rope to the anchor, and lead it through a pulley on a rope grab."
+  :three  => "Lead the line through a pulley on the anchor, and back through one on a rope grab."
+  :four   => "Tie a rope to the anchor, and weave it through two pulleys on a rope grab and one on the anchor."
+  :five   => "Weave the line through two pulleys on the anchor and two on a rope grab."
+}
+
+fn how_to_build(plan: Plan) -> Text {
+  var sentences: List<Text> = [reeving(plan.rig.base)]
+  if plan.rig.is_stacked() {
+    sentences.push("Then build a {plan.rig.top.ratio()} on its last strand.")
+  }
+
+  if plan.is_redirected {
+    sentences.push("One more pulley on the anchor turns the pull downhill.")
+  }
+
+  sentences.join(" ")
+}
