@@ -1,3 +1,4 @@
+import ./views/bag_panel { BagPanel }
 import ./views/figures { Figures }
 import ./views/inputs { HaulPanel, TeamPanel }
 import ./views/rig_panel { RigPanel }
@@ -12,7 +13,7 @@ view Page() {
         <RigPanel plan={planner.plan}/>
         <Figures plan={planner.plan}/>
       </div>
-      <div class="column team-column"><TeamPanel/></div>
+      <div class="column team-column"><TeamPanel/><BagPanel/></div>
     </main>
   </div>
 }

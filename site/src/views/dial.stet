@@ -8,6 +8,7 @@ pub view Dial(
   high: Int,
   on.change: Int,
   hint: Str = "",
+  badge: Str = "",
 ) {
   // A refusal is only shown while the number that it mentions still stands.
   var refused_at: Int? = none
@@ -23,7 +24,10 @@ pub view Dial(
 
   <div class="dial">
     <label>
-      <span>{label}</span>
+      <span>
+        {label}
+        if not badge.is_empty() { " " <span class="badge">{badge}</span> }
+      </span>
       <span class="entry">
         <input inputmode="numeric" aria-label={label} value="{number}" on.change={enter(value)}/>
         <span class="unit">{unit}</span>

@@ -1,0 +1,58 @@
+import test_tabs { BrowserTab, css, open_tab }
+import ./helpers { effort, enter, figures }
+
+with test_tabs
+
+fn names(tab: BrowserTab) -> List<Text> { tab.texts(css(".pulley label > span:first-child")) }
+
+test "a worse pulley raises the effort, and a worse spare doesn't change it" {
+  tab = open_tab("/")
+  expect names(tab) == ["Pulley A", "Pulley B", "Pulley C", "Pulley D spare", "Pulley E spare"]
+  enter(tab, "Pulley D", "10")
+  expect effort(tab) == "349 N"
+  enter(tab, "Pulley A", "50")
+
+  // The gain is 1.5 × 2.53.
+  expect figures(tab)[..2] == ["3.79:1", "442 N"]
+}
+
+test "perfect pulleys show the whole-number advantage" {
+  tab = open_tab("/")
+  for letter in ["A", "B", "C"] { tab.type("Pulley {letter} slider", "100") }
+  expect figures(tab)[..2] == ["6:1", "280 N"]
+}
+
+test "a pulley that's moved takes its efficiency to its new place" {
+  tab = open_tab("/")
+  expect not tab.is_visible("Put the best first")
+  tab.focus(css(".sortable-row:last-of-type .sortable-handle"))
+  for key in ["space", "up", "up", "up", "up", "space"] { tab.press(key) }
+  expect tab.texts(css(".wheel text")) == ["B", "85%", "A", "90%", "E", "50%"]
+
+  // The gain is 1.5 × (1 + 0.9 + 0.765).
+  expect figures(tab)[0] == "3.99:1"
+  tab.click("Put the best first")
+  expect figures(tab)[0] == "4.80:1"
+}
+
+test "the bag can be emptied and filled" {
+  tab = open_tab("/")
+  for letter in ["B", "A", "C", "E", "D"] { tab.click("Remove pulley {letter}") }
+  expect tab.is_visible("The bag is empty, so the team can only haul directly.")
+  expect tab.texts(css(".wheel.missing .letter")) == ["?", "?", "?"]
+  tab.click("Add a carabiner")
+  for _ in 0..8 { tab.click("Add a pulley") }
+  expect (tab.value("Pulley A"), tab.value("Pulley I")) == ("50", "90")
+  expect tab.is_disabled("Add a pulley") and tab.is_disabled("Add a carabiner")
+}
+
+test "two tabs that change the plan keep each other's changes" {
+  (first, second) = (open_tab("/"), open_tab("/"))
+  first.click("Remove pulley A")
+  enter(second, "Pulley B", "60")
+  first.click("Add a pulley")
+  for tab in [first, second] {
+    expect tab.texts(css(".wheel text")) == ["D", "70%", "C", "80%", "B", "60%"]
+    expect names(tab).last() == "Pulley A spare"
+  }
+}

@@ -1,0 +1,3 @@
+.panel { gap: 0.5rem; outline: none }
+.pulley { display: grid; flex: 1; grid-template-columns: minmax(0, 1fr) auto; align-items: start }
+.buttons { display: grid; grid-template-columns: 1fr 1fr; gap: 0.5rem }
