@@ -1,3 +1,4 @@
+import ./views/advice_banner { AdviceBanner }
 import ./views/bag_panel { BagPanel }
 import ./views/figures { Figures }
 import ./views/inputs { HaulPanel, TeamPanel }
@@ -10,6 +11,7 @@ view Page() {
     <main class="workbench">
       <div class="column haul-column"><HaulPanel/></div>
       <div class="column rig-column">
+        <AdviceBanner plan={planner.plan}/>
         <RigPanel plan={planner.plan}/>
         <Figures plan={planner.plan}/>
       </div>

@@ -58,3 +58,13 @@ pub fn easiest_to_pull(plan: Plan) -> Rig? {
 pub fn haulers_needed(rig: Rig, plan: Plan) -> Int {
   forces(rig, plan).effort().ceil_div(plan.pull_each)
 }
+
+// A rig that's stretched over less ground takes less rope. This is the largest working space below
+// the plan's in which some rig can be recommended.
+pub fn tighter_space(plan: Plan) -> Int? {
+  for working_space in reverse 1..plan.working_space {
+    if recommend(Plan { ..plan, working_space }) is not none { return working_space }
+  }
+
+  none
+}

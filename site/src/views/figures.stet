@@ -1,7 +1,7 @@
 // The figures that the instructor plans by, for the rig that's chosen.
 import ../rules/advice { shortfall }
 import ../rules/forces { forces, gain_text }
-import ../rules/needs { pulleys_needed, resets, rope_needed, rope_pulled }
+import ../rules/needs { pulleys_needed, resets, rope_needed, rope_pulled, space_that_fits }
 import ../rules/plan { Plan }
 import ./words { kilograms, newtons }
 
@@ -32,6 +32,9 @@ pub view Figures(plan: Plan) {
       >
         if @short.meters_of_rope > 0 { "Only " }
         "{plan.rope} m carried"
+        if @short.meters_of_rope > 0 and space_that_fits(plan.rig, plan) is some(space) {
+          ". It fits in {space} m of working space."
+        }
       </Figure>
       <Figure
         name="Pulleys needed"

@@ -1,2 +1,4 @@
-header { display: flex; align-items: center; justify-content: space-between; gap: 0.5rem }
+header { display: flex; align-items: center; flex-wrap: wrap; gap: 0.5rem }
+.segmented { margin-inline-start: auto }
+.verdict { white-space: normal }
 header h2 { font-size: 1.25rem }

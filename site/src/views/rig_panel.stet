@@ -1,17 +1,26 @@
 // The chosen rig: its picker, its drawing and a few words on how to build it.
+import ../rules/advice { shortfall }
 import ../rules/plan { Plan }
 import ../rules/rig { Arrangement }
 import ./diagram { Diagram }
 import ./rig_picker { RigPicker }
-import ./words { Unit }
+import ./words { Unit, verdict }
 
 pub view RigPanel(plan: Plan) {
   var unit = Unit.newtons
+  live short = shortfall(plan.rig, plan)
 
   <section class="panel">
     <RigPicker/>
     <header>
       <h2>{plan.rig.title()}</h2>
+      <span
+        class="badge verdict"
+        class.success={@short.is_nothing()}
+        class.danger={not @short.is_nothing()}
+      >
+        {verdict(@short)}
+      </span>
       <div class="segmented" role="group" aria-label="Show tension in">
         for choice in Unit.all {
           <button class="small" aria-pressed={@unit == choice} on.click={@unit = choice}>

@@ -1,4 +1,5 @@
 // How quantities are written on the page.
+import ../rules/advice { Shortfall }
 import ../rules/forces { Forces, hundredths_text }
 import ../rules/plan { gravity_in_hundredths }
 
@@ -22,4 +23,17 @@ pub fn Unit.tension(self, share: Int, found: Forces) -> Text {
     :kilograms => kilograms(found.newtons(share))
     :pulls => "{hundredths_text(share)}×"
   }
+}
+
+// Everything that stops the team from using a rig, in a few words.
+pub fn verdict(short: Shortfall) -> Text {
+  var problems = List<Text>()
+  if short.newtons > 0 { problems.push("Too heavy") }
+  if short.pulleys > 0 {
+    problems.push("{short.pulleys.with_noun("pulley", "pulleys")} short")
+  }
+
+  if short.meters_of_rope > 0 { problems.push("{short.meters_of_rope} m of rope short") }
+
+  if problems.is_empty() { "Works" } else { problems.join(", ") }
 }

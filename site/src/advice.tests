@@ -1,0 +1,62 @@
+import test_tabs { BrowserTab, css, open_tab }
+import ./helpers { effort, enter, figures }
+
+with test_tabs
+
+fn advice_shown(tab: BrowserTab) -> List<Text> { tab.texts(css(".advice h2, .advice p")) }
+
+test "the simplest rig that works is recommended, and one press shows it" {
+  tab = open_tab("/")
+
+  // A Z-rig would take 630 N, and the team has 600 N.
+  expect advice_shown(tab) == [
+    "Recommended: 2:1 on 2:1",
+    "The simplest rig that 3 haulers can pull with this gear. It takes 2 pulleys, 63 m of rope and 4 resets.",
+  ]
+  tab.click("Show this rig")
+  expect figures(tab) == ["3.51:1", "478 N", "160 N", "4", "63 m", "2"]
+  expect tab.is_disabled("Shown below")
+}
+
+test "a worse pulley changes the advice, but not the rig whose effort is shown" {
+  tab = open_tab("/")
+  enter(tab, "Haulers", "4")
+  tab.click("Show this rig")
+  expect advice_shown(tab)[0] == "Recommended: 3:1 Z-rig" and effort(tab) == "630 N"
+  enter(tab, "Pulley A", "55")
+  expect advice_shown(tab)[0] == "Recommended: 2:1 on 2:1" and effort(tab) == "832 N"
+  expect tab.texts(css(".verdict")) == ["Too heavy"]
+}
+
+test "advice that ignores friction says so" {
+  tab = open_tab("/")
+  tab.click("Zero friction")
+  expect advice_shown(tab) == [
+    "On paper only: 2:1 C-rig",
+    "Friction is off, so don't plan a real haul by this. It takes 1 pulley, 47 m of rope and 2 resets.",
+  ]
+}
+
+test "a team that's a meter of rope short is told how to manage" {
+  tab = open_tab("/")
+  expect tab.texts(css(".verdict")) == ["Works"]
+  enter(tab, "Rope carried", "62")
+  expect advice_shown(tab) == [
+    "No rig will do",
+    "The easiest that you have the gear for, the 3:1 Z-rig, needs 4 haulers. In a working space of 7 m, your rope would be enough for a rig that works.",
+  ]
+  expect tab.texts(css(".verdict")) == ["1 m of rope short"] and not tab.is_visible("Show this rig")
+}
+
+test "a team that can't build anything is told why" {
+  tab = open_tab("/")
+  enter(tab, "Rope carried", "20")
+  expect advice_shown(tab)[1] == "Even a direct pull needs 31 m of rope."
+  enter(tab, "Rope carried", "200")
+  for letter in ["A", "B", "C", "D", "E"] { tab.click("Remove pulley {letter}") }
+  expect advice_shown(tab)[1]
+    == "The easiest that you have the gear for, the 1:1 Direct pull, needs 9 haulers."
+  tab.click("Redirect to pull downhill")
+  expect advice_shown(tab)[1] == "The redirect needs a pulley, and the bag is empty."
+  expect tab.texts(css(".verdict")) == ["Too heavy, 4 pulleys short"]
+}

@@ -1,0 +1,62 @@
+// The recommendation. It gives no effort, since a worse pulley can change it to a stronger rig, and
+// the effort on the page would then fall.
+import icons { Icon }
+import ../planner
+import ../rules/advice { easiest_to_pull, haulers_needed, recommend, shortfall, tighter_space }
+import ../rules/needs { pulleys_needed, resets, rope_needed }
+import ../rules/plan { Plan }
+import ../rules/rig { Rig }
+
+pub view AdviceBanner(plan: Plan) {
+  live best = recommend(plan)
+
+  <section
+    class="advice"
+    class.stuck={@best is none}
+    class.ideal={plan.is_frictionless}
+    aria-label="Recommendation"
+  >
+    <Icon name={if @best is none { icons.triangle_alert } else { icons.mountain_snow }}/>
+    <div role="status">
+      if @best is some(rig) {
+        <h2>
+          if plan.is_frictionless { "On paper only: " } else { "Recommended: " }
+          {rig.title()}
+        </h2>
+        <p>{reason_for(rig, plan)}</p>
+      } else {
+        <h2>"No rig will do"</h2>
+        <p>{what_to_change(plan)}</p>
+      }
+    </div>
+    if @best is some(rig) {
+      <button disabled={rig == plan.rig} on.click={planner.choose(rig)}>
+        if rig == plan.rig { "Shown below" } else { "Show this rig" }
+      </button>
+    }
+  </section>
+}
+
+fn reason_for(rig: Rig, plan: Plan) -> Text {
+  pulleys = pulleys_needed(rig, plan).with_noun("pulley", "pulleys")
+  pauses = resets(rig, plan).with_noun("reset", "resets")
+  needs = "It takes {pulleys}, {rope_needed(rig, plan)} m of rope and {pauses}."
+  if plan.is_frictionless {
+    return "Friction is off, so don't plan a real haul by this. {needs}"
+  }
+
+  "The simplest rig that {plan.haulers.with_noun("hauler", "haulers")} can pull with this gear. {needs}"
+}
+
+fn what_to_change(plan: Plan) -> Text {
+  problem = if easiest_to_pull(plan) is some(rig) {
+    "The easiest that you have the gear for, the {rig.title()}, needs {haulers_needed(rig, plan)} haulers."
+  } else if shortfall(Rig(:direct), plan).pulleys > 0 {
+    "The redirect needs a pulley, and the bag is empty."
+  } else {
+    "Even a direct pull needs {rope_needed(Rig(:direct), plan)} m of rope."
+  }
+
+  space = tighter_space(plan) else return problem
+  "{problem} In a working space of {space} m, your rope would be enough for a rig that works."
+}
