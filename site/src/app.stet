@@ -3,6 +3,7 @@ import ./views/bag_panel { BagPanel }
 import ./views/figures { Figures }
 import ./views/inputs { HaulPanel, TeamPanel }
 import ./views/rig_panel { RigPanel }
+import ./views/rig_table { RigTable }
 import ./planner
 
 view Page() {
@@ -16,6 +17,7 @@ view Page() {
         <Figures plan={planner.plan}/>
       </div>
       <div class="column team-column"><TeamPanel/><BagPanel/></div>
+      <div class="column rigs-column"><RigTable plan={planner.plan}/></div>
     </main>
   </div>
 }

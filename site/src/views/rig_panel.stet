@@ -10,7 +10,7 @@ pub view RigPanel(plan: Plan) {
   var unit = Unit.newtons
   live short = shortfall(plan.rig, plan)
 
-  <section class="panel">
+  <section class="panel" id="rig">
     <RigPicker/>
     <header>
       <h2>{plan.rig.title()}</h2>

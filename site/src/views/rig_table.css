@@ -1,0 +1,15 @@
+.rig-name { font-weight: 600; white-space: nowrap }
+.panel :global(tr:has([aria-current="true"])) { --row-background: var(--accent) }
+.panel :global(td) { white-space: nowrap }
+
+.effort { display: inline-flex; align-items: center; gap: 0.5rem }
+.amount { min-width: 3.75rem }
+
+.track { position: relative; width: 7rem; height: 0.5rem; border-radius: 4px; background: var(--muted) }
+.track::after { content: ""; position: absolute; inset: -3px auto -3px 50%; width: 2px; background: var(--foreground) }
+.fill { display: block; height: 100%; border-radius: 4px; background: var(--good) }
+.fill.over { background: var(--bad) }
+
+@media (max-width: 30rem) {
+  .track { width: 3rem }
+}

@@ -1,0 +1,121 @@
+// Every rig side by side, on the same haul and with the same pulleys.
+import fields
+import extra/data_table
+import ../planner
+import ../rules/advice { recommend, shortfall }
+import ../rules/forces { forces, gain_text }
+import ../rules/needs { pulleys_needed, resets, rope_needed }
+import ../rules/plan { Plan }
+import ../rules/rig { Rig, all_rigs }
+import ./words { newtons, verdict }
+
+// `number` is the rig's place in all_rigs, so sorting by it goes from the simplest.
+data Row {
+  number: Int,
+  promised: Int,
+  gain: Int,
+  effort: Int,
+  pulleys: Int,
+  rope: Int,
+  resets: Int,
+  verdict: Text,
+}
+
+Row is fields.Fields
+
+fn row_for(number: Int, plan: Plan) -> Row {
+  rig = all_rigs[number]
+  found = forces(rig, plan)
+  Row {
+    number,
+    promised: rig.promised(),
+    gain: found.gain,
+    effort: found.effort(),
+    pulleys: pulleys_needed(rig, plan),
+    rope: rope_needed(rig, plan),
+    resets: resets(rig, plan),
+    verdict: verdict(shortfall(rig, plan)),
+  }
+}
+
+live columns = [
+  data_table.column("number", "Rig"),
+  data_table.column("promised", "On paper", numeric: true),
+  data_table.column("gain", "Real", numeric: true),
+  data_table.column("effort", "Effort", numeric: true),
+  data_table.column("pulleys", "Pulleys", numeric: true),
+  data_table.column("rope", "Rope", numeric: true),
+  data_table.column("resets", "Resets", numeric: true),
+  data_table.column("verdict", "For this team"),
+]
+
+pub view RigTable(plan: Plan) {
+  live rows = List.filled_by(all_rigs.size, number => row_for(number, plan))
+  live table = data_table.table(@rows, row => "{row.number}", @columns, default_sort: "number")
+  live best = recommend(plan)
+
+  <section class="panel">
+    <h2>"Every rig on this haul"</h2>
+    <p class="hint">
+      "Simpler means fewer pulleys, then not stacked, then a smaller rig underneath. The mark on each bar is the team's {newtons(plan.team_pull())}."
+    </p>
+    <data_table.Table table={@table} label="Rigs" cards={false} class="pin-first">
+      view cell(row, field) {
+        <Cell row={row} field={field} plan={plan} best={@best}/>
+      }
+    </data_table.Table>
+  </section>
+}
+
+view Cell(row: Row, field: Str, plan: Plan, best: Rig?) {
+  rig = all_rigs[row.number]
+
+  match field {
+    "number" => <button
+      class="link rig-name"
+      aria-label="Show the {rig.title()}"
+      aria-current={rig == plan.rig}
+      on.click={show(rig)}
+    >
+      {rig.title()}
+    </button>
+    "promised" => "{row.promised}:1"
+    "gain" => "{gain_text(row.gain)}"
+    "effort" => <EffortBar effort={row.effort} limit={plan.team_pull()}/>
+    "pulleys" => "{row.pulleys}"
+    "rope" => "{row.rope} m"
+    "resets" => "{row.resets.with_commas()}"
+    else => if best == rig {
+      <span class="badge primary">
+        if plan.is_frictionless { "Simplest on paper" } else { "Recommended" }
+      </span>
+    } else {
+      <span
+        class="status"
+        class.success={shortfall(rig, plan).is_nothing()}
+        class.muted={not shortfall(rig, plan).is_nothing()}
+      >
+        {row.verdict}
+      </span>
+    }
+  }
+}
+
+fn show(rig: Rig) {
+  planner.choose(rig)
+  Window.scroll_into_view("rig")
+}
+
+// The team's limit is halfway along, and a bar stops at twice that.
+view EffortBar(effort: Int, limit: Int) {
+  <span class="effort">
+    <span class="track">
+      <span
+        class="fill"
+        class.over={effort > limit}
+        style.width="{min(100, effort * 50 / limit)}%"
+      ></span>
+    </span>
+    <span class="amount">{newtons(effort)}</span>
+  </span>
+}
