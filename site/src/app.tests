@@ -92,3 +92,16 @@ test "a saved plan that's been damaged gives way to the example" {
   tab.reload()
   expect effort(tab) == "349 N"
 }
+
+test "the bar shows where the promised advantage goes" {
+  tab = open_tab("/")
+
+  // With friction in A the gain is 5.7, then with B it's 5.13, and with C 4.807.
+  expect tab.texts(css(".friction h2, .friction p"))
+    == ["80% of the promised 6:1 survives", "Pulley A takes 0.30, B takes 0.57, C takes 0.32."]
+  expect tab.attribute(css(".kept"), "style") == "width: 80.12%;"
+  expect tab.attribute(css(".lost", text: "B"), "style") == "width: 9.5%;"
+  tab.click("Zero friction")
+  expect tab.texts(css(".friction h2, .friction p"))
+    == ["100% of the promised 6:1 survives", "No pulley takes any of it."]
+}

@@ -38,3 +38,7 @@ text { fill: var(--foreground); font-size: 14px; font-weight: 600; text-anchor: 
 .tension.slack rect { stroke: var(--border) }
 .tension.slack text { fill: var(--muted-foreground); font-weight: 400 }
 .tension.squeezed { opacity: 0 }
+
+/* During a reset the anchor holds the stretcher, and the labels don't apply. */
+.resetting .tension { opacity: 0 }
+.resetting .rope { opacity: 0.45 }

@@ -3,6 +3,7 @@ import ../drawing/layout {
   Layout, Strand, Wheel, anchor_x, label_room, lane_y, lay_out, sheet_length, stretcher_x,
   wheel_radius,
 }
+import ../drawing/timeline { Instant }
 import ../rules/forces { Forces, forces }
 import ../rules/plan { Plan }
 import ./glyphs { Hauler, Stretcher }
@@ -18,15 +19,16 @@ task follow_screen_width {
   }
 }
 
-pub view Diagram(plan: Plan, unit: Unit, closed: F64 = 0.0) {
+pub view Diagram(plan: Plan, unit: Unit, now: Instant) {
   live found = forces(plan.rig, plan)
-  live sheet = lay_out(plan.rig, plan.is_redirected, @found.shares, closed)
+  live sheet = lay_out(plan.rig, plan.is_redirected, @found.shares, now.closed)
 
   <svg
     viewBox={frame(@sheet, @is_upright)}
     role="group"
     aria-label="{plan.rig.title()}, with each strand's tension"
     class.upright={@is_upright}
+    class.resetting={now.phase == :resetting}
   >
     <g class="sheet">
       <Anchor sheet={@sheet} is_redirected={plan.is_redirected}/>

@@ -3,6 +3,7 @@ import ../rules/advice { shortfall }
 import ../rules/forces { forces, gain_text }
 import ../rules/needs { pulleys_needed, resets, rope_needed, rope_pulled, space_that_fits }
 import ../rules/plan { Plan }
+import ./friction_bar { FrictionBar }
 import ./words { kilograms, newtons }
 
 pub view Figures(plan: Plan) {
@@ -45,6 +46,7 @@ pub view Figures(plan: Plan) {
         "{plan.bag.pulleys.size} carried"
       </Figure>
     </dl>
+    <FrictionBar plan={plan}/>
   </section>
 }
 

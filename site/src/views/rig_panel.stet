@@ -1,8 +1,10 @@
 // The chosen rig: its picker, its drawing and a few words on how to build it.
+import ../player
 import ../rules/advice { shortfall }
 import ../rules/plan { Plan }
 import ../rules/rig { Arrangement }
 import ./diagram { Diagram }
+import ./playback { Playback }
 import ./rig_picker { RigPicker }
 import ./words { Unit, verdict }
 
@@ -29,7 +31,8 @@ pub view RigPanel(plan: Plan) {
         }
       </div>
     </header>
-    <Diagram plan={plan} unit={@unit}/>
+    <Diagram plan={plan} unit={@unit} now={player.now}/>
+    <Playback/>
     <p class="hint how-to">{how_to_build(plan)}</p>
   </section>
 }

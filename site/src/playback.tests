@@ -1,0 +1,55 @@
+import test_tabs { BrowserTab, css, open_tab, wait }
+import ./helpers { enter }
+
+with test_tabs
+
+fn status(tab: BrowserTab) -> Text { tab.texts(css(".playback p > *")).join(". ") }
+
+test "the haul plays through its resets to the top, and can be played again" {
+  tab = open_tab("/")
+  tab.set_frame_rate(20)
+  expect status(tab) == "Ready to haul. 0.0 of 20 m, 0 of 7 resets"
+  tab.click("Haul")
+  wait(2.6s)
+
+  // The top's pulley has run 8 m, and the stretcher a third of that.
+  expect status(tab) == "Pulleys meet, so reset. 2.7 of 20 m, 1 of 7 resets"
+  wait(25s)
+  expect status(tab) == "At the top. 20.0 of 20 m, 7 of 7 resets"
+  tab.click("Again")
+  wait(1s)
+  expect status(tab).starts_with("Hauling. 1.")
+}
+
+test "a paused haul stays where it is" {
+  tab = open_tab("/")
+  tab.click("Haul")
+  wait(1s)
+  tab.click("Pause")
+  paused = status(tab)
+  wait(3s)
+  expect status(tab) == paused and paused.starts_with("Hauling")
+}
+
+test "the slider and its keys stop the haul, and move the pulleys" {
+  tab = open_tab("/")
+  tab.click("Stack none")
+  expect tab.attribute(css(".grab"), "transform") == "translate(178 0)"
+  tab.click("Haul")
+  tab.type("Progress of the haul", "4000")
+  tab.press_in("Progress of the haul", "right")
+  wait(1s)
+  expect status(tab) == "Hauling. 12.0 of 20 m, 1 of 2 resets"
+  expect tab.attribute(css(".grab"), "transform") == "translate(321.5 0)"
+}
+
+test "another rig starts the haul over, and another load doesn't" {
+  tab = open_tab("/")
+  tab.type("Progress of the haul", "1100")
+  enter(tab, "Load", "90")
+  expect status(tab) == "Hauling. 1.3 of 20 m, 0 of 7 resets"
+  tab.click("Haul")
+  tab.click("1:1 Direct pull")
+  wait(1s)
+  expect status(tab) == "Ready to haul. 0.0 of 20 m, 0 of 0 resets"
+}

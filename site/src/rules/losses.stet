@@ -1,0 +1,22 @@
+// Where the rest of a rig's promised advantage goes.
+import ./needs { pulleys_needed }
+import ./plan { Plan }
+import ./rig { Rig }
+import ./tension { Lineup, most_places, tensions, whole_pull }
+
+// The advantage that each pulley costs, from the haulers' end. Friction is switched on one pulley
+// at a time, so each is charged for what it takes of the tension that reaches it.
+pub fn losses(rig: Rig, plan: Plan) -> List<Int> {
+  real = plan.lineup()
+  var lineup: Lineup = [100; most_places]
+  var gain = rig.promised() * whole_pull
+  var lost = List<Int>()
+  for place in 0..pulleys_needed(rig, plan) {
+    lineup[place] = real[place]
+    remaining = tensions(rig, plan.is_redirected, lineup).on_load()
+    lost.push(gain - remaining)
+    gain = remaining
+  }
+
+  lost
+}

@@ -1,0 +1,58 @@
+// The controls that play the haul, and the count of its resets.
+import icons { Icon }
+import ../player
+
+pub view Playback() {
+  <div class="playback">
+    <button class="primary" on.click={player.toggle()}>
+      <Icon name={if player.is_playing { icons.pause } else { icons.play }}/>
+      if player.is_playing {
+        "Pause"
+      } else if player.now.phase == :arrived {
+        "Again"
+      } else {
+        "Haul"
+      }
+    </button>
+    <input
+      type="range"
+      aria-label="Progress of the haul"
+      aria-valuetext={@progress}
+      min="0"
+      max={player.timeline.duration()}
+      value={player.elapsed}
+      on.input={player.seek(value)}
+      on.keydown={step(event)}
+    />
+    <p class.resetting={player.now.phase == :resetting}>
+      <b>{@activity}</b><span>{@progress}</span>
+    </p>
+  </div>
+}
+
+live activity = match player.now.phase {
+  :ready => "Ready to haul"
+  :hauling => "Hauling"
+  :resetting => "Pulleys meet, so reset"
+  :arrived => "At the top"
+}
+
+live progress = {
+  length = player.timeline.haul_length
+  meters = (player.now.climbed * F64(length)).to_fixed(1)
+  "{meters} of {length} m, {player.now.resets} of {player.timeline.resets.with_noun("reset", "resets")}"
+}
+
+// The slider counts milliseconds, which would be too small a step for an arrow key.
+const key_step = 200
+
+fn step(event: KeyEvent) {
+  change = match event.key {
+    "ArrowRight" | "ArrowUp" => key_step
+    "ArrowLeft" | "ArrowDown" => -key_step
+    else => return
+  }
+
+  event.prevent_default()
+  player.seek((player.elapsed + change).clamp(0, player.timeline.duration()))
+}
