@@ -53,3 +53,14 @@ test "another rig starts the haul over, and another load doesn't" {
   wait(1s)
   expect status(tab) == "Ready to haul. 0.0 of 20 m, 0 of 0 resets"
 }
+
+test "the mountainside has the plan's slope and team, and the stretcher climbs it" {
+  tab = open_tab("/")
+  enter(tab, "Slope", "90")
+  enter(tab, "Haulers", "5")
+  expect tab.attribute(css(".slope"), "transform") == "translate(118 60) rotate(-90)"
+  expect tab.count(css("[role=img] .hauler")) == 5
+  expect tab.attribute(css(".patient"), "transform") == "translate(-98 -7) scale(0.7)"
+  tab.type("Progress of the haul", "22800")
+  expect tab.attribute(css(".patient"), "transform") == "translate(-6 -7) scale(0.7)"
+}

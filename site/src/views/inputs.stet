@@ -1,13 +1,16 @@
 // The panels where the instructor describes the haul and the team.
 import ../planner
+import ../player
 import ../rules/plan { Ground }
 import ../rules/setting { Setting }
 import ./dial { Dial }
+import ./scene { Scene }
 import ./words { kilograms }
 
 pub view HaulPanel() {
   <section class="panel">
     <h2>"The haul"</h2>
+    <Scene plan={planner.plan} climbed={player.now.climbed}/>
     <SettingDial setting={:load} hint="Patient, stretcher and anyone hanging on it"/>
     <SettingDial setting={:slope}/>
     <label>
