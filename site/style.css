@@ -63,6 +63,11 @@ html, body { background: var(--page) }
 .panel p { margin: 0 }
 .hint { color: var(--muted-foreground); font-size: 0.8125rem; line-height: 1.4 }
 
+/* Where it fits, the haul stays in reach while the table is read. */
+@media (min-width: 76.01rem) and (min-height: 45rem) {
+  .haul-column { position: sticky; top: 1rem }
+}
+
 @media (max-width: 76rem) {
   .workbench { grid-template: "haul rig" auto "team rig" 1fr "rigs rigs" auto / 18rem minmax(0, 1fr) }
 }

@@ -1,6 +1,7 @@
 import ./views/advice_banner { AdviceBanner }
 import ./views/bag_panel { BagPanel }
-import ./views/figures { Figures }
+import ./views/figures { GearFigures }
+import ./views/friction_bar { FrictionBar }
 import ./views/inputs { HaulPanel, TeamPanel }
 import ./views/rig_panel { RigPanel }
 import ./views/rig_table { RigTable }
@@ -14,7 +15,10 @@ view Page() {
       <div class="column rig-column">
         <AdviceBanner plan={planner.plan}/>
         <RigPanel plan={planner.plan}/>
-        <Figures plan={planner.plan}/>
+        <section class="panel" aria-label="Friction and gear">
+          <FrictionBar plan={planner.plan}/>
+          <GearFigures plan={planner.plan}/>
+        </section>
       </div>
       <div class="column team-column"><TeamPanel/><BagPanel/></div>
       <div class="column rigs-column"><RigTable plan={planner.plan}/></div>

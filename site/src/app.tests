@@ -12,7 +12,7 @@ test "the page opens on a worked example" {
   expect figures(tab) == ["4.80:1", "349 N", "117 N", "7", "63 m", "3"]
   expect tab.texts(css(".figure .hint")) == [
     "6:1 on paper", "Within the team's 600 N", "Like lifting 12 kg", "120 m of rope to pull",
-    "100 m carried", "5 carried",
+    "100 m carried", "5 carried", "At most, in a steady haul", "On the line, at full pull",
   ]
 }
 
@@ -104,4 +104,15 @@ test "the bar shows where the promised advantage goes" {
   tab.click("Zero friction")
   expect tab.texts(css(".friction h2, .friction p"))
     == ["100% of the promised 6:1 survives", "No pulley takes any of it."]
+}
+
+test "the page says what the anchor holds, and what a snag would put on the line" {
+  tab = open_tab("/")
+
+  // 600 N × 4.807 = 2,884.2 N.
+  expect tab.texts(css(".figure .amount"))[6..] == ["1,677 N", "2,885 N"]
+  tab.click("Redirect to pull downhill")
+
+  // The gain is 0.9 × 1.85 × 2.36 = 3.9294, so the effort is 427 N.
+  expect tab.texts(css(".figure .amount"))[6..] == ["2,104 N", "2,358 N"]
 }

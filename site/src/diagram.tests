@@ -48,7 +48,7 @@ test "a stretcher that's carried over flat ground puts no tension anywhere" {
 
 test "the largest rig stands on end to fit a phone" {
   tab = open_tab("/")
-  tab.click("5:1 Double Z")
+  tab.click("5:1 Tackle")
   tab.click("Stack 5:1")
   tab.resize(360, 740)
   expect not tab.overflows_horizontally(css("html"))

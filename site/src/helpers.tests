@@ -7,6 +7,6 @@ pub fn enter(tab: BrowserTab, label: Str, text: Str) {
 }
 
 // The real advantage, the effort, each hauler's effort, the resets, the rope and the pulleys.
-pub fn figures(tab: BrowserTab) -> List<Text> { tab.texts(css(".figure .amount")) }
+pub fn figures(tab: BrowserTab) -> List<Text> { tab.texts(css(".figure .amount"))[..6] }
 
 pub fn effort(tab: BrowserTab) -> Text { figures(tab)[1] }

@@ -16,7 +16,7 @@ test "the table has each rig's figures, from the simplest" {
   expect row(tab, 0) == "1:1 Direct pull | 1:1 | 1:1 | 1,677 N | 0 | 31 m | 0 | Too heavy"
   expect row(tab, 2) == "3:1 Z-rig | 3:1 | 2.66:1 | 630 N | 2 | 47 m | 2 | Too heavy"
   expect row(tab, 3) == "2:1 on 2:1 | 4:1 | 3.51:1 | 478 N | 2 | 63 m | 4 | Recommended"
-  expect row(tab, 4) == "4:1 Double C | 4:1 | 3.27:1 | 512 N | 3 | 63 m | 2 | Works"
+  expect row(tab, 4) == "4:1 Tackle | 4:1 | 3.27:1 | 512 N | 3 | 63 m | 2 | Works"
 
   // The gain is 3.7054 × 1.9375.
   expect row(tab, 20) == "5:1 on 5:1 | 25:1 | 7.17:1 | 234 N | 8 | 95 m | 12 | 3 pulleys short"
@@ -58,7 +58,7 @@ test "the table sorts by effort, and a rig's name shows that rig" {
   tab = open_tab("/")
   tab.click(css("th button", text: "Effort"))
   expect efforts(tab) == efforts(tab).sorted()
-  tab.click("Show the 5:1 Double Z")
+  tab.click("Show the 5:1 Tackle")
   expect figures(tab)[0] == "3.70:1"
-  expect tab.texts(css(".rig-name[aria-current=true]")) == ["5:1 Double Z"]
+  expect tab.texts(css(".rig-name[aria-current=true]")) == ["5:1 Tackle"]
 }

@@ -33,6 +33,14 @@ pub fn Forces.effort(self) -> Int {
 
 pub fn Forces.effort_each(self, haulers: Int) -> Int { @effort().ceil_div(haulers) }
 
+// The anchor holds the whole load whenever the team lets go. A redirect adds the team's own pull.
+pub fn Forces.on_anchor(self, is_redirected: Bool) -> Int {
+  @load + (if is_redirected { @effort() } else { 0 })
+}
+
+// What this pull would put on a stretcher that's caught on a rock.
+pub fn Forces.on_snag(self, pull: Int) -> Int { (pull * @gain).ceil_div(whole_pull) }
+
 // A gain such as "2.71:1". Only one that's exactly whole is shown as whole.
 pub fn gain_text(gain: Int) -> Text {
   if gain % whole_pull == 0 { "{gain / whole_pull}:1" } else { "{hundredths_text(gain)}:1" }

@@ -7,8 +7,8 @@ pub table Arrangement | strands: Int | nickname: Str {
   direct              | 1            | "Direct pull"
   two                 | 2            | "C-rig"
   three               | 3            | "Z-rig"
-  four                | 4            | "Double C"
-  five                | 5            | "Double Z"
+  four                | 4            | "Tackle"
+  five                | 5            | "Tackle"
 }
 
 pub Arrangement is Json

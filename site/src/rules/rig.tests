@@ -1,7 +1,7 @@
 test "the rigs are listed from the simplest" {
   expect all_rigs.size == 21
   expect all_rigs[..7].map(rig => rig.title()) == [
-    "1:1 Direct pull", "2:1 C-rig", "3:1 Z-rig", "2:1 on 2:1", "4:1 Double C", "3:1 on 2:1",
+    "1:1 Direct pull", "2:1 C-rig", "3:1 Z-rig", "2:1 on 2:1", "4:1 Tackle", "3:1 on 2:1",
     "2:1 on 3:1",
   ]
 }

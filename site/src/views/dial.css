@@ -10,7 +10,7 @@ label {
 .entry { display: flex; align-items: center; gap: 0.375rem }
 
 .entry input {
-  width: 3.75rem;
+  width: 3.25rem;
   min-height: 1.875rem;
   padding: 0 0.5rem;
   font-variant-numeric: tabular-nums;

@@ -22,7 +22,7 @@ pub view HaulPanel() {
       </select>
     </label>
     <SettingDial setting={:haul_length}/>
-    <SettingDial setting={:working_space} hint="How far the pulleys can travel before they meet"/>
+    <SettingDial setting={:working_space} hint="How far pulleys run before they meet"/>
     <label>
       <input
         type="checkbox"

@@ -4,6 +4,7 @@ import ../rules/advice { shortfall }
 import ../rules/plan { Plan }
 import ../rules/rig { Arrangement }
 import ./diagram { Diagram }
+import ./figures { EffortFigures }
 import ./playback { Playback }
 import ./rig_picker { RigPicker }
 import ./words { Unit, verdict }
@@ -31,6 +32,7 @@ pub view RigPanel(plan: Plan) {
         }
       </div>
     </header>
+    <EffortFigures plan={plan}/>
     <Diagram plan={plan} unit={@unit} now={player.now}/>
     <Playback/>
     <p class="hint how-to">{how_to_build(plan)}</p>

@@ -13,3 +13,9 @@
 @media (max-width: 30rem) {
   .track { width: 3rem }
 }
+
+.panel :global(tr) { --row-background: var(--panel) }
+.panel :global(th) { background: var(--panel) }
+.panel :global(td) { height: auto; padding-block: 0.3125rem }
+.panel :global(:is(th, td):first-child) { text-align: start }
+.panel :global(th:first-child button) { flex-direction: row; justify-content: start }
