@@ -1,3 +1,4 @@
+import widgets/toasts
 import ./views/advice_banner { AdviceBanner }
 import ./views/bag_panel { BagPanel }
 import ./views/figures { GearFigures }
@@ -5,6 +6,7 @@ import ./views/friction_bar { FrictionBar }
 import ./views/inputs { HaulPanel, TeamPanel }
 import ./views/rig_panel { RigPanel }
 import ./views/rig_table { RigTable }
+import ./views/toolbar { Toolbar }
 import ./planner
 
 view Page() {
@@ -23,6 +25,7 @@ view Page() {
       <div class="column team-column"><TeamPanel/><BagPanel/></div>
       <div class="column rigs-column"><RigTable plan={planner.plan}/></div>
     </main>
+    <toasts.ToastList/>
   </div>
 }
 
@@ -33,14 +36,6 @@ view Masthead() {
       <h1>"Rope Hauling Effort"</h1>
       <p>"How much of a rig's promised advantage survives friction?"</p>
     </hgroup>
-    <label>
-      <input
-        type="checkbox"
-        role="switch"
-        checked={planner.plan.is_frictionless}
-        on.change={planner.change(it => it.is_frictionless = checked)}
-      />
-      "Zero friction"
-    </label>
+    <Toolbar/>
   </header>
 }

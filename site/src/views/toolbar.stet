@@ -1,0 +1,66 @@
+// What applies to the whole plan: the friction switch, sharing, printing and starting over.
+import browser
+import icons { Icon }
+import router
+import widgets/toasts
+import ../planner
+import ../rules/link
+import ../rules/plan { Plan }
+
+pub view Toolbar() {
+  <div class="toolbar">
+    <label>
+      <input
+        type="checkbox"
+        role="switch"
+        checked={planner.plan.is_frictionless}
+        on.change={planner.change(it => it.is_frictionless = checked)}
+      />
+      "Zero friction"
+    </label>
+    <button class="ghost" aria-label="Copy link" on.click={copy_link()}>
+      <Icon name={icons.link}/><span class="wide-only">"Copy link"</span>
+    </button>
+    <button class="ghost" aria-label="Print" on.click={Window.print()}>
+      <Icon name={icons.printer}/><span class="wide-only">"Print"</span>
+    </button>
+    <button
+      class="ghost"
+      aria-label="Start over"
+      disabled={planner.plan == Plan {}}
+      on.click={replace_plan(Plan {}, "Back to the example.")}
+    >
+      <Icon name={icons.rotate_ccw}/><span class="wide-only">"Start over"</span>
+    </button>
+  </div>
+}
+
+action copy_link() {
+  skip if running
+
+  if await Clipboard.write("{window.origin}/?plan={link.encode(planner.plan)}") {
+    toasts.show("A link to this plan has been copied.", kind: :success)
+  } else {
+    toasts.show("This browser wouldn't copy the link.", kind: :error)
+  }
+}
+
+// The plan that's replaced may have taken a while to enter, so it can be brought back.
+action replace_plan(replacement: Plan, notice: Text) {
+  overlap if running
+
+  previous = copy planner.plan
+  planner.change(it => it = replacement)
+  if await toasts.show_with_button(notice, "Undo") { planner.change(it => it = previous) }
+}
+
+// The plan is taken out of the address, or a reload would undo every change made since.
+task open_link {
+  text = router.query("plan") else return
+  router.replace("/")
+  if link.decode(text) is some(shared) {
+    replace_plan(shared, "Opened the plan from the link.")
+  } else {
+    toasts.show("That link is damaged, so the plan hasn't changed.", kind: :error, duration: 0s)
+  }
+}
