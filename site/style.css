@@ -64,15 +64,30 @@ html, body { background: var(--page) }
 .hint { color: var(--muted-foreground); font-size: 0.8125rem; line-height: 1.4 }
 
 /* Where it fits, the haul stays in reach while the table is read. */
-@media (min-width: 76.01rem) and (min-height: 45rem) {
+@media screen and (min-width: 76.01rem) and (min-height: 45rem) {
   .haul-column { position: sticky; top: 1rem }
 }
 
 @media (max-width: 76rem) {
-  .workbench { grid-template: "haul rig" auto "team rig" 1fr "rigs rigs" auto / 18rem minmax(0, 1fr) }
+  .workbench {
+    grid-template: "haul rig" auto "team rig" 1fr "rigs rigs" auto / 19rem minmax(0, 1fr);
+  }
+}
+
+/* In two columns, the rig stays beside the pulley bag. */
+@media screen and (min-width: 56.01rem) and (max-width: 76rem) {
+  .rig-column { position: sticky; top: 1rem }
 }
 
 @media (max-width: 56rem) {
   .page { padding: 0.75rem 0.625rem 2rem }
   .workbench { grid-template: "rig" "haul" "team" "rigs" / minmax(0, 1fr) }
+}
+
+/* On paper, the rig comes first, with what was entered below it. */
+@media print {
+  html, body { background: none; print-color-adjust: exact }
+  .page { padding: 0 }
+  .workbench { display: grid; grid-template: "rig rig" "haul team" "rigs rigs" / 1fr 1fr }
+  .panel { break-inside: avoid }
 }

@@ -4,6 +4,8 @@ import ./views/bag_panel { BagPanel }
 import ./views/figures { GearFigures }
 import ./views/friction_bar { FrictionBar }
 import ./views/inputs { HaulPanel, TeamPanel }
+import ./views/method { Method }
+import ./views/pocket_summary { PocketSummary }
 import ./views/rig_panel { RigPanel }
 import ./views/rig_table { RigTable }
 import ./views/toolbar { Toolbar }
@@ -23,8 +25,9 @@ view Page() {
         </section>
       </div>
       <div class="column team-column"><TeamPanel/><BagPanel/></div>
-      <div class="column rigs-column"><RigTable plan={planner.plan}/></div>
+      <div class="column rigs-column"><RigTable plan={planner.plan}/><Method/></div>
     </main>
+    <PocketSummary plan={planner.plan}/>
     <toasts.ToastList/>
   </div>
 }

@@ -116,3 +116,25 @@ test "the page says what the anchor holds, and what a snag would put on the line
   // The gain is 0.9 × 1.85 × 2.36 = 3.9294, so the effort is 427 N.
   expect tab.texts(css(".figure .amount"))[6..] == ["2,104 N", "2,358 N"]
 }
+
+test "a phone keeps the effort in sight while the haul is changed" {
+  tab = open_tab("/")
+  tab.resize(390, 800)
+  expect tab.texts(css(".pocket > *")) == ["2:1 on 3:1 gives 4.80:1", "349 N · Works"]
+  enter(tab, "Haulers", "1")
+  expect tab.texts(css(".pocket b")) == ["349 N · Too heavy"]
+  expect not tab.overflows_horizontally(css("html"))
+}
+
+test "no run of clicks and keys breaks the page" {
+  set_time_limit(2m)
+  open_tab("/").run_random_steps(80)
+}
+
+test "the page fits the width of a sheet of paper" {
+  tab = open_tab("/")
+  enter(tab, "Rope carried", "50")
+  tab.resize(740, 1000)
+  tab.set_printing(true)
+  expect not tab.overflows_horizontally(css("html"))
+}

@@ -10,7 +10,7 @@ pub const anchor_wheel_x = 552.0
 pub const anchor_x = 594.0
 
 const first_grab_x = 178.0
-const uphill_haulers_x = 656.0
+const uphill_haulers_x = 652.0
 const downhill_haulers_x = 150.0
 
 // From a grab to the hubs of its pulleys.
@@ -130,3 +130,13 @@ pub fn Layout.top_lane(self) -> Int { @strands[@strands.size - 1].lane }
 pub fn lane_y(lane: Int) -> F64 { F64(-lane) * 2.0 * wheel_radius }
 
 pub fn Wheel.y(self) -> F64 { lane_y(@lane) - wheel_radius }
+
+// Where a strand's label goes. Labels are wider than lanes, so when the drawing is on end, those of
+// the strands that run side by side to the anchor form two rows.
+pub fn Strand.label_x(self, is_upright: Bool) -> F64 {
+  if is_upright and @to >= anchor_wheel_x {
+    return anchor_wheel_x - (if @lane % 2 == 0 { 48.0 } else { 78.0 })
+  }
+
+  (@from + min(@to, anchor_wheel_x)) / 2.0
+}

@@ -49,3 +49,14 @@ test "every strand has room for its label until the haul starts" (plan: Plan) {
   expect layout_of(plan).strands.all(it => it.to - it.from >= label_room)
   expect layout_of(plan, closed: 1.0).strands.all(it => it.to > it.from)
 }
+
+test "on end, each label is on its strand and clear of those beside it" (plan: Plan) {
+  strands = layout_of(plan).strands
+  for strand in strands {
+    x = strand.label_x(true)
+    expect strand.from < x < strand.to
+    expect strands.all(
+      other => other.lane != strand.lane + 1 or (other.label_x(true) - x).abs() > 24.0
+    )
+  }
+}

@@ -18,9 +18,13 @@ h2 { margin: 0; color: inherit; font-size: 1.15rem }
 p { margin: 0; font-size: 0.875rem; line-height: 1.35; opacity: 0.92 }
 
 button { flex: none; border-color: #fff; background: #fff; color: #16345c; font-weight: 600 }
-button:disabled { border-color: #fff6; background: none; color: #fff; opacity: 0.85 }
+button:disabled { background: none; color: #fff; opacity: 0.85 }
 
 @media (max-width: 30rem) {
   .advice { flex-wrap: wrap }
   button { width: 100% }
+}
+
+@media print {
+  button { display: none }
 }

@@ -133,11 +133,7 @@ view Team(sheet: Layout, plan: Plan) {
 }
 
 view TensionLabel(strand: Strand, text: Str, is_held: Bool) {
-  // Labels are wider than lanes, so on end they take turns to step aside.
-  stagger = if @is_upright and strand.lane % 2 == 1 { 30.0 } else { 0.0 }
-  middle = (strand.from + min(strand.to, anchor_x - 42.0)) / 2.0
-
-  <g transform="translate({middle + stagger} {lane_y(strand.lane)})">
+  <g transform="translate({strand.label_x(@is_upright)} {lane_y(strand.lane)})">
     <g
       class="tension level rope-{strand.rope.name}"
       class.held={is_held}

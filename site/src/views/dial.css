@@ -23,3 +23,7 @@ input[type="range"] { width: 100%; height: 1.25rem; min-height: 0; margin: 0 }
 
 small { color: var(--muted-foreground); font-size: 0.8125rem; line-height: 1.35 }
 small[role="alert"] { color: var(--bad) }
+
+@media print {
+  input[type="range"] { display: none }
+}

@@ -14,9 +14,7 @@ pub view FrictionBar(plan: Plan) {
       "{@found.surviving_percent(plan.rig)}% of the promised {plan.rig.promised()}:1 survives"
     </h2>
     <div class="bar" aria-hidden="true">
-      <span class="kept" style.width="{percent(@found.gain, @promised)}%">
-        "Reaches the stretcher"
-      </span>
+      <span class="kept" style.width="{percent(@found.gain, @promised)}%">"Survives"</span>
       for place, loss in @lost if loss > 0 key place {
         <span class="lost" style.width="{percent(loss, @promised)}%">{letter_at(place, plan)}</span>
       }

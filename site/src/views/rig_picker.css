@@ -10,3 +10,7 @@
 .segmented { display: flex; width: 100% }
 button { flex: 1; padding-inline: 0; font-weight: 600 }
 button[aria-pressed="true"] { background: var(--rope); color: var(--panel) }
+
+@media print {
+  .picker { display: none }
+}

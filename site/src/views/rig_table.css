@@ -12,6 +12,9 @@
 
 @media (max-width: 30rem) {
   .track { width: 3rem }
+
+  /* A rig's name gives its promise, so that column makes way for the effort. */
+  .panel :global(:is(th, td):nth-child(2)) { display: none }
 }
 
 .panel :global(tr) { --row-background: var(--panel) }
@@ -19,3 +22,8 @@
 .panel :global(td) { height: auto; padding-block: 0.3125rem }
 .panel :global(:is(th, td):first-child) { text-align: start }
 .panel :global(th:first-child button) { flex-direction: row; justify-content: start }
+
+@media print {
+  .track { width: 2rem }
+  .panel :global(td:last-child), .status { white-space: normal }
+}
