@@ -34,6 +34,14 @@ pub fn recommend(plan: Plan) -> Rig? {
     }
   }
 
+  // However ties are broken, no rig that works has fewer pulleys.
+  claim every other: Rig {
+    if is_workable(other, plan) {
+      result is some(rig)
+        and rig.base.strands + rig.top.strands <= other.base.strands + other.top.strands
+    }
+  }
+
   // Nobody who follows the advice runs out of pulleys or rope. These count from the rig's own
   // strands, so they don't rely on needs.stet.
   claim if result is some(rig) {

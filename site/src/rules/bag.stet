@@ -46,7 +46,7 @@ pub fn Bag.lineup(self) -> Lineup {
 pub fn Bag.is_full(self) -> Bool { @pulleys.size == most_places }
 
 // Adds a pulley at the end, with the first letter that's free. A full bag stays as it is.
-pub fn Bag.adding(self, efficiency: Efficiency) -> Bag {
+pub fn Bag.adding(take self, efficiency: Efficiency) -> Bag {
   for tag in 0..most_places {
     if @pulleys.all(pulley => pulley.tag != tag) {
       return Bag { pulleys: @pulleys + [Pulley { tag, efficiency }] }
@@ -71,7 +71,7 @@ pub fn Bag.with_efficiency(self, tag: Tag, efficiency: Efficiency) -> Bag {
 }
 
 // What a pulley near the haulers loses is lost to every strand after it, so the best go first.
-pub fn Bag.best_first(self) -> Bag {
+pub fn Bag.best_first(take self) -> Bag {
   Bag { pulleys: @pulleys.sorted_by(pulley => -pulley.efficiency) }
 }
 
