@@ -82,6 +82,7 @@ pub proof fn worse_pulleys_never_lower_the_effort(rig: Rig, worse: Plan, better:
   claim forces(rig, worse).effort_each(worse.haulers)
     >= forces(rig, better).effort_each(better.haulers)
 
+  // The stand-ins for missing pulleys get no better either, so no place in the rig does.
   worse_bag_gives_worse_lineup(worse.bag, better.bag)
   tension.worse_pulleys_deliver_no_more(rig, better.is_redirected, worse.lineup(), better.lineup())
 }

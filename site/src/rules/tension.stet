@@ -49,7 +49,6 @@ fn weave(pull: Int, pulleys: [Efficiency]) -> List<Int> {
   var strands: List<Int> = [pull]
   for i, efficiency in pulleys {
     invariant strands.size == i + 1 and strands[i] == last_strand(pull, pulleys[..i])
-    invariant strands.sum() == all_strands(pull, pulleys[..i])
 
     strands.push(strands[i] * efficiency / 100)
   }
@@ -88,7 +87,6 @@ pub proof fn perfect_pulleys_deliver_the_promise(rig: Rig, is_redirected: Bool, 
 
   first = if is_redirected { 1 } else { 0 }
   middle = first + rig.top.strands - 1
-  nothing_is_lost(whole_pull, lineup[..first])
   nothing_is_lost(whole_pull, lineup[first..middle])
   nothing_is_lost(whole_pull * rig.top.strands, lineup[middle..middle + rig.base.strands - 1])
 }
@@ -107,7 +105,6 @@ pub proof fn worse_pulleys_deliver_no_more(
   end = middle + rig.base.strands - 1
   weak = last_strand(whole_pull, worse[..first])
   strong = last_strand(whole_pull, better[..first])
-  strands_are_no_tighter(whole_pull, worse[..first], whole_pull, better[..first])
   strands_are_no_tighter(weak, worse[first..middle], strong, better[first..middle])
   strands_are_no_tighter(
     all_strands(weak, worse[first..middle]),

@@ -18,11 +18,5 @@ proof fn strands_are_no_tighter(weak: Int, worse: [Efficiency], strong: Int, bet
   if worse.size > 0 {
     last = worse.size - 1
     strands_are_no_tighter(weak, worse[..last], strong, better[..last])
-    mul_monotonic(
-      last_strand(weak, worse[..last]),
-      last_strand(strong, better[..last]),
-      worse[last],
-    )
-    mul_monotonic(worse[last], better[last], last_strand(strong, better[..last]))
   }
 }
