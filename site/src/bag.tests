@@ -31,6 +31,7 @@ test "a pulley that's moved takes its efficiency to its new place" {
 
   // The gain is 1.5 × (1 + 0.9 + 0.765).
   expect figures(tab)[0] == "3.99:1"
+  expect tab.texts(css(".lost")) == ["E", "A", "B"]
   tab.click("Put the best first")
   expect figures(tab)[0] == "4.80:1"
 }

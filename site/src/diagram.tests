@@ -54,3 +54,20 @@ test "the largest rig stands on end to fit a phone" {
   expect not tab.overflows_horizontally(css("html"))
   expect tab.count(css("svg.upright")) == 1
 }
+
+test "with zero friction, the pulleys are perfect and the strands of a layer are equal" {
+  tab = open_tab("/")
+  tab.click("Zero friction")
+  expect tab.texts(css(".wheel text")) == ["C", "100%", "B", "100%", "A", "100%"]
+  expect strand_labels(tab) == ["1,136 N", "379 N", "379 N", "379 N", "0 N", "190 N", "190 N"]
+}
+
+test "the words under the drawing describe that rig" {
+  tab = open_tab("/")
+  tab.click("2:1 C-rig")
+  tab.click("Stack 3:1")
+  tab.click("Redirect to pull downhill")
+  expect tab.texts(css(".how-to")) == [
+    "Tie a rope to the anchor, and lead it through a pulley on a rope grab. Then build a 3:1 on its last strand. One more pulley on the anchor turns the pull downhill.",
+  ]
+}

@@ -62,3 +62,15 @@ test "the table sorts by effort, and a rig's name shows that rig" {
   expect figures(tab)[0] == "3.70:1"
   expect tab.texts(css(".rig-name[aria-current=true]")) == ["5:1 Tackle"]
 }
+
+test "a row counts the redirect, and a pull that's just enough is enough" {
+  tab = open_tab("/")
+  tab.click("Redirect to pull downhill")
+  enter(tab, "Haulers", "4")
+  enter(tab, "Each can pull", "252")
+  expect tab.is_visible("About 26 kg. Allow for the altitude.")
+
+  // 1,677 N / (0.9 × 1.85) = 1,007.2 N, and the team has 1,008 N.
+  expect row(tab, 1) == "2:1 C-rig | 2:1 | 1.66:1 | 1,008 N | 2 | 55 m | 2 | Recommended"
+  expect tab.count(css(".fill.over")) == 1
+}

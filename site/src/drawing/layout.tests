@@ -60,3 +60,9 @@ test "on end, each label is on its strand and clear of those beside it" (plan: P
     )
   }
 }
+
+test "the top of a stack runs three times as far as a 3:1 under it" {
+  plan = Plan { rig: Rig(:three, top: :two) }
+  (open, closed) = (layout_of(plan).grabs, layout_of(plan, closed: 1.0).grabs)
+  expect (closed[1].x - open[1].x).is_near(3.0 * (closed[0].x - open[0].x), 1e-9)
+}
