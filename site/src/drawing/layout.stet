@@ -134,9 +134,12 @@ pub fn Wheel.y(self) -> F64 { lane_y(@lane) - wheel_radius }
 // Where a strand's label goes. Labels are wider than lanes, so when the drawing is on end, those of
 // the strands that run side by side to the anchor form two rows.
 pub fn Strand.label_x(self, is_upright: Bool) -> F64 {
-  if is_upright and @to >= anchor_wheel_x {
-    return anchor_wheel_x - (if @lane % 2 == 0 { 48.0 } else { 78.0 })
+  preferred = if is_upright and @to >= anchor_wheel_x {
+    anchor_wheel_x - (if @lane % 2 == 0 { 48.0 } else { 78.0 })
+  } else {
+    (@from + min(@to, anchor_wheel_x)) / 2.0
   }
 
-  (@from + min(@to, anchor_wheel_x)) / 2.0
+  // A pulley that's closing in pushes the label ahead of it.
+  max(preferred, @from + 2.0 * wheel_radius)
 }

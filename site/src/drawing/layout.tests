@@ -66,3 +66,9 @@ test "the top of a stack runs three times as far as a 3:1 under it" {
   (open, closed) = (layout_of(plan).grabs, layout_of(plan, closed: 1.0).grabs)
   expect (closed[1].x - open[1].x).is_near(3.0 * (closed[0].x - open[0].x), 1e-9)
 }
+
+test "the haulers' label doesn't cover the pulley as it closes" {
+  layout = layout_of(Plan { rig: Rig(:two) }, closed: 1.0)
+  held = layout.strands[layout.strands.size - 1]
+  for is_upright in [false, true] { expect held.label_x(is_upright) - layout.wheels[0].x >= 50.0 }
+}
