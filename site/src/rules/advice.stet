@@ -1,4 +1,9 @@
 // Which rigs the team can use, and which one it should.
+//
+// The next line covers the files that this one imports too, so all of the arithmetic is proved
+// safe.
+must not panic
+
 import ./forces { forces }
 import ./needs { pulleys_needed, rope_needed }
 import ./plan { Plan }
@@ -27,6 +32,8 @@ spec fn is_workable(rig: Rig, plan: Plan) -> Bool {
 
 // The simplest rig that the team can build and pull, or none if there's no such rig.
 pub fn recommend(plan: Plan) -> Rig? {
+  claim never panics
+  claim terminates
   claim if result is some(rig) { is_workable(rig, plan) }
   claim every other: Rig {
     if is_workable(other, plan) {
@@ -58,6 +65,8 @@ pub fn recommend(plan: Plan) -> Rig? {
 // Of the rigs that the team has the gear for, the one that takes the least effort. This says what
 // to change when nothing can be recommended.
 pub fn easiest_to_pull(plan: Plan) -> Rig? {
+  claim terminates
+
   all_rigs
     .filter(rig => shortfall(rig, plan).can_be_built())
     .min_by(rig => forces(rig, plan).effort())
@@ -70,6 +79,8 @@ pub fn haulers_needed(rig: Rig, plan: Plan) -> Int {
 // A rig that's stretched over less ground takes less rope. This is the largest working space below
 // the plan's in which some rig can be recommended.
 pub fn tighter_space(plan: Plan) -> Int? {
+  claim terminates
+
   for working_space in reverse 1..plan.working_space {
     if recommend(Plan { ..plan, working_space }) is not none { return working_space }
   }

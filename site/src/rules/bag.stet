@@ -22,6 +22,8 @@ fn has_distinct_tags(pulleys: [Pulley]) -> Bool {
 }
 
 pub fn Bag.of(efficiencies: [Efficiency]) -> Bag {
+  require efficiencies.size <= most_places
+
   Bag {
     pulleys: List.filled_by(efficiencies.size, i => Pulley { tag: i, efficiency: efficiencies[i] }),
   }
@@ -47,8 +49,12 @@ pub fn Bag.is_full(self) -> Bool { @pulleys.size == most_places }
 
 // Adds a pulley at the end, with the first letter that's free. A full bag stays as it is.
 pub fn Bag.adding(take self, efficiency: Efficiency) -> Bag {
+  claim never panics
+
+  if @is_full() { return self }
   for tag in 0..most_places {
     if @pulleys.all(pulley => pulley.tag != tag) {
+      prove @pulleys.count(pulley => pulley.tag == tag) == 0
       return Bag { pulleys: @pulleys + [Pulley { tag, efficiency }] }
     }
   }

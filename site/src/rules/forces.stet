@@ -1,18 +1,20 @@
 // The forces in a rig on a planned haul, in newtons. They're rounded up, so none is understated.
 import ./bag { is_no_better, worse_bag_gives_worse_lineup }
-import ./plan { LineLoad, Plan }
+import ./plan { Haulers, LineLoad, Plan, TeamPull }
 import ./rig { Rig }
-import ./tension { Tensions, delivered, tensions, whole_pull }
+import ./tension { Share, Tensions, delivered, tensions, whole_pull }
 
 pub data Forces {
   // The tension in the stretcher's line.
   load: LineLoad,
   shares: Tensions,
   // The share of the haulers' pull that reaches the stretcher, which is the real advantage.
-  gain: Int,
-} where gain > 0
+  gain: Share,
+} where gain >= whole_pull / 10
 
 pub fn forces(rig: Rig, plan: Plan) -> Forces {
+  claim never panics
+  claim terminates
   claim result.load == plan.line_load()
   claim result.gain == delivered(rig, plan.is_redirected, plan.lineup())
 
@@ -21,7 +23,7 @@ pub fn forces(rig: Rig, plan: Plan) -> Forces {
 }
 
 // The tension in a strand that has this share of the haulers' pull.
-pub fn Forces.newtons(self, share: Int) -> Int { (@load * share).ceil_div(@gain) }
+pub fn Forces.newtons(self, share: Share) -> Int { (@load * share).ceil_div(@gain) }
 
 // What the haulers have to pull between them.
 pub fn Forces.effort(self) -> Int {
@@ -31,7 +33,7 @@ pub fn Forces.effort(self) -> Int {
   @newtons(whole_pull)
 }
 
-pub fn Forces.effort_each(self, haulers: Int) -> Int { @effort().ceil_div(haulers) }
+pub fn Forces.effort_each(self, haulers: Haulers) -> Int { @effort().ceil_div(haulers) }
 
 // The anchor holds the whole load whenever the team lets go. A redirect adds the team's own pull.
 pub fn Forces.on_anchor(self, is_redirected: Bool) -> Int {
@@ -39,7 +41,7 @@ pub fn Forces.on_anchor(self, is_redirected: Bool) -> Int {
 }
 
 // What this pull would put on a stretcher that's caught on a rock.
-pub fn Forces.on_snag(self, pull: Int) -> Int { (pull * @gain).ceil_div(whole_pull) }
+pub fn Forces.on_snag(self, pull: TeamPull) -> Int { (pull * @gain).ceil_div(whole_pull) }
 
 // A gain such as "2.71:1". Only one that's exactly whole is shown as whole.
 pub fn gain_text(gain: Int) -> Text {

@@ -33,3 +33,12 @@ test "a worn pulley never lowers the effort" (plan: Plan, tag: Tag, worn: Effici
   worse = Plan { ..plan, bag: plan.bag.with_efficiency(tag, min(worn, pulley.efficiency)) }
   expect forces(plan.rig, worse).effort() >= forces(plan.rig, plan).effort()
 }
+
+test "the ends of every range give an answer" {
+  heaviest = Plan { load: 600, slope: 59, ground: :scree, is_redirected: true, bag: Bag.of([10]) }
+
+  // The line holds 6,865 N, and the redirect passes on a tenth of the pull.
+  expect forces(Rig(:direct), heaviest).effort() == 68_650
+  strongest = forces(Rig(:five, top: :five), Plan { ..heaviest, bag: Bag.of([100]) })
+  expect (strongest.effort(), strongest.on_snag(12 * 600)) == (275, 180_000)
+}

@@ -1,4 +1,6 @@
 // Where the rest of a rig's promised advantage goes.
+must not panic
+
 import ./needs { pulleys_needed }
 import ./plan { Plan }
 import ./rig { Rig }
@@ -7,6 +9,8 @@ import ./tension { Lineup, most_places, tensions, whole_pull }
 // The advantage that each pulley costs, from the haulers' end. Friction is switched on one pulley
 // at a time, so each is charged for what it takes of the tension that reaches it.
 pub fn losses(rig: Rig, plan: Plan) -> List<Int> {
+  claim terminates
+
   real = plan.lineup()
   var lineup: Lineup = [100; most_places]
   var gain = rig.promised() * whole_pull

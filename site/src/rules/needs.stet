@@ -38,6 +38,8 @@ pub fn pulley_travel(rig: Rig, plan: Plan) -> Int {
 
 // Each reset slides every traveling pulley back out. None is needed after the last stroke.
 pub fn resets(rig: Rig, plan: Plan) -> Int {
+  claim never panics
+  claim terminates
   claim if rig.base == :direct { result == 0 }
 
   // The strokes bring the stretcher all the way, and one fewer wouldn't.

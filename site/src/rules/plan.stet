@@ -53,7 +53,9 @@ pub fn Plan.lineup(self) -> Lineup {
   if @is_frictionless { [100; most_places] } else { @bag.lineup() }
 }
 
-pub fn Plan.team_pull(self) -> Int { @haulers * @pull_each }
+pub type TeamPull = Int where 50 <= it <= 12 * 600
+
+pub fn Plan.team_pull(self) -> TeamPull { @haulers * @pull_each }
 
 pub type LineLoad = Int where 0 <= it <= 12_000
 

@@ -9,6 +9,9 @@ part proofs/tension
 // The share of the strand that the haulers hold.
 pub const whole_pull = 1_000_000_000
 
+// No rig promises more than 25:1, and friction only takes away.
+pub type Share = Int where 0 <= it <= 25 * whole_pull
+
 // The percentage of a strand's tension that a pulley passes on to the next strand.
 pub type Efficiency = Int where 10 <= it <= 100
 
@@ -18,13 +21,16 @@ pub const most_places = 9
 pub type Lineup = [Efficiency; most_places]
 
 // Each layer's strands are in order from the haulers' end.
-pub data Tensions { top: List<Int>, base: List<Int> }
+pub data Tensions { top: List<Share>, base: List<Share> }
+  where top.size <= 5 and base.size <= 5 and base.sum() <= 25 * whole_pull
 
 // All of the base's strands pull on the stretcher's line.
-pub fn Tensions.on_load(self) -> Int { @base.sum() }
+pub fn Tensions.on_load(self) -> Share { @base.sum() }
 
 // A redirect is one more pulley on the anchor, which turns the last strand back down the slope.
 pub fn tensions(rig: Rig, is_redirected: Bool, lineup: Lineup) -> Tensions {
+  claim never panics
+  claim terminates
   claim result.top.size == rig.top.strands and result.base.size == rig.base.strands
   claim result.base.sum() == delivered(rig, is_redirected, lineup)
 
@@ -40,13 +46,12 @@ pub fn tensions(rig: Rig, is_redirected: Bool, lineup: Lineup) -> Tensions {
 }
 
 // The tension in each strand of one rope, which is pulled at one end and runs over these pulleys.
-fn weave(pull: Int, pulleys: [Efficiency]) -> List<Int> {
-  require pull >= 0
+fn weave(pull: Share, pulleys: [Efficiency]) -> List<Share> {
   claim result.size == pulleys.size + 1 and result[0] == pull
   claim every i in 0..pulleys.size { result[i + 1] == result[i] * pulleys[i] / 100 }
   claim result.sum() == all_strands(pull, pulleys)
 
-  var strands: List<Int> = [pull]
+  var strands: List<Share> = [pull]
   for i, efficiency in pulleys {
     invariant strands.size == i + 1 and strands[i] == last_strand(pull, pulleys[..i])
 
