@@ -4,6 +4,7 @@
 // safe.
 must not panic
 
+import ./by_hand
 import ./forces { forces }
 import ./needs { pulleys_needed, rope_needed }
 import ./plan { Plan }
@@ -13,6 +14,11 @@ import ./rig { Rig, all_rigs }
 pub data Shortfall { pulleys: Int, meters_of_rope: Int, newtons: Int }
 
 pub fn shortfall(rig: Rig, plan: Plan) -> Shortfall {
+  claim result.pulleys == max(0, by_hand.pulleys(rig, plan) - plan.bag.pulleys.size)
+  claim result.meters_of_rope == max(0, by_hand.rope(rig, plan, plan.working_space) - plan.rope)
+  claim result.can_be_built() == by_hand.has_the_gear(rig, plan)
+  claim result.is_nothing() == is_workable(rig, plan)
+
   Shortfall {
     pulleys: max(0, pulleys_needed(rig, plan) - plan.bag.pulleys.size),
     meters_of_rope: max(0, rope_needed(rig, plan) - plan.rope),
@@ -25,9 +31,7 @@ pub fn Shortfall.can_be_built(self) -> Bool { @pulleys == 0 and @meters_of_rope 
 pub fn Shortfall.is_nothing(self) -> Bool { @can_be_built() and @newtons == 0 }
 
 spec fn is_workable(rig: Rig, plan: Plan) -> Bool {
-  pulleys_needed(rig, plan) <= plan.bag.pulleys.size
-    and rope_needed(rig, plan) <= plan.rope
-    and forces(rig, plan).effort() <= plan.haulers * plan.pull_each
+  by_hand.has_the_gear(rig, plan) and forces(rig, plan).effort() <= plan.haulers * plan.pull_each
 }
 
 // The simplest rig that the team can build and pull, or none if there's no such rig.
@@ -49,13 +53,15 @@ pub fn recommend(plan: Plan) -> Rig? {
     }
   }
 
-  // Nobody who follows the advice runs out of pulleys or rope. These count from the rig's own
-  // strands, so they don't rely on needs.stet.
+  // Nobody who follows the advice runs out of pulleys or rope. As a check on by_hand.stet, this
+  // counts another way. Each bend takes a pulley and starts a strand, and a layer that's tied to
+  // the anchor lies beside the line that it hauls, so it has one strand more.
   claim if result is some(rig) {
     spec redirects = if plan.is_redirected { 1 } else { 0 }
     spec bends = rig.base.strands + rig.top.strands - 2 + redirects
+    spec tied_off = [rig.base, rig.top].count(layer => layer is :two | :four)
     bends <= plan.bag.pulleys.size
-      and plan.haul_length + (bends + 1) * plan.working_space < plan.rope
+      and plan.haul_length + (1 + bends + tied_off) * plan.working_space + 3 <= plan.rope
   }
 
   prove every other: Rig { all_rigs.has(other) } by { rig.every_rig_is_listed(other) }

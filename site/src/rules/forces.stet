@@ -1,5 +1,6 @@
 // The forces in a rig on a planned haul, in newtons. They're rounded up, so none is understated.
 import ./bag { is_no_better, worse_bag_gives_worse_lineup }
+import ./by_hand
 import ./plan { Haulers, LineLoad, Plan, TeamPull }
 import ./rig { Rig }
 import ./tension { Share, Tensions, delivered, tensions, whole_pull }
@@ -68,7 +69,8 @@ spec fn has_no_friction(plan: Plan) -> Bool {
 pub proof fn no_friction_keeps_the_promise(rig: Rig, plan: Plan) {
   require has_no_friction(plan)
 
-  spec promised = rig.base.strands * rig.top.strands
+  spec promised = by_hand.advantage(rig)
+  claim rig.promised() == promised
   claim forces(rig, plan).gain == promised * whole_pull
   claim gain_text(forces(rig, plan).gain) == "{promised}:1"
   claim forces(rig, plan).surviving_percent(rig) == 100

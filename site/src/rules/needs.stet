@@ -1,11 +1,14 @@
 // What a rig asks of the team on a planned haul: pulleys, rope and resets.
-import ./plan { Plan }
+import ./by_hand
+import ./plan { Plan, WorkingSpace }
 import ./rig { Rig }
 
 // Meters of rope for the knots, and for a tail that the haulers can hold.
 pub const spare_rope = 3
 
 pub fn pulleys_needed(rig: Rig, plan: Plan) -> Int {
+  claim result == by_hand.pulleys(rig, plan)
+
   rig.pulleys() + (if plan.is_redirected { 1 } else { 0 })
 }
 
@@ -17,11 +20,17 @@ pub fn crossings(rig: Rig, plan: Plan) -> Int {
 
 // The most rope is out at the start, when the stretcher is a whole haul below the working space.
 pub fn rope_needed(rig: Rig, plan: Plan) -> Int {
+  claim result == by_hand.rope(rig, plan, plan.working_space)
+
   plan.haul_length + crossings(rig, plan) * plan.working_space + spare_rope
 }
 
 // The largest working space in which the rig would fit the team's rope, if there's any.
 pub fn space_that_fits(rig: Rig, plan: Plan) -> Int? {
+  claim every other: WorkingSpace {
+    (by_hand.rope(rig, plan, other) <= plan.rope) == (result is some(largest) and other <= largest)
+  }
+
   space = (plan.rope - plan.haul_length - spare_rope) / crossings(rig, plan)
   if space >= 1 { space } else { none }
 }

@@ -7,6 +7,8 @@ test "rope is needed for the haul, for each crossing of the working space, and f
   expect rope_needed(Rig(:two), haul) == 20 + 24 + 3
   expect rope_needed(Rig(:three), haul) == 20 + 24 + 3
   expect rope_needed(Rig(:three, top: :two), haul) == 20 + 40 + 3
+  expect rope_needed(Rig(:two, top: :two), haul) == 20 + 40 + 3
+  expect rope_needed(Rig(:four, top: :five), haul) == 20 + 72 + 3
 }
 
 test "a redirect needs a pulley and a strand of its own" {

@@ -1,0 +1,53 @@
+// What each rig gives and takes, counted by hand from its drawing. Only claims use this.
+//
+// It repeats what rig.stet and needs.stet work out, on purpose. It calls neither and uses no column
+// of their tables, so a slip there can't change the claims too. Don't merge them.
+import ./plan { Plan }
+import ./rig { Arrangement, Rig }
+
+pub spec fn advantage_of(arrangement: Arrangement) -> Int {
+  match arrangement {
+    :direct => 1
+    :two => 2
+    :three => 3
+    :four => 4
+    :five => 5
+  }
+}
+
+pub spec fn advantage(rig: Rig) -> Int { advantage_of(rig.base) * advantage_of(rig.top) }
+
+spec fn pulleys_in(arrangement: Arrangement) -> Int {
+  match arrangement {
+    :direct => 0
+    :two => 1
+    :three => 2
+    :four => 3
+    :five => 4
+  }
+}
+
+pub spec fn pulleys(rig: Rig, plan: Plan) -> Int {
+  pulleys_in(rig.base) + pulleys_in(rig.top) + (if plan.is_redirected { 1 } else { 0 })
+}
+
+// The crossings of the working space that an arrangement adds to the line that it hauls. That line
+// is one of the strands of a 3:1 or a 5:1, while a 2:1 or a 4:1 lies beside it.
+spec fn crossings_added_by(arrangement: Arrangement) -> Int {
+  match arrangement {
+    :direct => 0
+    :two | :three => 2
+    :four | :five => 4
+  }
+}
+
+// The haul, a working space for each crossing, and 3 m for knots.
+pub spec fn rope(rig: Rig, plan: Plan, working_space: Int) -> Int {
+  redirect = if plan.is_redirected { 1 } else { 0 }
+  crossings = 1 + crossings_added_by(rig.base) + crossings_added_by(rig.top) + redirect
+  plan.haul_length + crossings * working_space + 3
+}
+
+pub spec fn has_the_gear(rig: Rig, plan: Plan) -> Bool {
+  pulleys(rig, plan) <= plan.bag.pulleys.size and rope(rig, plan, plan.working_space) <= plan.rope
+}
