@@ -39,9 +39,11 @@ pub fn recommend(plan: Plan) -> Rig? {
   claim never panics
   claim terminates
   claim if result is some(rig) { is_workable(rig, plan) }
+
+  // It's simpler than every other rig that works, so there's only one right answer.
   claim every other: Rig {
     if is_workable(other, plan) {
-      result is some(rig) and rig.complexity() <= other.complexity()
+      result is some(rig) and (rig == other or by_hand.is_simpler(rig, other))
     }
   }
 

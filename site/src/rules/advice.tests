@@ -35,3 +35,10 @@ test "a shortfall says how much of each thing is missing" {
   // The gain is 4.0951, so the effort is 240 N.
   expect shortfall(Rig(:five), plan) == Shortfall { pulleys: 1, meters_of_rope: 13, newtons: 40 }
 }
+
+test "of two stacks with as many pulleys, the one with the smaller rig underneath is simpler" {
+  // The line holds 1,962 N, so no 4:1 will do, and both of the 6:1 rigs would.
+  plan = Plan { ..lift, load: 200, pull_each: 400, is_frictionless: true }
+  expect shortfall(Rig(:three, top: :two), plan).is_nothing()
+  expect recommend(plan) == Rig(:two, top: :three)
+}

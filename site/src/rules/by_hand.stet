@@ -51,3 +51,12 @@ pub spec fn rope(rig: Rig, plan: Plan, working_space: Int) -> Int {
 pub spec fn has_the_gear(rig: Rig, plan: Plan) -> Bool {
   pulleys(rig, plan) <= plan.bag.pulleys.size and rope(rig, plan, plan.working_space) <= plan.rope
 }
+
+// Simpler means fewer pulleys, then not stacked, then the smaller rig underneath.
+pub spec fn is_simpler(rig: Rig, other: Rig) -> Bool {
+  own = pulleys_in(rig.base) + pulleys_in(rig.top)
+  others = pulleys_in(other.base) + pulleys_in(other.top)
+  if own != others { return own < others }
+  if (rig.top == :direct) != (other.top == :direct) { return rig.top == :direct }
+  advantage_of(rig.base) < advantage_of(other.base)
+}

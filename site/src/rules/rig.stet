@@ -1,5 +1,6 @@
 // The rigs that the page knows, and what can be counted on each before any force is applied.
 import json { Json }
+import ./by_hand
 
 // One rope that weaves between the anchor and a traveling rope grab. `strands` of it pull on the
 // grab, which is the advantage that the arrangement promises.
@@ -55,6 +56,12 @@ pub fn Rig.title(self) -> Text {
 // the one with the smaller base, which needs fewer resets.
 pub fn Rig.complexity(self) -> Int {
   @pulleys() * 100 + (if @is_stacked() { 10 } else { 0 }) + @base.strands
+}
+
+// No two rigs tie, and the number puts them in just the order that's promised.
+pub proof fn complexity_orders_the_rigs(rig: Rig, other: Rig) {
+  claim (rig.complexity() < other.complexity()) == by_hand.is_simpler(rig, other)
+  claim (rig.complexity() == other.complexity()) == (rig == other)
 }
 
 // Every rig, from the simplest.
