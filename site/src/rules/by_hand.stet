@@ -17,6 +17,11 @@ pub spec fn advantage_of(arrangement: Arrangement) -> Int {
 
 pub spec fn advantage(rig: Rig) -> Int { advantage_of(rig.base) * advantage_of(rig.top) }
 
+// The strands of the layer that the haulers hold, which is the top one if there are two.
+pub spec fn strands_held(rig: Rig) -> Int {
+  advantage_of(if rig.top == :direct { rig.base } else { rig.top })
+}
+
 spec fn pulleys_in(arrangement: Arrangement) -> Int {
   match arrangement {
     :direct => 0

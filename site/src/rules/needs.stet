@@ -36,12 +36,23 @@ pub fn space_that_fits(rig: Rig, plan: Plan) -> Int? {
 }
 
 // The meters of rope that pass through the haulers' hands.
-pub fn rope_pulled(rig: Rig, plan: Plan) -> Int { plan.haul_length * rig.promised() }
+pub fn rope_pulled(rig: Rig, plan: Plan) -> Int {
+  claim result == plan.haul_length * by_hand.advantage(rig)
+
+  plan.haul_length * rig.promised()
+}
 
 // How far the pulleys that meet first have to travel, over the whole haul. Those of a plain rig
 // move with the stretcher. Those of a stacked rig's top ride on the base's last strand, which runs
 // as many times faster as the base has strands.
 pub fn pulley_travel(rig: Rig, plan: Plan) -> Int {
+  // No rope is made or lost. Each strand of the layer that the haulers hold shortens by this much,
+  // and all of that passes through their hands.
+  claim result * by_hand.strands_held(rig) == plan.haul_length * by_hand.advantage(rig)
+
+  // The pulleys that move with the stretcher never meet sooner.
+  claim result >= plan.haul_length
+
   plan.haul_length * (if rig.is_stacked() { rig.base.strands } else { 1 })
 }
 
@@ -54,6 +65,14 @@ pub fn resets(rig: Rig, plan: Plan) -> Int {
   // The strokes bring the stretcher all the way, and one fewer wouldn't.
   claim if rig.base != :direct {
     result * plan.working_space < pulley_travel(rig, plan) <= (result + 1) * plan.working_space
+  }
+
+  // The same from the haulers' side, without that travel: they're never left with rope to pull and
+  // no room to pull it, and they never reset for nothing.
+  claim if rig.base != :direct {
+    spec to_pull = plan.haul_length * by_hand.advantage(rig)
+    spec in_a_stroke = plan.working_space * by_hand.strands_held(rig)
+    result * in_a_stroke < to_pull <= (result + 1) * in_a_stroke
   }
 
   if rig.base == :direct { return 0 }

@@ -34,3 +34,44 @@ test "the space that fits is the largest that does" (rig: Rig, plan: Plan) {
     expect (needed <= plan.rope) == (working_space <= fits)
   }
 }
+
+// Acts a haul out, a meter of rope at a time, and returns the rope that was pulled, the farthest
+// that any grab traveled, and the resets. A grab moves by what's drawn from its layer, shared among
+// that layer's strands. Distances count in 3,600ths of a meter, so that every share is whole.
+fn act_out(rig: Rig, plan: Plan) -> (Int, Int, Int) {
+  meter = 3600
+  layers = [rig.top, rig.base].filter(layer => layer != :direct)
+  var since_reset = List.filled(layers.size, 0), traveled = List.filled(layers.size, 0)
+  var climbed = 0, pulled = 0, stops = 0
+  while climbed < plan.haul_length * meter {
+    if since_reset.any(run => run >= plan.working_space * meter) {
+      since_reset.fill(0)
+      stops += 1
+    }
+
+    var drawn = meter
+    for i, layer in layers {
+      drawn /= layer.strands
+      since_reset[i] += drawn
+      traveled[i] += drawn
+    }
+
+    climbed += drawn
+    pulled += 1
+  }
+
+  (pulled, (traveled.max() else climbed) / meter, stops)
+}
+
+test "the rope pulled, the travel and the resets are those of a haul that's acted out" (
+  plan: Plan,
+) {
+  rig = plan.rig
+  expect (rope_pulled(rig, plan), pulley_travel(rig, plan), resets(rig, plan)) == act_out(rig, plan)
+}
+
+test "the longest haul in the least room has a reset for every meter but the last" {
+  plan = Plan { haul_length: 200, working_space: 1 }
+  expect act_out(Rig(:five, top: :five), plan) == (5000, 1000, 999)
+  expect resets(Rig(:five, top: :five), plan) == 999
+}
