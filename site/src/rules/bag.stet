@@ -32,6 +32,13 @@ pub fn Bag.of(efficiencies: [Efficiency]) -> Bag {
 // A rig can be studied even if the bag runs out. Each pulley that's missing is taken to be as poor
 // as the poorest that the team has, or to be a bare carabiner if it has none.
 pub fn Bag.stand_in_efficiency(self) -> Efficiency {
+  claim every pulley in @pulleys { result <= pulley.efficiency }
+  claim if @pulleys.is_empty() {
+    result == 50
+  } else {
+    any pulley in @pulleys { result == pulley.efficiency }
+  }
+
   @pulleys.min_by(pulley => pulley.efficiency)?.efficiency else carabiner_efficiency
 }
 
@@ -67,6 +74,14 @@ pub fn Bag.without(self, tag: Tag) -> Bag {
 }
 
 pub fn Bag.with_efficiency(self, tag: Tag, efficiency: Efficiency) -> Bag {
+  // Just that pulley changes, and none moves.
+  claim result.pulleys.size == @pulleys.size
+  claim every i, pulley in @pulleys {
+    result.pulleys[i].tag == pulley.tag
+      and result.pulleys[i].efficiency
+        == if pulley.tag == tag { efficiency } else { pulley.efficiency }
+  }
+
   Bag {
     pulleys: @pulleys.map(pulley => if pulley.tag == tag {
       Pulley { tag, efficiency }

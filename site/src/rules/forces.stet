@@ -1,9 +1,9 @@
 // The forces in a rig on a planned haul, in newtons. They're rounded up, so none is understated.
-import ./bag { is_no_better, worse_bag_gives_worse_lineup }
+import ./bag { Tag, is_no_better, lowering_a_pulley_worsens_the_bag, worse_bag_gives_worse_lineup }
 import ./by_hand
 import ./plan { Haulers, LineLoad, Plan, TeamPull }
 import ./rig { Rig }
-import ./tension { Share, Tensions, delivered, tensions, whole_pull }
+import ./tension { Efficiency, Share, Tensions, delivered, tensions, whole_pull }
 
 pub data Forces {
   // The tension in the stretcher's line.
@@ -18,13 +18,18 @@ pub fn forces(rig: Rig, plan: Plan) -> Forces {
   claim terminates
   claim result.load == plan.line_load()
   claim result.gain == delivered(rig, plan.is_redirected, plan.lineup())
+  claim result.shares == tensions(rig, plan.is_redirected, plan.lineup())
 
   shares = tensions(rig, plan.is_redirected, plan.lineup())
   Forces { load: plan.line_load(), gain: shares.on_load(), shares }
 }
 
 // The tension in a strand that has this share of the haulers' pull.
-pub fn Forces.newtons(self, share: Share) -> Int { (@load * share).ceil_div(@gain) }
+pub fn Forces.newtons(self, share: Share) -> Int {
+  claim (result - 1) * @gain < @load * share <= result * @gain
+
+  (@load * share).ceil_div(@gain)
+}
 
 // What the haulers have to pull between them.
 pub fn Forces.effort(self) -> Int {
@@ -34,7 +39,12 @@ pub fn Forces.effort(self) -> Int {
   @newtons(whole_pull)
 }
 
-pub fn Forces.effort_each(self, haulers: Haulers) -> Int { @effort().ceil_div(haulers) }
+pub fn Forces.effort_each(self, haulers: Haulers) -> Int {
+  // If each pulls this much the load moves, and with a newton less each it doesn't.
+  claim (result - 1) * haulers < @effort() <= result * haulers
+
+  @effort().ceil_div(haulers)
+}
 
 // The anchor holds the whole load whenever the team lets go. A redirect adds the team's own pull.
 pub fn Forces.on_anchor(self, is_redirected: Bool) -> Int {
@@ -89,4 +99,23 @@ pub proof fn worse_pulleys_never_lower_the_effort(rig: Rig, worse: Plan, better:
   // The stand-ins for missing pulleys get no better either, so no place in the rig does.
   worse_bag_gives_worse_lineup(worse.bag, better.bag)
   tension.worse_pulleys_deliver_no_more(rig, better.is_redirected, worse.lineup(), better.lineup())
+}
+
+// The same, for the very change that a pulley's dial makes.
+pub proof fn turning_a_pulley_down_never_lowers_the_effort(
+  rig: Rig,
+  plan: Plan,
+  tag: Tag,
+  efficiency: Efficiency,
+) {
+  require every pulley in plan.bag.pulleys {
+    if pulley.tag == tag { efficiency <= pulley.efficiency }
+  }
+
+  spec worse = Plan { ..plan, bag: plan.bag.with_efficiency(tag, efficiency) }
+  claim forces(rig, worse).effort() >= forces(rig, plan).effort()
+  claim forces(rig, worse).effort_each(plan.haulers) >= forces(rig, plan).effort_each(plan.haulers)
+
+  lowering_a_pulley_worsens_the_bag(plan.bag, tag, efficiency)
+  worse_pulleys_never_lower_the_effort(rig, worse, plan)
 }

@@ -50,6 +50,18 @@ pub data Plan {
 pub Plan is Json
 
 pub fn Plan.lineup(self) -> Lineup {
+  // Friction is only ever left out by the switch.
+  claim every i in 0..most_places {
+    result[i]
+      == if @is_frictionless {
+        100
+      } else if i < @bag.pulleys.size {
+        @bag.pulleys[i].efficiency
+      } else {
+        @bag.stand_in_efficiency()
+      }
+  }
+
   if @is_frictionless { [100; most_places] } else { @bag.lineup() }
 }
 
