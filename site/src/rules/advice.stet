@@ -4,10 +4,11 @@
 // safe.
 must not panic
 
+import ./bag { is_no_better }
 import ./by_hand
-import ./forces { forces }
+import ./forces { forces, worse_pulleys_never_lower_the_effort }
 import ./needs { pulleys_needed, rope_needed }
-import ./plan { Plan }
+import ./plan { Plan, WorkingSpace }
 import ./rig { Rig, all_rigs }
 
 // How far the team falls short of what a rig needs. Each is zero if the team has enough.
@@ -74,24 +75,56 @@ pub fn recommend(plan: Plan) -> Rig? {
 // to change when nothing can be recommended.
 pub fn easiest_to_pull(plan: Plan) -> Rig? {
   claim terminates
+  claim if result is some(rig) { by_hand.has_the_gear(rig, plan) }
+  claim every other: Rig {
+    if by_hand.has_the_gear(other, plan) {
+      result is some(rig) and forces(rig, plan).effort() <= forces(other, plan).effort()
+    }
+  }
 
+  prove every other: Rig { all_rigs.has(other) } by { rig.every_rig_is_listed(other) }
   all_rigs
     .filter(rig => shortfall(rig, plan).can_be_built())
     .min_by(rig => forces(rig, plan).effort())
 }
 
 pub fn haulers_needed(rig: Rig, plan: Plan) -> Int {
+  claim (result - 1) * plan.pull_each < forces(rig, plan).effort() <= result * plan.pull_each
+
   forces(rig, plan).effort().ceil_div(plan.pull_each)
 }
 
 // A rig that's stretched over less ground takes less rope. This is the largest working space below
 // the plan's in which some rig can be recommended.
-pub fn tighter_space(plan: Plan) -> Int? {
+pub fn tighter_space(plan: Plan) -> WorkingSpace? {
   claim terminates
+  claim if result is some(working_space) {
+    working_space < plan.working_space and recommend(Plan { ..plan, working_space }) is not none
+  }
+
+  claim every working_space: WorkingSpace {
+    if (result else 0) < working_space < plan.working_space {
+      recommend(Plan { ..plan, working_space }) is none
+    }
+  }
 
   for working_space in reverse 1..plan.working_space {
     if recommend(Plan { ..plan, working_space }) is not none { return working_space }
   }
 
   none
+}
+
+// When no rig works, the banner says how many haulers the easiest would need. That's an effort too,
+// and though a worse pulley may change which rig is easiest, it never lowers that number.
+pub proof fn worse_pulleys_never_need_fewer_haulers(worse: Plan, better: Plan) {
+  require worse == Plan { ..better, bag: worse.bag } and is_no_better(worse.bag, better.bag)
+  claim if easiest_to_pull(worse) is some(rig) {
+    easiest_to_pull(better) is some(other)
+      and haulers_needed(rig, worse) >= haulers_needed(other, better)
+  }
+
+  if easiest_to_pull(worse) is some(rig) {
+    worse_pulleys_never_lower_the_effort(rig, worse, better)
+  }
 }
