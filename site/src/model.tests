@@ -1,0 +1,115 @@
+// A plain model of a haul, written from README.md, for the page's tests to compare with. It works in
+// floats, takes a Plan only as data, and calls nothing in rules/. Keep it that way.
+import ./rules/plan { Plan }
+import ./rules/rig { Arrangement }
+
+// `base` and `top` count strands, and `crossings` is of the working space, without a redirect.
+pub data ModelRig { title: Text, base: Int, top: Int, pulleys: Int, crossings: Int }
+
+fn listed(title: Str, base: Int, top: Int, pulleys: Int, crossings: Int) -> ModelRig {
+  ModelRig { title, base, top, pulleys, crossings }
+}
+
+// From the simplest.
+pub const rigs: List<ModelRig> = [
+  listed("1:1 Direct pull", 1, 1, 0, 1),
+  listed("2:1 C-rig", 2, 1, 1, 3),
+  listed("3:1 Z-rig", 3, 1, 2, 3),
+  listed("2:1 on 2:1", 2, 2, 2, 5),
+  listed("4:1 Tackle", 4, 1, 3, 5),
+  listed("3:1 on 2:1", 2, 3, 3, 5),
+  listed("2:1 on 3:1", 3, 2, 3, 5),
+  listed("5:1 Tackle", 5, 1, 4, 5),
+  listed("4:1 on 2:1", 2, 4, 4, 7),
+  listed("3:1 on 3:1", 3, 3, 4, 5),
+  listed("2:1 on 4:1", 4, 2, 4, 7),
+  listed("5:1 on 2:1", 2, 5, 5, 7),
+  listed("4:1 on 3:1", 3, 4, 5, 7),
+  listed("3:1 on 4:1", 4, 3, 5, 7),
+  listed("2:1 on 5:1", 5, 2, 5, 7),
+  listed("5:1 on 3:1", 3, 5, 6, 7),
+  listed("4:1 on 4:1", 4, 4, 6, 9),
+  listed("3:1 on 5:1", 5, 3, 6, 7),
+  listed("5:1 on 4:1", 4, 5, 7, 9),
+  listed("4:1 on 5:1", 5, 4, 7, 9),
+  listed("5:1 on 5:1", 5, 5, 8, 9),
+]
+
+const by_strands: List<Arrangement> = [:direct, :two, :three, :four, :five]
+
+pub fn ModelRig.layers(self) -> (Arrangement, Arrangement) {
+  (by_strands[@base - 1], by_strands[@top - 1])
+}
+
+pub fn chosen(plan: Plan) -> ModelRig {
+  rigs.first_where(rig => rig.layers() == (plan.rig.base, plan.rig.top)) else panic("no such rig")
+}
+
+fn redirects(plan: Plan) -> Int { if plan.is_redirected { 1 } else { 0 } }
+
+pub fn ModelRig.pulleys_on(self, plan: Plan) -> Int { @pulleys + redirects(plan) }
+
+pub fn ModelRig.rope_on(self, plan: Plan) -> Int {
+  plan.haul_length + (@crossings + redirects(plan)) * plan.working_space + 3
+}
+
+pub fn ModelRig.can_be_built(self, plan: Plan) -> Bool {
+  @pulleys_on(plan) <= plan.bag.pulleys.size and @rope_on(plan) <= plan.rope
+}
+
+pub fn ModelRig.resets_on(self, plan: Plan) -> Int {
+  if @base == 1 { return 0 }
+  travel = plan.haul_length * (if @top > 1 { @base } else { 1 })
+  (travel - 1) / plan.working_space
+}
+
+// The percentage that the pulley at this place passes on, counting from the haulers.
+pub fn efficiency_at(place: Int, plan: Plan) -> Int {
+  if plan.is_frictionless { return 100 }
+  carried = plan.bag.pulleys.map(pulley => Int(pulley.efficiency))
+  if place < carried.size { carried[place] } else { carried.min() else 50 }
+}
+
+// Each drawn strand's tension as a multiple of the pull, from the stretcher's line to the haulers.
+pub fn ModelRig.strands_on(self, plan: Plan) -> List<F64> {
+  var strands: List<F64> = [1.0]
+  var place = 0
+  if plan.is_redirected {
+    strands.push(F64(efficiency_at(0, plan)) / 100.0)
+    place = 1
+  }
+
+  for count in [@top, @base] {
+    if count == 1 { continue }
+    var tension = strands[strands.size - 1]
+    var on_grab = tension
+    for _ in 1..count {
+      tension *= F64(efficiency_at(place, plan)) / 100.0
+      strands.push(tension)
+      on_grab += tension
+      place += 1
+    }
+
+    // A layer that's tied to the anchor leaves the line slack beyond its grab.
+    if count % 2 == 0 { strands.push(0.0) }
+    strands.push(on_grab)
+  }
+
+  strands.reversed()
+}
+
+pub fn ModelRig.gain_on(self, plan: Plan) -> F64 { @strands_on(plan)[0] }
+
+pub fn line_load(plan: Plan) -> F64 {
+  drag = match plan.ground {
+    _ if plan.is_frictionless => 0.0
+    :carried => 0.0
+    :ice => 0.1
+    :snow => 0.25
+    :grass => 0.4
+    :scree => 0.6
+  }
+
+  angle = F64(plan.slope).to_radians()
+  F64(plan.load) * 9.81 * (angle.sin() + drag * angle.cos())
+}

@@ -1,0 +1,171 @@
+// Reads the page back, and compares all of its figures with the plain model.
+import json
+import test_tabs { BrowserTab, css, open_blank_tab }
+import ./model { ModelRig }
+import ./rules/plan { Plan }
+
+// At a tablet's width, the pocket summary and every column of the table show together.
+pub fn open_plan(plan: Plan) -> BrowserTab {
+  tab = open_blank_tab()
+  tab.resize(800, 1000)
+  tab.store(:local, "plan", json.encode(plan))
+  tab.visit("/")
+  tab
+}
+
+// The number in a text such as "1,677 N", which has to end with this unit.
+pub fn number_in(text: Str, unit: Str) -> Int {
+  text.strip_suffix(unit)?.replace(",", "").to_int() else panic("{text} isn't a number of{unit}")
+}
+
+pub data Row { rig: ModelRig, cells: List<Text>, effort: Int }
+
+// The table's rows from the simplest rig, however it's sorted on the page.
+pub fn rows(tab: BrowserTab) -> List<Row> {
+  cells = tab.texts(css("tbody td"))
+  expect cells.size == 21 * 8
+  model.rigs.map(rig => {
+    start = cells.find(rig.title) else panic("the table has no {rig.title}")
+    Row { rig, cells: cells[start..start + 8], effort: number_in(cells[start + 3], " N") }
+  })
+}
+
+// The page rounds down to a billionth of the pull at each pulley, and the model doesn't. That moves
+// no force by more than this.
+const slack = 0.001
+
+fn is_rounded_up(shown: Int, exact: F64) -> Bool { exact - slack <= F64(shown) < exact + 1.0 + slack }
+
+fn is_cut_to_hundredths(text: Str, unit: Str, exact: F64) -> Bool {
+  text.strip_suffix(unit)?.to_float() is some(shown) and exact - 0.010001 < shown <= exact + 1e-9
+}
+
+fn counted(number: Int, noun: Str) -> Text {
+  if number == 1 { "1 {noun}" } else { "{number.with_commas()} {noun}s" }
+}
+
+fn verdict(row: Row, plan: Plan) -> Text {
+  pulleys = row.rig.pulleys_on(plan) - plan.bag.pulleys.size
+  meters = row.rig.rope_on(plan) - plan.rope
+  var problems = List<Text>()
+  if row.effort > plan.haulers * plan.pull_each { problems.push("Too heavy") }
+  if pulleys > 0 { problems.push("{counted(pulleys, "pulley")} short") }
+  if meters > 0 { problems.push("{meters} m of rope short") }
+  if problems.is_empty() { "Works" } else { problems.join(", ") }
+}
+
+pub fn simplest_that_works(table: [Row], plan: Plan) -> ModelRig? {
+  table.first_where(row => verdict(row, plan) == "Works")?.rig
+}
+
+pub fn expect_page_to_show(tab: BrowserTab, plan: Plan) {
+  // The sines have six places, which moves the heaviest load by less than 0.01 N.
+  load = number_in(tab.texts(css(".tension text"))[0], " N")
+  expect model.line_load(plan) - 0.01 <= F64(load) <= model.line_load(plan) + 1.01
+
+  table = rows(tab)
+  expect_table(table, plan, load)
+  expect_banner(tab, table, plan)
+  chosen = table.first_where(row => row.rig == model.chosen(plan)) else panic("no such row")
+  expect_figures(tab, chosen, plan, load)
+  expect_drawing(tab, chosen, plan, load)
+}
+
+fn expect_table(table: [Row], plan: Plan, load: Int) {
+  best = simplest_that_works(table, plan)
+  badge = if plan.is_frictionless { "Simplest on paper" } else { "Recommended" }
+  for row in table {
+    rig = row.rig
+    expect row.cells[1] == "{rig.base * rig.top}:1"
+    expect is_cut_to_hundredths(row.cells[2], ":1", rig.gain_on(plan))
+    expect is_rounded_up(row.effort, F64(load) / rig.gain_on(plan))
+    expect row.cells[4..] == [
+      "{rig.pulleys_on(plan)}",
+      "{rig.rope_on(plan)} m",
+      "{rig.resets_on(plan)}",
+      if best == rig { badge } else { verdict(row, plan) },
+    ]
+  }
+}
+
+fn expect_banner(tab: BrowserTab, table: [Row], plan: Plan) {
+  expect tab.texts(css(".advice h2, .advice p")) == banner(table, plan)
+}
+
+fn banner(table: [Row], plan: Plan) -> List<Text> {
+  rig = simplest_that_works(table, plan) else return ["No rig will do", remedy(table, plan)]
+  pulleys = counted(rig.pulleys_on(plan), "pulley")
+  needs = "It takes {pulleys}, {rig.rope_on(plan)} m of rope and {counted(rig.resets_on(plan), "reset")}."
+  if plan.is_frictionless {
+    return ["On paper only: {rig.title}", "Friction is off, so don't plan a real haul by this. {needs}"]
+  }
+
+  team = counted(plan.haulers, "hauler")
+  ["Recommended: {rig.title}", "The simplest rig that {team} can pull with this gear. {needs}"]
+}
+
+fn remedy(table: [Row], plan: Plan) -> Text {
+  easiest = table.filter(row => row.rig.can_be_built(plan)).min_by(row => row.effort)
+  problem = if easiest is some(row) {
+    "The easiest that you have the gear for, the {row.rig.title}, needs {row.effort.ceil_div(plan.pull_each)} haulers."
+  } else if plan.is_redirected and plan.bag.pulleys.is_empty() {
+    "The redirect needs a pulley, and the bag is empty."
+  } else {
+    "Even a direct pull needs {model.rigs[0].rope_on(plan)} m of rope."
+  }
+
+  for working_space in reverse 1..plan.working_space {
+    if simplest_that_works(table, Plan { ..plan, working_space }) is not none {
+      return "{problem} In a working space of {working_space} m, your rope would be enough for a rig that works."
+    }
+  }
+
+  problem
+}
+
+// The figures and the pocket summary have to say just what the chosen rig's row does.
+fn expect_figures(tab: BrowserTab, row: Row, plan: Plan, load: Int) {
+  (rig, gain, effort) = (row.rig, row.cells[2], row.cells[3])
+  amounts = tab.texts(css(".figure .amount"))
+  expect amounts[..7] == [
+    gain,
+    effort,
+    "{row.effort.ceil_div(plan.haulers).with_commas()} N",
+    row.cells[6],
+    row.cells[5],
+    row.cells[4],
+    "{(load + (if plan.is_redirected { row.effort } else { 0 })).with_commas()} N",
+  ]
+  team_pull = plan.haulers * plan.pull_each
+  expect is_rounded_up(number_in(amounts[7], " N"), F64(team_pull) * rig.gain_on(plan))
+
+  var short = List<Text>()
+  if row.effort > team_pull { short += ["Effort", "Each hauler"] }
+  if rig.rope_on(plan) > plan.rope { short.push("Rope needed") }
+  if rig.pulleys_on(plan) > plan.bag.pulleys.size { short.push("Pulleys needed") }
+  expect tab.texts(css(".figure.short dt")) == short
+
+  expect tab.texts(css("#rig h2, .verdict")) == [rig.title, verdict(row, plan)]
+  expect tab.texts(css(".pocket > *"))
+    == ["{rig.title} gives {gain}", "{effort} · {verdict(row, plan)}"]
+}
+
+fn expect_drawing(tab: BrowserTab, row: Row, plan: Plan, load: Int) {
+  strands = row.rig.strands_on(plan)
+  labels = tab.texts(css(".tension text"))
+  expect labels.size == strands.size
+  for i, label in labels {
+    expect is_rounded_up(number_in(label, " N"), F64(load) * strands[i] / strands[0])
+  }
+
+  expect tab.texts(css(".tension.held text")) == [row.cells[3]]
+
+  var wheels = List<Text>()
+  for place in 0..row.rig.pulleys_on(plan) {
+    letter = plan.bag.pulleys.get(place).map(it => "{Char("ABCDEFGHI"[it.tag])}") else "?"
+    wheels.push("{letter} {model.efficiency_at(place, plan)}%")
+  }
+
+  drawn = tab.texts(css(".wheel text")).chunks(2).map(pair => pair.join(" "))
+  expect drawn.sorted() == wheels.sorted()
+}
