@@ -1,10 +1,124 @@
 // The three rules, as the page shows them on generated plans.
-import test_tabs
-import ./reading { expect_page_to_show, open_plan }
+import test_tabs { BrowserTab, css }
+import ./helpers { enter, figures }
+import ./model
+import ./reading { expect_page_to_show, number_in, open_plan, rows }
+import ./rules/bag { Bag }
 import ./rules/plan { Plan }
+import ./rules/tension { Efficiency }
 
 with test_tabs
 
 test "the page shows what the plain model works out" (plan: Plan) {
   expect_page_to_show(open_plan(plan), plan)
+}
+
+test "without friction, the page shows whole advantages everywhere" (plan: Plan, by_switch: Bool) {
+  // An empty bag's stand-ins have friction, so a perfect bag holds at least one pulley.
+  perfect = Bag.of(List.filled(max(1, plan.bag.pulleys.size), 100))
+  tab = open_plan(Plan {
+    ..plan,
+    is_frictionless: false,
+    bag: if by_switch { plan.bag } else { perfect },
+  })
+
+  if by_switch { tab.click("Zero friction") }
+
+  for row in rows(tab) { expect row.cells[2] == "{row.rig.base * row.rig.top}:1" }
+
+  rig = model.chosen(plan)
+  promised = rig.base * rig.top
+  expect figures(tab)[0] == "{promised}:1"
+  expect tab.texts(css(".pocket span")) == ["{rig.title} gives {promised}:1"]
+  expect tab.texts(css(".friction h2, .friction p"))
+    == ["100% of the promised {promised}:1 survives", "No pulley takes any of it."]
+  tab.click("× pull")
+  expect tab.texts(css(".tension text"))
+    == rig.strands_on(Plan { ..plan, is_frictionless: true }).map(share => "{share.to_fixed(2)}×")
+}
+
+type Margin = just_enough | a_meter_short | a_pulley_short
+
+// Generated plans seldom have just enough of anything, so this fits the gear to the chosen rig. The
+// team is then given about the pull that this rig takes, so that the advice turns on the gear.
+fn fitted(plan: Plan, efficiency: Efficiency, margin: Margin) -> Plan {
+  rig = model.chosen(plan)
+  pulleys = max(0, rig.pulleys_on(plan) - (if margin == :a_pulley_short { 1 } else { 0 }))
+
+  // This leaves every rig's rope within what can be entered.
+  var fit = Plan {
+    ..plan,
+    haul_length: max(7, plan.haul_length),
+    working_space: min(39, plan.working_space),
+  }
+
+  fit.rope = rig.rope_on(fit) - (if margin == :a_meter_short { 1 } else { 0 })
+  fit.bag = Bag.of(List.filled(pulleys, efficiency))
+
+  effort = (model.line_load(fit).ceil() / rig.gain_on(fit)).ceil().to_int_clamped(50, 12 * 600)
+  fit.haulers = effort.ceil_div(600)
+  fit.pull_each = effort.ceil_div(fit.haulers)
+  fit
+}
+
+test "the page recommends no rig that the team lacks a meter or a pulley for" (
+  generated: Plan,
+  efficiency: Efficiency,
+  margin: Margin,
+) {
+  plan = fitted(generated, efficiency, margin)
+  tab = open_plan(plan)
+  expect_page_to_show(tab, plan)
+
+  // Whoever follows the advice is shown a rig that the gear is enough for.
+  heading = tab.texts(css(".advice h2"))[0]
+  if heading == "No rig will do" {
+    expect tab.count(css(".advice button, tbody .badge")) == 0
+    return
+  }
+
+  if tab.is_visible("Show this rig") { tab.click("Show this rig") }
+  expect heading.ends_with(": {tab.texts(css("#rig h2"))[0]}")
+  expect number_in(figures(tab)[4], " m") <= plan.rope
+  expect number_in(figures(tab)[5], "") <= plan.bag.pulleys.size
+  expect tab.texts(css(".verdict")) == ["Works"]
+}
+
+// Every effort on the page, in the same order whatever the pulleys are.
+fn efforts_shown(tab: BrowserTab) -> List<Int> {
+  var efforts = rows(tab).map(row => row.effort)
+  for text in figures(tab)[1..3] { efforts.push(number_in(text, " N")) }
+
+  lifted = tab.texts(css(".figure .hint"))[2].replace("Like lifting ", "")
+  efforts.push(number_in(lifted, " kg"))
+  efforts.push(number_in(tab.texts(css(".pocket b"))[0].cut_text(" · ").0, " N"))
+  for (choice, unit) in [("kg", " kg"), ("N", " N")] {
+    tab.click(choice)
+    efforts.push(number_in(tab.texts(css(".tension.held text"))[0], unit))
+  }
+
+  efforts
+}
+
+test "turning any pulley down lowers no effort on the page" (
+  generated: Plan,
+  pick: u8,
+  from: Efficiency,
+  to: Efficiency,
+) {
+  var plan = Plan { ..generated, is_frictionless: false }
+  if plan.bag.pulleys.is_empty() { plan.bag = Bag.of([from]) }
+  pulley = plan.bag.pulleys[Int(pick) % plan.bag.pulleys.size]
+  plan.bag = plan.bag.with_efficiency(pulley.tag, max(from, to))
+  tab = open_plan(plan)
+  earlier = efforts_shown(tab)
+
+  enter(tab, "Pulley {pulley.letter()}", "{min(from, to)}")
+  for i, effort in efforts_shown(tab) { expect effort >= earlier[i] }
+
+  // The change was really made, and the rig on show is still the one that was chosen.
+  expect_page_to_show(tab, Plan {
+    ..plan,
+    bag: plan.bag.with_efficiency(pulley.tag, min(from, to)),
+  })
 }
