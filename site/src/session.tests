@@ -1,0 +1,107 @@
+// Generated changes, made with the page's own controls. A figure that lagged behind one, or a
+// change that went to the wrong place, would break the rules with every calculation right.
+import test_tabs { BrowserTab, css }
+import ./helpers { enter }
+import ./model
+import ./reading { expect_page_to_show, open_plan, rows, simplest_that_works }
+import ./rules/bag { Bag, Pulley }
+import ./rules/plan {
+  Degrees, Ground, HaulLength, HaulerPull, Haulers, Kilograms, Plan, RopeLength, WorkingSpace,
+}
+import ./rules/rig { Rig }
+import ./rules/tension { Efficiency }
+
+with test_tabs
+
+// `pick` is counted round the pulleys in the bag.
+type Step =
+  | load(Kilograms)
+  | slope(Degrees)
+  | ground(Ground)
+  | haul_length(HaulLength)
+  | working_space(WorkingSpace)
+  | haulers(Haulers)
+  | pull_each(HaulerPull)
+  | rope(RopeLength)
+  | flip_redirect
+  | flip_friction
+  | slide_pulley(pick: u8, efficiency: Efficiency)
+  | remove_pulley(pick: u8)
+  | add_carabiner
+  | put_best_first
+  | choose(Rig)
+  | follow_advice
+  | sort_by_effort
+
+type Steps = List<Step> where it.size <= 5
+
+// Takes the step on the page, and makes the change that it should to a copy of the plan.
+fn take_step(step: Step, tab: BrowserTab, edit plan: Plan) {
+  var pulleys = copy plan.bag.pulleys
+  match step {
+    :load(number) => plan.load = entered(tab, "Load", number)
+    :slope(number) => plan.slope = entered(tab, "Slope", number)
+    :haul_length(number) => plan.haul_length = entered(tab, "Haul length", number)
+    :working_space(number) => plan.working_space = entered(tab, "Working space", number)
+    :haulers(number) => plan.haulers = entered(tab, "Haulers", number)
+    :pull_each(number) => plan.pull_each = entered(tab, "Each can pull", number)
+    :rope(number) => plan.rope = entered(tab, "Rope carried", number)
+    :ground(ground) => {
+      tab.type("Ground", ground.name)
+      plan.ground = ground
+    }
+    :flip_redirect => {
+      tab.click("Redirect to pull downhill")
+      plan.is_redirected = not plan.is_redirected
+    }
+    :flip_friction => {
+      tab.click("Zero friction")
+      plan.is_frictionless = not plan.is_frictionless
+    }
+    :slide_pulley(pick, efficiency) => if not pulleys.is_empty() {
+      edit pulley = pulleys[Int(pick) % pulleys.size]
+      tab.type("Pulley {pulley.letter()} slider", "{efficiency}")
+      pulley.efficiency = efficiency
+    }
+    :remove_pulley(pick) => if not pulleys.is_empty() {
+      tab.click("Remove pulley {pulleys.remove(Int(pick) % pulleys.size).letter()}")
+    }
+    :add_carabiner => if pulleys.size < 9 {
+      tab.click("Add a carabiner")
+      var tag = 0
+      while pulleys.any(pulley => pulley.tag == tag) { tag += 1 }
+
+      pulleys.push(Pulley { tag, efficiency: 50 })
+    }
+    :put_best_first => {
+      pulleys.sort_by(pulley => -pulley.efficiency)
+      if pulleys != plan.bag.pulleys { tab.click("Put the best first") }
+    }
+    :choose(rig) => {
+      plan.rig = rig
+      tab.click("Show the {model.chosen(plan).title}")
+    }
+    :follow_advice => if simplest_that_works(rows(tab), plan) is some(best) {
+      if best != model.chosen(plan) { tab.click("Show this rig") }
+      (base, top) = best.layers()
+      plan.rig = Rig { base, top }
+    }
+    :sort_by_effort => tab.click(css("th button", text: "Effort"))
+  }
+
+  plan.bag = Bag { pulleys }
+}
+
+fn entered(tab: BrowserTab, label: Str, number: Int) -> Int {
+  enter(tab, label, "{number}")
+  number
+}
+
+test "the whole page keeps up with any run of changes" (steps: Steps) {
+  var plan = Plan {}
+  tab = open_plan(plan)
+  for step in steps {
+    take_step(step, tab, edit plan)
+    expect_page_to_show(tab, plan)
+  }
+}
