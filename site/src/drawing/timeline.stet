@@ -1,5 +1,7 @@
 // A haul as it's played back: a stroke, a reset, another stroke, and so on. Times are in
 // milliseconds of playback, and say nothing about how long a real haul takes.
+must not panic
+
 import ../rules/needs { pulley_travel, resets }
 import ../rules/plan { Plan }
 
@@ -7,10 +9,16 @@ const stroke_time = 2200
 const reset_time = 900
 const cycle_time = stroke_time + reset_time
 
+// The top of a stack on a 5:1 runs five times the longest haul.
+type Meters = Int where 1 <= it <= 1000
+
 // Lengths are in meters. `travel` and `stroke` are those of the pulleys that meet first.
-pub data Timeline { haul_length: Int, travel: Int, stroke: Int, resets: Int }
+pub data Timeline { haul_length: Int, travel: Meters, stroke: Meters, resets: Size }
+  where resets * stroke < travel <= (resets + 1) * stroke
 
 pub fn Timeline.new(plan: Plan) -> Timeline {
+  claim result.resets == resets(plan.rig, plan)
+
   travel = pulley_travel(plan.rig, plan)
 
   // A direct pull has no pulleys to meet, so it's one long stroke.
@@ -35,7 +43,12 @@ pub data Instant {
   closed: F64,
 }
 
-pub fn Timeline.at(self, elapsed: Int) -> Instant {
+pub fn Timeline.at(self, elapsed: Size) -> Instant {
+  // The count never passes the resets that were planned, and at the top it's just that many.
+  claim 0 <= result.resets <= @resets
+  claim (result.phase == :arrived) == (elapsed >= @duration())
+  claim if result.phase == :arrived { result.resets == @resets }
+
   time = min(elapsed, @duration())
   (cycles, in_cycle) = (time / cycle_time, time % cycle_time)
   meters_left = F64(@travel - cycles * @stroke)
