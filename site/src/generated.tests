@@ -5,11 +5,46 @@ import ./model
 import ./reading { expect_page_to_show, number_in, open_plan, rows }
 import ./rules/bag { Bag }
 import ./rules/plan { Plan }
+import ./rules/rig { Rig }
 import ./rules/tension { Efficiency }
 
 with test_tabs
 
 test "the page shows what the plain model works out" (plan: Plan) {
+  expect_page_to_show(open_plan(plan), plan)
+}
+
+// A drawing's shape depends only on the rig and the redirect, so this draws every one that there
+// is.
+test "every rig is shown in full, with a redirect and without" {
+  is_redirected = each(false, true)
+  (base, top) = model.rigs[each(0..21)].layers()
+  bag = Bag.of([97, 89, 83, 79, 73, 71, 67, 61, 59])
+  plan = Plan { rig: Rig { base, top }, is_redirected, bag }
+  expect_page_to_show(open_plan(plan), plan)
+}
+
+test "the page shows the hardest haul, with the least gear and with the most" {
+  hardest = Plan {
+    rig: Rig(:five, top: :five),
+    load: 600,
+    slope: 59,
+    ground: :scree,
+    haul_length: 200,
+    is_redirected: true,
+  }
+
+  plan = each(
+    Plan { ..hardest, working_space: 1, haulers: 1, pull_each: 50, rope: 10, bag: Bag.of([10]) },
+    Plan {
+      ..hardest,
+      working_space: 50,
+      haulers: 12,
+      pull_each: 600,
+      rope: 600,
+      bag: Bag.of([100; 9]),
+    },
+  )
   expect_page_to_show(open_plan(plan), plan)
 }
 

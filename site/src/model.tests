@@ -1,5 +1,5 @@
-// A plain model of a haul, written from README.md, for the page's tests to compare with. It works in
-// floats, takes a Plan only as data, and calls nothing in rules/. Keep it that way.
+// A plain model of a haul, written from README.md, for the page's tests to compare with. It works
+// in floats, takes a Plan only as data, and calls nothing in rules/. Keep it that way.
 import ./rules/plan { Plan }
 import ./rules/rig { Arrangement }
 
@@ -45,7 +45,9 @@ pub fn chosen(plan: Plan) -> ModelRig {
   rigs.first_where(rig => rig.layers() == (plan.rig.base, plan.rig.top)) else panic("no such rig")
 }
 
-fn redirects(plan: Plan) -> Int { if plan.is_redirected { 1 } else { 0 } }
+fn redirects(plan: Plan) -> Int {
+  if plan.is_redirected { 1 } else { 0 }
+}
 
 pub fn ModelRig.pulleys_on(self, plan: Plan) -> Int { @pulleys + redirects(plan) }
 

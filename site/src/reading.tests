@@ -34,7 +34,9 @@ pub fn rows(tab: BrowserTab) -> List<Row> {
 // no force by more than this.
 const slack = 0.001
 
-fn is_rounded_up(shown: Int, exact: F64) -> Bool { exact - slack <= F64(shown) < exact + 1.0 + slack }
+fn is_rounded_up(shown: Int, exact: F64) -> Bool {
+  exact - slack <= F64(shown) < exact + 1.0 + slack
+}
 
 fn is_cut_to_hundredths(text: Str, unit: Str, exact: F64) -> Bool {
   text.strip_suffix(unit)?.to_float() is some(shown) and exact - 0.010001 < shown <= exact + 1e-9
@@ -95,9 +97,13 @@ fn expect_banner(tab: BrowserTab, table: [Row], plan: Plan) {
 fn banner(table: [Row], plan: Plan) -> List<Text> {
   rig = simplest_that_works(table, plan) else return ["No rig will do", remedy(table, plan)]
   pulleys = counted(rig.pulleys_on(plan), "pulley")
-  needs = "It takes {pulleys}, {rig.rope_on(plan)} m of rope and {counted(rig.resets_on(plan), "reset")}."
+  needs =
+    "It takes {pulleys}, {rig.rope_on(plan)} m of rope and {counted(rig.resets_on(plan), "reset")}."
   if plan.is_frictionless {
-    return ["On paper only: {rig.title}", "Friction is off, so don't plan a real haul by this. {needs}"]
+    return [
+      "On paper only: {rig.title}",
+      "Friction is off, so don't plan a real haul by this. {needs}",
+    ]
   }
 
   team = counted(plan.haulers, "hauler")
