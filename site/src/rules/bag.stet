@@ -61,7 +61,6 @@ pub fn Bag.adding(take self, efficiency: Efficiency) -> Bag {
   if @is_full() { return self }
   for tag in 0..most_places {
     if @pulleys.all(pulley => pulley.tag != tag) {
-      prove @pulleys.count(pulley => pulley.tag == tag) == 0
       return Bag { pulleys: @pulleys + [Pulley { tag, efficiency }] }
     }
   }

@@ -116,6 +116,7 @@ pub proof fn turning_a_pulley_down_never_lowers_the_effort(
   claim forces(rig, worse).effort() >= forces(rig, plan).effort()
   claim forces(rig, worse).effort_each(plan.haulers) >= forces(rig, plan).effort_each(plan.haulers)
 
+  // The dial gives a bag that's no better, so the rule above applies.
   lowering_a_pulley_worsens_the_bag(plan.bag, tag, efficiency)
   worse_pulleys_never_lower_the_effort(rig, worse, plan)
 }
