@@ -23,24 +23,51 @@ sent as a link.
 
 ## The rules that it keeps
 
-These are proved for every rig and every plan that can be entered, for the calculations that return.
-That they all return, and that the page draws their answers, is tested.
+### Proved
+
+These hold for every rig and every plan that can be entered. The forces, the needs, the resets and
+the advice are also proved to give an answer, with no overflow, crash or endless loop.
 
 - **With friction at zero, every rig has its exact whole-number advantage,** written as "6:1" and not
-  as a decimal. That holds with the switch on, and for a bag whose pulleys are all 100%.
+  as a decimal. That holds with the switch on, and for a bag whose pulleys are all 100%, if it has any.
 - **A rig that needs more rope or pulleys than the team carries is never recommended,** and nor is one
-  that's too heavy for it. If any rig works, one is recommended, and none that works is simpler.
+  that's too heavy for it. That counts every crossing, the redirect and the 3 m for knots. If any rig
+  works, the one that's recommended is simpler than every other that does, tie-breaks included.
 - **Making any pulley less efficient never lowers a rig's effort,** for the team or for each hauler.
-  The page never changes the chosen rig by itself, and the recommendation gives no effort, so a
-  change of advice can't lower one either. That part is tested.
-- **Friction never adds to an advantage,** and the effort is the least whole number of newtons that
-  moves the load at that advantage.
-- **The resets are just enough** to cover the pulleys' travel. Working out that travel is only tested.
+  Nor does it lower the number of haulers that's asked for when no rig works. The tension in a strand
+  further from the haulers can fall, and so can the load in a snag.
+- **Each strand has what its pulley passes on** of the strand before it, with the bag's pulleys in
+  their order. Friction never adds to an advantage, and the effort is the least whole number of
+  newtons that moves the load at that advantage.
+- **The resets are just enough** to take in all the rope that has to be pulled. The playback never
+  counts more, and has counted them all at the top.
+- **When no rig works,** the rig that's named is the easiest that the team has the gear for, and the
+  working space that's offered is the largest smaller one in which a rig works.
 
-The rest is only tested, against answers worked out by hand and on generated plans: the load on the
-line, the exact length of rope, each strand's label, each pulley's loss, the loads on the anchor and
-in a snag, the advice when no rig works, the drawings, the playback, saving and links. No figure has
-been compared with a measurement of a real rig.
+### Where the proofs stop
+
+- They end at the numbers. No proof says what a view draws, or which plan it's given.
+- They take the load on the line as given. Working it out from the slope and the ground is only tested.
+- Advantages, pulleys, rope and simplicity are proved against rules/by_hand.stet, which counts them
+  by hand, apart from the code. That it describes real rigs is for a rigger to judge. No figure has
+  been compared with a measurement.
+
+### Only tested
+
+The page's tests read back the banner, the table, the figures, the phone's summary and the strand
+labels, and compare them with a plain model. They do that for every rig, for generated plans, for gear
+that's just enough or just short, and after each of a generated run of changes. They also check the
+three rules on what's shown. That includes that a worse pulley never changes the chosen rig and that
+the recommendation gives no effort, so a change of advice can't lower one.
+
+Each pulley's loss, the loads on the anchor and in a snag, kilograms, the drawings, the playback's
+motion, saving and links are tested too, by answers worked out by hand or on generated plans.
+
+### Checked as the page runs
+
+A typed number, a saved plan or a link that's out of range is refused. The indexes and sums in the
+views, the player and drawing/layout.stet aren't all proved safe. Those that aren't are checked as
+they run.
 
 ## What was decided
 
@@ -67,9 +94,11 @@ All of it is in site/src.
 | Where | What |
 |-|-|
 | rules/ | The rigs, tensions, needs and advice, with their claims. Start with tension.stet |
+| rules/by_hand.stet | What each rig gives and takes, for the claims alone. Don't merge it with the code |
 | drawing/ | The geometry of a rig and the timeline of a haul, as plain functions |
 | planner.stet, player.stet | The page's state: the plan, and how far it's been played |
 | app.stet, views/ | The page, with each view's styles beside it |
+| model.tests, reading.tests | The plain model, and its comparison with the page. A new rig needs a row in the model |
 
 It uses Stet's look, data table, sortable list, toasts and icons. It leaves out extra/zoomable, since
 the drawing always fits and stands on end on a phone, and widgets/tabs, since the rig is a pair of
