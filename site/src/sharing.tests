@@ -1,4 +1,4 @@
-import test_tabs { BrowserTab, open_tab }
+import test_tabs { BrowserTab, css, open_tab, wait }
 import ./helpers { effort, enter }
 
 with test_tabs
@@ -47,4 +47,33 @@ test "starting over can be undone" {
   expect effort(tab) == "349 N" and tab.is_disabled("Start over")
   tab.click("Undo")
   expect effort(tab) == "175 N"
+}
+
+test "the plan that a link replaced can still be brought back on another day" {
+  tab = open_tab("/")
+  enter(tab, "Load", "300")
+  address = copied_address(tab)
+  enter(tab, "Load", "90")
+  other = open_tab(address)
+  wait(1m)
+  expect tab.value("Load") == "300" and not other.is_visible("Undo")
+
+  tab.reload()
+  expect tab.texts(css(".earlier b")) == ["90 kg, 20 m at 40°"]
+  tab.click("Bring back 90 kg, 20 m at 40°")
+  expect effort(tab) == "175 N"
+  expect tab.texts(css(".earlier b")) == ["300 kg, 20 m at 40°"]
+}
+
+test "Undo doesn't erase what's been entered since, in any tab" {
+  (tab, other) = (open_tab("/"), open_tab("/"))
+  enter(tab, "Load", "90")
+  tab.click("Start over")
+  enter(tab, "Slope", "10")
+  enter(other, "Rope carried", "55")
+  tab.click("Undo")
+  expect effort(tab) == "175 N"
+
+  tab.click("Bring back 180 kg, 20 m at 10°")
+  expect (tab.value("Slope"), tab.value("Rope carried")) == ("10", "55")
 }
