@@ -1,6 +1,7 @@
 import widgets/toasts
 import ./views/advice_banner { AdviceBanner }
 import ./views/bag_panel { BagPanel }
+import ./views/earlier_plans { EarlierPlans }
 import ./views/figures { GearFigures }
 import ./views/friction_bar { FrictionBar }
 import ./views/inputs { HaulPanel, TeamPanel }
@@ -24,7 +25,7 @@ view Page() {
           <GearFigures plan={planner.plan}/>
         </section>
       </div>
-      <div class="column team-column"><TeamPanel/><BagPanel/></div>
+      <div class="column team-column"><TeamPanel/><BagPanel/><EarlierPlans/></div>
       <div class="column rigs-column"><RigTable plan={planner.plan}/><Method/></div>
     </main>
     <PocketSummary plan={planner.plan}/>

@@ -1,5 +1,5 @@
 // Nothing that's entered is lost, however links, Start over and Undo are mixed in two tabs.
-import test_tabs { BrowserTab, css, open_tab, wait }
+import test_tabs { BrowserTab, css, open_tab }
 import ./helpers { enter }
 import ./rules/link
 import ./rules/plan { Plan }
@@ -16,7 +16,7 @@ const newest_undo = "[data-kind]:last-of-type button"
 const oldest_earlier_plan = ".earlier li:last-child .bring-back"
 
 test "only typing over a plan ever loses it" (steps: Steps) {
-  tabs = [open_tab("/"), open_tab("/")]
+  var tabs: List<BrowserTab> = [open_tab("/")]
   var in_front = 0
   var owed = Set<Text>()
   for step in steps {
@@ -31,14 +31,18 @@ test "only typing over a plan ever loses it" (steps: Steps) {
       :undo => click_if_there(tab, css(newest_undo, text: "Undo"))
       :bring_back => click_if_there(tab, css(oldest_earlier_plan))
       :reload => tab.reload()
-      :switch_tab => in_front = 1 - in_front
+      :switch_tab => {
+        if tabs.size == 1 { tabs.push(open_tab("/")) }
+        in_front = 1 - in_front
+      }
     }
 
     // The example is never owed, since Start over always gives it.
     if tab.is_enabled("Start over") { _ = owed.add(tab.value("Load")) }
   }
 
-  wait(1m)
+  for tab in tabs { tab.close() }
+
   later = open_tab("/")
   for load in owed {
     if later.value("Load") != load { later.click("Bring back {load} kg, 20 m at 40°") }

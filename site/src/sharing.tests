@@ -77,3 +77,37 @@ test "Undo doesn't erase what's been entered since, in any tab" {
   tab.click("Bring back 180 kg, 20 m at 10°")
   expect (tab.value("Slope"), tab.value("Rope carried")) == ("10", "55")
 }
+
+test "an earlier plan stays until it's forgotten, and that can be undone" {
+  tab = open_tab("/")
+  for load in ["90", "120"] {
+    enter(tab, "Load", load)
+    tab.click("Start over")
+    expect tab.is_visible("Back to the example. Yours is under Earlier plans.")
+    wait(1m)
+  }
+
+  expect tab.texts(css(".earlier b")) == ["120 kg, 20 m at 40°", "90 kg, 20 m at 40°"]
+  tab.click("Forget 90 kg, 20 m at 40°")
+  expect tab.texts(css(".earlier b")) == ["120 kg, 20 m at 40°"]
+  tab.click("Undo")
+  expect tab.texts(css(".earlier b")) == ["90 kg, 20 m at 40°", "120 kg, 20 m at 40°"]
+}
+
+test "a plan can be brought back even if nothing can be saved" {
+  tab = open_tab("/")
+  tab.set_storage_full(true)
+  enter(tab, "Load", "90")
+  tab.click("Start over")
+  expect effort(tab) == "349 N"
+  tab.click("Bring back 90 kg, 20 m at 40°")
+  expect effort(tab) == "175 N" and tab.count(css(".earlier")) == 0
+}
+
+test "a change that this tab hasn't yet heard of is kept too" {
+  tab = open_tab("/")
+  enter(tab, "Load", "90")
+  tab.store(:local, "plan", `{"load":120}`, is_heard: false)
+  tab.click("Start over")
+  expect tab.texts(css(".earlier b")) == ["120 kg, 20 m at 40°"]
+}

@@ -45,13 +45,13 @@ action copy_link() {
   }
 }
 
-// The plan that's replaced may have taken a while to enter, so it can be brought back.
 action replace_plan(replacement: Plan, notice: Text) {
   overlap if running
 
-  previous = copy planner.plan
-  planner.change(it => it = replacement)
-  if await toasts.show_with_button(notice, "Undo") { planner.change(it => it = previous) }
+  previous = planner.open(replacement)
+  is_shelved = planner.earlier_plans.has(previous)
+  text = if is_shelved { "{notice} Yours is under Earlier plans." } else { notice }
+  if await toasts.show_with_button(text, "Undo") { _ = planner.open(previous) }
 }
 
 // The plan is taken out of the address, or a reload would undo every change made since.

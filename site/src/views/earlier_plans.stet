@@ -1,0 +1,42 @@
+// The plans that have been replaced, any of which can be brought back.
+import icons { Icon }
+import widgets/toasts
+import ../planner
+import ../rules/plan { Plan }
+
+pub view EarlierPlans() {
+  if not planner.earlier_plans.is_empty() {
+    <section class="panel earlier" tabindex="-1">
+      <h2>"Earlier plans"</h2>
+      <p class="hint">"Choose one to bring it back. The plan on the page is then kept here."</p>
+      <ul>
+        for i, plan in planner.earlier_plans key i { <EarlierPlan plan={plan}/> }
+      </ul>
+    </section>
+  }
+}
+
+view EarlierPlan(plan: Plan) {
+  live name = "{plan.load} kg, {plan.haul_length} m at {plan.slope}°"
+
+  <li>
+    <button
+      class="ghost bring-back"
+      aria-label="Bring back {@name}"
+      on.click={_ = planner.open(plan)}
+    >
+      <b>{@name}</b>
+      <span class="hint">"{plan.rig.title()}, {plan.haulers.with_noun("hauler", "haulers")}"</span>
+    </button>
+    <button class="ghost icon small" aria-label="Forget {@name}" on.click={forget(plan)}>
+      <Icon name={icons.x}/>
+    </button>
+  </li>
+}
+
+action forget(plan: Plan) {
+  overlap if running
+
+  planner.forget(plan)
+  if await toasts.show_with_button("Forgot that plan.", "Undo") { planner.shelve(plan) }
+}
