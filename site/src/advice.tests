@@ -60,3 +60,25 @@ test "a team that can't build anything is told why" {
   expect advice_shown(tab)[1] == "The redirect needs a pulley, and the bag is empty."
   expect tab.texts(css(".verdict")) == ["Too heavy, 4 pulleys short"]
 }
+
+test "a count of haulers that ignores friction says so" {
+  tab = open_tab("/")
+  enter(tab, "Haulers", "1")
+  enter(tab, "Rope carried", "50")
+  expect advice_shown(tab)[1]
+    == "The easiest that you have the gear for, the 3:1 Z-rig, needs 4 haulers."
+  tab.click("Zero friction")
+  expect advice_shown(tab) == [
+    "No rig will do, even on paper",
+    "Friction is off, so don't plan a real haul by this. The easiest that you have the gear for, the 3:1 Z-rig, needs 2 haulers. In a working space of 5 m, your rope would be enough for a rig that works.",
+  ]
+}
+
+test "a rig that only works without friction isn't simply said to work" {
+  tab = open_tab("/")
+  tab.resize(390, 800)
+  enter(tab, "Haulers", "1")
+  expect tab.texts(css(".verdict, .pocket b")) == ["Too heavy", "349 N · Too heavy"]
+  tab.click("Zero friction")
+  expect tab.texts(css(".verdict, .pocket b")) == ["Works on paper", "190 N · Works on paper"]
+}
