@@ -107,7 +107,7 @@ test "the page recommends no rig that the team lacks a meter or a pulley for" (
 
   // Whoever follows the advice is shown a rig that the gear is enough for.
   heading = tab.texts(css(".advice h2"))[0]
-  if heading == "No rig will do" {
+  if heading.starts_with("No rig will do") {
     expect tab.count(css(".advice button, tbody .badge")) == 0
     return
   }
@@ -116,7 +116,8 @@ test "the page recommends no rig that the team lacks a meter or a pulley for" (
   expect heading.ends_with(": {tab.texts(css("#rig h2"))[0]}")
   expect number_in(figures(tab)[4], " m") <= plan.rope
   expect number_in(figures(tab)[5], "") <= plan.bag.pulleys.size
-  expect tab.texts(css(".verdict")) == ["Works"]
+  expect tab.texts(css(".verdict"))
+    == [if plan.is_frictionless { "Works on paper" } else { "Works" }]
 }
 
 // Every effort on the page, in the same order whatever the pulleys are.

@@ -53,11 +53,12 @@ fn verdict(row: Row, plan: Plan) -> Text {
   if row.effort > plan.haulers * plan.pull_each { problems.push("Too heavy") }
   if pulleys > 0 { problems.push("{counted(pulleys, "pulley")} short") }
   if meters > 0 { problems.push("{meters} m of rope short") }
-  if problems.is_empty() { "Works" } else { problems.join(", ") }
+  if not problems.is_empty() { return problems.join(", ") }
+  if plan.is_frictionless { "Works on paper" } else { "Works" }
 }
 
 pub fn simplest_that_works(table: [Row], plan: Plan) -> ModelRig? {
-  table.first_where(row => verdict(row, plan) == "Works")?.rig
+  table.first_where(row => verdict(row, plan).starts_with("Works"))?.rig
 }
 
 pub fn expect_page_to_show(tab: BrowserTab, plan: Plan) {
@@ -65,6 +66,7 @@ pub fn expect_page_to_show(tab: BrowserTab, plan: Plan) {
   load = number_in(tab.texts(css(".tension text"))[0], " N")
   expect model.line_load(plan) - 0.01 <= F64(load) <= model.line_load(plan) + 1.01
 
+  expect_paper_to_be_marked(tab, plan)
   table = rows(tab)
   expect_table(table, plan, load)
   expect_banner(tab, table, plan)
@@ -94,16 +96,25 @@ fn expect_banner(tab: BrowserTab, table: [Row], plan: Plan) {
   expect tab.texts(css(".advice h2, .advice p")) == banner(table, plan)
 }
 
+// However it's worded, whatever tells the team that it can haul says so if it ignores friction.
+fn expect_paper_to_be_marked(tab: BrowserTab, plan: Plan) {
+  for text in tab.texts(css(".advice h2, .success, tbody .badge, .pocket:not(.short)")) {
+    expect text.lower_ascii().contains("on paper") == plan.is_frictionless
+  }
+}
+
 fn banner(table: [Row], plan: Plan) -> List<Text> {
-  rig = simplest_that_works(table, plan) else return ["No rig will do", remedy(table, plan)]
+  warning = "Friction is off, so don't plan a real haul by this."
+  rig = simplest_that_works(table, plan) else {
+    if not plan.is_frictionless { return ["No rig will do", remedy(table, plan)] }
+    return ["No rig will do, even on paper", "{warning} {remedy(table, plan)}"]
+  }
+
   pulleys = counted(rig.pulleys_on(plan), "pulley")
   needs =
     "It takes {pulleys}, {rig.rope_on(plan)} m of rope and {counted(rig.resets_on(plan), "reset")}."
   if plan.is_frictionless {
-    return [
-      "On paper only: {rig.title}",
-      "Friction is off, so don't plan a real haul by this. {needs}",
-    ]
+    return ["On paper only: {rig.title}", "{warning} {needs}"]
   }
 
   team = counted(plan.haulers, "hauler")
