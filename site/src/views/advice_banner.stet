@@ -18,16 +18,11 @@ pub view AdviceBanner(plan: Plan) {
   >
     <Icon name={if @best is none { icons.triangle_alert } else { icons.mountain_snow }}/>
     <div role="status">
-      if @best is some(rig) {
-        <h2>
-          if plan.is_frictionless { "On paper only: " } else { "Recommended: " }
-          {rig.title()}
-        </h2>
-        <p>{reason_for(rig, plan)}</p>
-      } else {
-        <h2>"No rig will do"</h2>
-        <p>{what_to_change(plan)}</p>
-      }
+      <h2>{heading(@best, plan)}</h2>
+      <p>
+        if plan.is_frictionless { "Friction is off, so don't plan a real haul by this. " }
+        if @best is some(rig) { {reason_for(rig, plan)} } else { {what_to_change(plan)} }
+      </p>
     </div>
     if @best is some(rig) {
       <button disabled={rig == plan.rig} on.click={planner.choose(rig)}>
@@ -37,14 +32,20 @@ pub view AdviceBanner(plan: Plan) {
   </section>
 }
 
+fn heading(best: Rig?, plan: Plan) -> Text {
+  match (best, plan.is_frictionless) {
+    (some(rig), false) => "Recommended: {rig.title()}"
+    (some(rig), true) => "On paper only: {rig.title()}"
+    (none, false) => "No rig will do"
+    (none, true) => "No rig will do, even on paper"
+  }
+}
+
 fn reason_for(rig: Rig, plan: Plan) -> Text {
   pulleys = pulleys_needed(rig, plan).with_noun("pulley", "pulleys")
   pauses = resets(rig, plan).with_noun("reset", "resets")
   needs = "It takes {pulleys}, {rope_needed(rig, plan)} m of rope and {pauses}."
-  if plan.is_frictionless {
-    return "Friction is off, so don't plan a real haul by this. {needs}"
-  }
-
+  if plan.is_frictionless { return needs }
   "The simplest rig that {plan.haulers.with_noun("hauler", "haulers")} can pull with this gear. {needs}"
 }
 

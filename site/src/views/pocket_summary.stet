@@ -10,6 +10,6 @@ pub view PocketSummary(plan: Plan) {
 
   <p class="pocket" class.short={not @short.is_nothing()}>
     <span>"{plan.rig.title()} gives {gain_text(@found.gain)}"</span>
-    <b>"{newtons(@found.effort())} · {verdict(@short)}"</b>
+    <b>"{newtons(@found.effort())} · {verdict(@short, plan)}"</b>
   </p>
 }

@@ -22,7 +22,7 @@ pub view RigPanel(plan: Plan) {
         class.success={@short.is_nothing()}
         class.danger={not @short.is_nothing()}
       >
-        {verdict(@short)}
+        {verdict(@short, plan)}
       </span>
       <div class="segmented" role="group" aria-label="Show tension in">
         for choice in Unit.all {

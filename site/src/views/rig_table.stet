@@ -34,7 +34,7 @@ fn row_for(number: Int, plan: Plan) -> Row {
     pulleys: pulleys_needed(rig, plan),
     rope: rope_needed(rig, plan),
     resets: resets(rig, plan),
-    verdict: verdict(shortfall(rig, plan)),
+    verdict: verdict(shortfall(rig, plan), plan),
   }
 }
 

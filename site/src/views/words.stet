@@ -1,7 +1,7 @@
 // How quantities are written on the page.
 import ../rules/advice { Shortfall }
 import ../rules/forces { Forces, hundredths_text }
-import ../rules/plan { gravity_in_hundredths }
+import ../rules/plan { Plan, gravity_in_hundredths }
 
 pub fn newtons(force: Int) -> Text { "{force.with_commas()} N" }
 
@@ -26,7 +26,7 @@ pub fn Unit.tension(self, share: Int, found: Forces) -> Text {
 }
 
 // Everything that stops the team from using a rig, in a few words.
-pub fn verdict(short: Shortfall) -> Text {
+pub fn verdict(short: Shortfall, plan: Plan) -> Text {
   var problems = List<Text>()
   if short.newtons > 0 { problems.push("Too heavy") }
   if short.pulleys > 0 {
@@ -35,5 +35,6 @@ pub fn verdict(short: Shortfall) -> Text {
 
   if short.meters_of_rope > 0 { problems.push("{short.meters_of_rope} m of rope short") }
 
-  if problems.is_empty() { "Works" } else { problems.join(", ") }
+  if not problems.is_empty() { return problems.join(", ") }
+  if plan.is_frictionless { "Works on paper" } else { "Works" }
 }
