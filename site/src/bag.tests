@@ -1,5 +1,9 @@
 import test_tabs { BrowserTab, css, open_tab }
 import ./helpers { effort, enter, figures }
+import ./reading { open_plan }
+import ./rules/bag { Bag }
+import ./rules/plan { Plan }
+import ./rules/rig { Rig }
 
 with test_tabs
 
@@ -56,4 +60,16 @@ test "two tabs that change the plan keep each other's changes" {
     expect tab.texts(css(".wheel text")) == ["D", "70%", "C", "80%", "B", "60%"]
     expect names(tab).last() == "Pulley A spare"
   }
+}
+
+test "the order that's offered makes a stack easier, even if its best pulley isn't first" {
+  bag = Bag.of([50, 90, 50, 50, 60])
+  tab = open_plan(Plan { rig: Rig(:five, top: :two), haulers: 2, pull_each: 207, bag })
+
+  // The gain is 1.5 × 2.71. With the best first it would be 1.9 × 2.125, and too heavy at 416 N.
+  expect tab.texts(css(".pocket b")) == ["413 N · Works"]
+  tab.click("Put the best first")
+
+  // With 90 and 60% in the 5:1, it's 1.5 × 2.9125.
+  expect tab.texts(css(".pocket b")) == ["384 N · Works"]
 }
