@@ -4,6 +4,7 @@ import extra/sortable { Sortable }
 import ../planner
 import ../rules/bag { Bag, Pulley, Tag, carabiner_efficiency }
 import ../rules/needs { pulleys_needed }
+import ../rules/order { best_order }
 import ./dial { Dial }
 
 const new_pulley_efficiency = 90
@@ -62,9 +63,9 @@ pub view BagPanel() {
       </button>
     </div>
     if @carried.is_full() { <p class="hint">"No rig here can use more than these."</p> }
-    if @carried != @carried.best_first() {
+    if @carried != best_order(planner.plan.rig, planner.plan) {
       <p class="hint">"A poor pulley usually costs most near the haulers."</p>
-      <button class="small" on.click={planner.change(it => it.bag = it.bag.best_first())}>
+      <button class="small" on.click={planner.change(it => it.bag = best_order(it.rig, it))}>
         "Put the best first"
       </button>
     }

@@ -1,0 +1,25 @@
+import ./tension { Efficiency }
+
+type SmallBag = List<Efficiency> where it.size <= 6
+
+// The least effort of all the orders that begin with `placed`.
+fn least_effort(rig: Rig, plan: Plan, placed: [Efficiency], rest: [Efficiency]) -> Int {
+  if rest.is_empty() {
+    return forces(rig, Plan { ..plan, bag: Bag.of(placed) }).effort()
+  }
+
+  var least = Int.max_value()
+  for i, next in rest {
+    least = min(least, least_effort(rig, plan, placed + [next], rest[..i] + rest[i + 1..]))
+  }
+
+  least
+}
+
+test "no order at all is easier than the best" (generated: Plan, efficiencies: SmallBag) {
+  plan = Plan { ..generated, bag: Bag.of(efficiencies) }
+  for rig in rig.all_rigs {
+    best = Plan { ..plan, bag: best_order(rig, plan) }
+    expect forces(rig, best).effort() == least_effort(rig, plan, [], efficiencies)
+  }
+}
