@@ -28,7 +28,6 @@ test "perfect pulleys show the whole-number advantage" {
 
 test "a pulley that's moved takes its efficiency to its new place" {
   tab = open_tab("/")
-  expect not tab.is_visible("Put the best first")
   tab.focus(css(".sortable-row:last-of-type .sortable-handle"))
   for key in ["space", "up", "up", "up", "up", "space"] { tab.press(key) }
   expect tab.texts(css(".wheel text")) == ["B", "85%", "A", "90%", "E", "50%"]
@@ -36,8 +35,10 @@ test "a pulley that's moved takes its efficiency to its new place" {
   // The gain is 1.5 × (1 + 0.9 + 0.765).
   expect figures(tab)[0] == "3.99:1"
   expect tab.texts(css(".lost")) == ["E", "A", "B"]
-  tab.click("Put the best first")
-  expect figures(tab)[0] == "4.80:1"
+  tab.click("Use the best order")
+
+  // B goes in the top, for a gain of 1.85 × (1 + 0.9 + 0.72).
+  expect figures(tab)[0] == "4.84:1" and not tab.is_visible("Use the best order")
 }
 
 test "the bag can be emptied and filled" {
@@ -68,8 +69,8 @@ test "the order that's offered makes a stack easier, even if its best pulley isn
 
   // The gain is 1.5 × 2.71. With the best first it would be 1.9 × 2.125, and too heavy at 416 N.
   expect tab.texts(css(".pocket b")) == ["413 N · Works"]
-  tab.click("Put the best first")
+  tab.click("Use the best order")
 
-  // With 90 and 60% in the 5:1, it's 1.5 × 2.9125.
-  expect tab.texts(css(".pocket b")) == ["384 N · Works"]
+  // With 60% in the 2:1 and 90% at the head of the 5:1, it's 1.6 × 2.6875.
+  expect tab.texts(css(".pocket b")) == ["390 N · Works"]
 }

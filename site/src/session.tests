@@ -5,6 +5,7 @@ import ./helpers { enter }
 import ./model
 import ./reading { expect_page_to_show, open_plan, rows, simplest_that_works }
 import ./rules/bag { Bag, Pulley }
+import ./rules/order { best_order }
 import ./rules/plan {
   Degrees, Ground, HaulLength, HaulerPull, Haulers, Kilograms, Plan, RopeLength, WorkingSpace,
 }
@@ -28,7 +29,7 @@ type Step =
   | slide_pulley(pick: u8, efficiency: Efficiency)
   | remove_pulley(pick: u8)
   | add_carabiner
-  | put_best_first
+  | use_best_order
   | choose(Rig)
   | follow_advice
   | sort_by_effort
@@ -73,9 +74,9 @@ fn take_step(step: Step, tab: BrowserTab, edit plan: Plan) {
 
       pulleys.push(Pulley { tag, efficiency: 50 })
     }
-    :put_best_first => {
-      pulleys.sort_by(pulley => -pulley.efficiency)
-      if pulleys != plan.bag.pulleys { tab.click("Put the best first") }
+    :use_best_order => {
+      pulleys = best_order(plan.rig, plan).pulleys
+      if pulleys != plan.bag.pulleys { tab.click("Use the best order") }
     }
     :choose(rig) => {
       plan.rig = rig

@@ -90,9 +90,9 @@ pub fn Bag.with_efficiency(self, tag: Tag, efficiency: Efficiency) -> Bag {
   }
 }
 
-// What a pulley near the haulers loses is lost to every strand after it, so the best go first.
-pub fn Bag.best_first(take self) -> Bag {
-  Bag { pulleys: @pulleys.sorted_by(pulley => -pulley.efficiency) }
+// The pulleys with these tags, and then the others. Each group goes from its best to its poorest.
+pub fn Bag.led_by(self, tags: [Tag]) -> Bag {
+  Bag { pulleys: @pulleys.sorted_by(pulley => (not tags.has(pulley.tag), -pulley.efficiency)) }
 }
 
 // The two bags hold as many pulleys, and none in `worse` is better than its match in `better`.

@@ -17,7 +17,9 @@ test "a full bag takes no more" {
 }
 
 test "pulleys keep their letters when they're changed or sorted" {
-  expect contents(Bag.of([90, 70, 80, 70]).with_efficiency(0, 60).best_first()) == "C80 B70 D70 A60"
+  bag = Bag.of([90, 70, 80, 70]).with_efficiency(0, 60)
+  expect contents(bag.led_by([])) == "C80 B70 D70 A60"
+  expect contents(bag.led_by([0, 3])) == "D70 A60 C80 B70"
 }
 
 test "a saved bag can't have two pulleys with one letter" {

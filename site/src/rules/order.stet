@@ -1,8 +1,9 @@
 // Which pulley should go where in a rig.
 must not panic
 
-import ./bag { Bag }
+import ./bag { Bag, Tag }
 import ./forces { forces }
+import ./needs { pulleys_needed }
 import ./plan { Plan }
 import ./rig { Rig }
 
@@ -15,5 +16,33 @@ pub fn best_order(rig: Rig, plan: Plan) -> Bag {
   claim result == plan.bag
     or forces(rig, Plan { ..plan, bag: result }).effort() < forces(rig, plan).effort()
 
-  plan.bag.best_first()
+  var best = plan.bag, least = forces(rig, plan).effort()
+  for tags in leading_tags(rig, plan) {
+    invariant is_permutation(best.pulleys, plan.bag.pulleys)
+    invariant least == forces(rig, Plan { ..plan, bag: best }).effort()
+    invariant best == plan.bag or least < forces(rig, plan).effort()
+
+    bag = plan.bag.led_by(tags)
+    effort = forces(rig, Plan { ..plan, bag }).effort()
+    if effort < least { (best, least) = (bag, effort) }
+  }
+
+  best
+}
+
+// The ways to fill the redirect and the top that are worth trying. A rig should have the best
+// pulleys, with the best of all in the redirect, and each layer should have its best nearest the
+// haulers. That leaves only the choice of which go in the top, and there are at most 70 of those.
+fn leading_tags(rig: Rig, plan: Plan) -> List<List<Tag>> {
+  var tags = plan.bag.led_by([]).pulleys.map(pulley => pulley.tag)
+  tags.truncate(pulleys_needed(rig, plan))
+  redirects = min(tags.size, if plan.is_redirected { 1 } else { 0 })
+  places = min(tags.size, redirects + rig.top.pulleys())
+
+  var ways: List<List<Tag>> = [tags[..redirects]]
+  for tag in tags[redirects..] {
+    ways += ways.filter(way => way.size < places).map(way => way + [tag])
+  }
+
+  ways.filter(way => way.size == places)
 }

@@ -23,3 +23,12 @@ test "no order at all is easier than the best" (generated: Plan, efficiencies: S
     expect forces(rig, best).effort() == least_effort(rig, plan, [], efficiencies)
   }
 }
+
+test "the largest rig has its nine pulleys in the best of all their orders" {
+  set_time_limit(2m)
+  efficiencies: List<Efficiency> = [35, 97, 60, 88, 50, 93, 71, 80, 44]
+  plan = Plan { load: 600, is_redirected: true, bag: Bag.of(efficiencies) }
+  largest = Rig(:five, top: :five)
+  best = Plan { ..plan, bag: best_order(largest, plan) }
+  expect forces(largest, best).effort() == least_effort(largest, plan, [], efficiencies)
+}

@@ -64,9 +64,9 @@ pub view BagPanel() {
     </div>
     if @carried.is_full() { <p class="hint">"No rig here can use more than these."</p> }
     if @carried != best_order(planner.plan.rig, planner.plan) {
-      <p class="hint">"A poor pulley usually costs most near the haulers."</p>
+      <p class="hint">"Another order would make the {planner.plan.rig.title()} easier to pull."</p>
       <button class="small" on.click={planner.change(it => it.bag = best_order(it.rig, it))}>
-        "Put the best first"
+        "Use the best order"
       </button>
     }
   </section>
