@@ -2,8 +2,12 @@
 import test_tabs { css }
 import ./helpers { effort }
 import ./reading { open_plan }
+import ./rules/advice { recommend }
 import ./rules/bag { Bag }
+import ./rules/forces { forces }
 import ./rules/plan { Plan }
+import ./rules/rig { Rig }
+import ./rules/tension { Efficiency }
 
 with test_tabs
 
@@ -25,4 +29,43 @@ test "a team is told if another order would let it use a simpler rig" {
     "Recommended: 2:1 on 2:1",
     "But with the pulleys in another order, the simpler 3:1 Z-rig would work.",
   ]
+}
+
+type SmallBag = List<Efficiency> where 2 <= it.size <= 5
+
+// What's recommended in each of the orders that begin with `placed`.
+fn advice_in_every_order(plan: Plan, placed: [Efficiency], rest: [Efficiency]) -> List<Rig> {
+  var rigs = List<Rig>()
+  if rest.is_empty() and recommend(Plan { ..plan, bag: Bag.of(placed) }) is some(rig) {
+    rigs.push(rig)
+  }
+
+  for i, next in rest {
+    rigs += advice_in_every_order(plan, placed + [next], rest[..i] + rest[i + 1..])
+  }
+
+  rigs
+}
+
+test "following the advice gives the simplest rig that works in any order" (
+  rig: Rig,
+  is_redirected: Bool,
+  efficiencies: SmallBag,
+) {
+  // The team has about the pull that this rig takes with sorted pulleys, so that the order matters.
+  var plan = Plan { is_redirected, haulers: 6, bag: Bag.of(efficiencies.sorted().reversed()) }
+  plan.pull_each = forces(rig, plan).effort_each(6).clamp(50, 600)
+  plan.bag = Bag.of(efficiencies)
+  simplest = advice_in_every_order(plan, [], efficiencies).min_by(it => it.complexity())
+
+  tab = open_plan(plan)
+  expect tab.is_visible("Reorder and show it") == (simplest != recommend(plan))
+  for button in ["Reorder and show it", "Show this rig"] {
+    if tab.is_visible(button) { tab.click(button) }
+  }
+
+  if simplest is some(best) {
+    expect tab.texts(css(".advice h2, #rig h2, .verdict"))
+      == ["Recommended: {best.title()}", best.title(), "Works"]
+  }
 }
