@@ -1,11 +1,37 @@
 // Which pulley should go where in a rig.
 must not panic
 
+import ./advice { shortfall }
 import ./bag { Bag, Tag }
+import ./by_hand
 import ./forces { forces }
 import ./needs { pulleys_needed }
 import ./plan { Plan }
-import ./rig { Rig }
+import ./rig { Rig, all_rigs }
+
+// The simplest rig that the team can build and pull, if it may move its pulleys about.
+pub fn simplest_in_any_order(plan: Plan) -> Rig? {
+  claim terminates
+  claim if result is some(rig) { works_in_its_best_order(rig, plan) }
+  claim every other: Rig {
+    if works_in_its_best_order(other, plan) {
+      result is some(rig) and (rig == other or by_hand.is_simpler(rig, other))
+    }
+  }
+
+  prove every other: Rig { all_rigs.has(other) } by { rig.every_rig_is_listed(other) }
+  all_rigs.first_where(rig => works_in_its_best_order(rig, plan))
+}
+
+fn works_in_its_best_order(rig: Rig, plan: Plan) -> Bool {
+  claim result
+    == (by_hand.has_the_gear(rig, plan)
+      and forces(rig, Plan { ..plan, bag: best_order(rig, plan) }).effort()
+        <= plan.haulers * plan.pull_each)
+
+  shortfall(rig, plan).can_be_built()
+    and forces(rig, Plan { ..plan, bag: best_order(rig, plan) }).effort() <= plan.team_pull()
+}
 
 // The order of the bag in which this rig takes the least effort.
 pub fn best_order(rig: Rig, plan: Plan) -> Bag {

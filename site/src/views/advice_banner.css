@@ -20,8 +20,20 @@ p { margin: 0; font-size: 0.875rem; line-height: 1.35; opacity: 0.92 }
 button { flex: none; border-color: #fff; background: #fff; color: #16345c; font-weight: 600 }
 button:disabled { background: none; color: #fff; opacity: 0.85 }
 
+.other-order {
+  display: flex;
+  align-items: center;
+  justify-content: space-between;
+  gap: 0.5rem 0.875rem;
+  margin-top: -0.625rem;
+  padding: 0.5rem 1rem;
+  border-radius: 14px;
+  background: #16345c;
+  color: #fff;
+}
+
 @media (max-width: 30rem) {
-  .advice { flex-wrap: wrap }
+  .advice, .other-order { flex-wrap: wrap }
   button { width: 100% }
 }
 

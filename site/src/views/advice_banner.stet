@@ -4,6 +4,7 @@ import icons { Icon }
 import ../planner
 import ../rules/advice { easiest_to_pull, haulers_needed, recommend, shortfall, tighter_space }
 import ../rules/needs { pulleys_needed, resets, rope_needed }
+import ../rules/order { best_order, simplest_in_any_order }
 import ../rules/plan { Plan }
 import ../rules/rig { Rig }
 
@@ -30,6 +31,23 @@ pub view AdviceBanner(plan: Plan) {
       </button>
     }
   </section>
+  if simplest_in_any_order(plan) is some(rig) and rig != @best {
+    <div class="other-order" role="status">
+      <p>
+        "But with the pulleys in another order, the "
+        if @best is not none { "simpler " }
+        "{rig.title()} would work."
+      </p>
+      <button on.click={reorder_for(rig)}>"Reorder and show it"</button>
+    </div>
+  }
+}
+
+fn reorder_for(rig: Rig) {
+  planner.change(it => {
+    it.bag = best_order(rig, it)
+    it.rig = rig
+  })
 }
 
 fn heading(best: Rig?, plan: Plan) -> Text {
