@@ -1,5 +1,7 @@
 import test_tabs { BrowserTab, css, open_tab }
 import ./helpers { enter }
+import ./model
+import ./rules/plan { Plan }
 
 with test_tabs
 
@@ -15,4 +17,24 @@ test "a sheet that's printed in a reset, or at the top, has every strand's tensi
   expect not legible_labels(tab).has("314 N")
   tab.set_printing(true)
   expect legible_labels(tab) == ["1,677 N", "451 N", "564 N", "663 N", "0 N", "314 N", "349 N"]
+}
+
+test "every rig prints with all of its labels, wherever the playback has stopped" {
+  set_time_limit(3m)
+  tab = open_tab("/")
+  is_redirected = each(false, true)
+  if is_redirected { tab.click("Redirect to pull downhill") }
+  for rig in model.rigs {
+    tab.click("Show the {rig.title}")
+    at_rest = legible_labels(tab)
+    expect at_rest.size == rig.strands_on(Plan { is_redirected }).size
+
+    // The pulleys are about to meet, and then they're being reset.
+    for time in if rig.base == 1 { ["1100", "2199"] } else { ["2199", "2500"] } {
+      tab.type("Progress of the haul", time)
+      tab.set_printing(true)
+      expect legible_labels(tab) == at_rest
+      tab.set_printing(false)
+    }
+  }
 }
