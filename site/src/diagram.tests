@@ -52,7 +52,7 @@ test "the largest rig stands on end to fit a phone" {
   tab.click("Stack 5:1")
   tab.resize(360, 740)
   expect not tab.overflows_horizontally(css("html"))
-  expect tab.count(css("svg.upright")) == 1
+  expect tab.count(css(".on-screen svg.upright")) == 1
 }
 
 test "with zero friction, the pulleys are perfect and the strands of a layer are equal" {

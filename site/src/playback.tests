@@ -34,13 +34,13 @@ test "a paused haul stays where it is" {
 test "the slider and its keys stop the haul, and move the pulleys" {
   tab = open_tab("/")
   tab.click("Stack none")
-  expect tab.attribute(css(".grab"), "transform") == "translate(178 0)"
+  expect tab.attribute(css(".on-screen .grab"), "transform") == "translate(178 0)"
   tab.click("Haul")
   tab.type("Progress of the haul", "4000")
   tab.press_in("Progress of the haul", "right")
   wait(1s)
   expect status(tab) == "Hauling. 12.0 of 20 m, 1 of 2 resets"
-  expect tab.attribute(css(".grab"), "transform") == "translate(321.5 0)"
+  expect tab.attribute(css(".on-screen .grab"), "transform") == "translate(321.5 0)"
 }
 
 test "another rig starts the haul over, and another load doesn't" {

@@ -33,7 +33,9 @@ pub view RigPanel(plan: Plan) {
       </div>
     </header>
     <EffortFigures plan={plan}/>
-    <Diagram plan={plan} unit={@unit} now={player.now}/>
+    <div class="on-screen"><Diagram plan={plan} unit={@unit} now={player.now}/></div>
+    // The playback hides some labels, so a printed rig is always stretched out and ready.
+    <div class="in-print"><Diagram plan={plan} unit={@unit} now={player.timeline.at(0)}/></div>
     <Playback/>
     <p class="hint how-to">{how_to_build(plan)}</p>
   </section>
