@@ -74,3 +74,16 @@ test "the order that's offered makes a stack easier, even if its best pulley isn
   // With 60% in the 2:1 and 90% at the head of the 5:1, it's 1.6 × 2.6875.
   expect tab.texts(css(".pocket b")) == ["390 N · Works"]
 }
+
+test "a click isn't lost to the refusal of the number that was being typed" {
+  tab = open_tab("/")
+  tab.resize(1400, 1000)
+
+  // Asking for the layout also moves this test to a real browser, where a click can miss.
+  expect tab.bounding_box("Pulley C").y < tab.bounding_box("Remove pulley E").y
+  tab.type("Pulley C", "900")
+  tab.click("Remove pulley E")
+  expect tab.texts(css(".dial [role=alert]"))
+    == ["Enter a whole number from 10 to 100. It's still 80."]
+  expect names(tab).last() == "Pulley D spare"
+}
