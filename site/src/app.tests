@@ -1,5 +1,6 @@
 import test_tabs { css, open_tab, role }
 import ./helpers { effort, enter, figures }
+import ./rules/setting { Setting }
 
 with test_tabs
 
@@ -137,4 +138,16 @@ test "the page fits the width of a sheet of paper" {
   tab.resize(740, 1000)
   tab.set_printing(true)
   expect not tab.overflows_horizontally(css("html"))
+}
+
+test "no field's refusal moves any control" {
+  tab = open_tab("/")
+  tab.resize(each(390, 1400), 4000)
+  controls = css("button, select, input")
+  places = tab.bounding_boxes(controls)
+  for label in Setting.all.map(setting => Text(setting.label)) + ["Pulley A", "Pulley E"] {
+    enter(tab, label, "9000")
+    expect tab.count(css(".dial:focus-within [role=alert]")) == 1
+    expect tab.bounding_boxes(controls) == places
+  }
 }
