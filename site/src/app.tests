@@ -1,4 +1,4 @@
-import test_tabs { css, open_tab, role }
+import test_tabs { css, open_tab, role, wait }
 import ./helpers { effort, enter, figures }
 import ./rules/setting { Setting }
 
@@ -70,6 +70,15 @@ test "a number that's out of range, or isn't one, is refused with a reason" {
   tab.type("Load slider", "90")
   expect tab.count(css(".dial [role=alert]")) == 0
   expect tab.value("Load") == "90" and effort(tab) == "175 N"
+}
+
+test "a refusal goes away by itself" {
+  tab = open_tab("/")
+  enter(tab, "Load", "9")
+  wait(9s)
+  expect tab.count(css(".dial [role=alert]")) == 1
+  wait(2s)
+  expect tab.count(css(".dial [role=alert]")) == 0
 }
 
 test "the plan is still there after a reload" {

@@ -1,3 +1,5 @@
+const refusal_time = 10s
+
 // A whole number that can be typed or slid. A typed one counts once it's finished, so the page
 // never plans for the 1 and the 18 on the way to 180.
 pub view Dial(
@@ -13,12 +15,21 @@ pub view Dial(
   // A refusal is only shown while the number that it mentions still stands.
   var refused_at: Int? = none
 
+  // It covers what's below the field, so it doesn't stay for long.
+  action refuse() {
+    restart if running
+
+    @refused_at = number
+    await sleep(refusal_time)
+    @refused_at = none
+  }
+
   fn enter(text: Str) {
     if text.trim().to_int() is some(entered) and low <= entered <= high {
       @refused_at = none
       on.change(entered)
     } else {
-      @refused_at = number
+      refuse()
     }
   }
 
@@ -42,10 +53,9 @@ pub view Dial(
       value="{number}"
       on.input={enter(value)}
     />
+    if not hint.is_empty() { <small>{hint}</small> }
     if @refused_at == number {
       <small role="alert">"Enter a whole number from {low} to {high}. It's still {number}."</small>
-    } else if not hint.is_empty() {
-      <small>{hint}</small>
     }
   </div>
 }
