@@ -127,6 +127,15 @@ test "the page says what the anchor holds, and what a snag would put on the line
   expect tab.texts(css(".figure .amount"))[6..] == ["2,104 N", "2,358 N"]
 }
 
+test "a snag never leaves less on the line than the stretcher's own weight" {
+  tab = open_tab("/")
+  enter(tab, "Slope", "90")
+  enter(tab, "Haulers", "1")
+
+  // 200 N × 4.807 is only 962 N, but 180 kg hang on the line.
+  expect tab.texts(css(".figure .amount"))[6..] == ["1,766 N", "1,766 N"]
+}
+
 test "a phone keeps the effort in sight while the haul is changed" {
   tab = open_tab("/")
   tab.resize(390, 800)
