@@ -154,7 +154,8 @@ fn expect_figures(tab: BrowserTab, row: Row, plan: Plan, load: Int) {
     "{(load + (if plan.is_redirected { row.effort } else { 0 })).with_commas()} N",
   ]
   team_pull = plan.haulers * plan.pull_each
-  expect is_rounded_up(number_in(amounts[7], " N"), F64(team_pull) * rig.gain_on(plan))
+  in_a_snag = max(F64(load), F64(team_pull) * rig.gain_on(plan))
+  expect is_rounded_up(number_in(amounts[7], " N"), in_a_snag)
 
   var short = List<Text>()
   if row.effort > team_pull { short += ["Effort", "Each hauler"] }

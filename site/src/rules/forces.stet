@@ -51,13 +51,13 @@ pub fn Forces.on_anchor(self, is_redirected: Bool) -> Int {
   @load + (if is_redirected { @effort() } else { 0 })
 }
 
-// What this pull would put on a stretcher that's caught on a rock.
+// The tension in the line if the team gives this pull while the stretcher is caught on a rock.
 pub fn Forces.on_snag(self, pull: TeamPull) -> Int {
   // It's no less than the line holds anyway, or than the team can put on it, and it's one of those.
   claim result >= @load and result * whole_pull >= pull * @gain
   claim result == @load or (result - 1) * whole_pull < pull * @gain
 
-  (pull * @gain).ceil_div(whole_pull)
+  max(@load, (pull * @gain).ceil_div(whole_pull))
 }
 
 // A gain such as "2.71:1". Only one that's exactly whole is shown as whole.
