@@ -113,9 +113,7 @@ fn banner(table: [Row], plan: Plan) -> List<Text> {
   pulleys = counted(rig.pulleys_on(plan), "pulley")
   needs =
     "It takes {pulleys}, {rig.rope_on(plan)} m of rope and {counted(rig.resets_on(plan), "reset")}."
-  if plan.is_frictionless {
-    return ["On paper only: {rig.title}", "{warning} {needs}"]
-  }
+  if plan.is_frictionless { return ["On paper only: {rig.title}", "{warning} {needs}"] }
 
   team = counted(plan.haulers, "hauler")
   ["Recommended: {rig.title}", "The simplest rig that {team} can pull with this gear. {needs}"]

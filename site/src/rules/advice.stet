@@ -17,6 +17,7 @@ pub data Shortfall { pulleys: Int, meters_of_rope: Int, newtons: Int }
 pub fn shortfall(rig: Rig, plan: Plan) -> Shortfall {
   claim result.pulleys == max(0, by_hand.pulleys(rig, plan) - plan.bag.pulleys.size)
   claim result.meters_of_rope == max(0, by_hand.rope(rig, plan, plan.working_space) - plan.rope)
+  claim result.newtons == max(0, forces(rig, plan).effort() - plan.haulers * plan.pull_each)
   claim result.can_be_built() == by_hand.has_the_gear(rig, plan)
   claim result.is_nothing() == is_workable(rig, plan)
 

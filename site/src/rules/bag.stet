@@ -57,6 +57,13 @@ pub fn Bag.is_full(self) -> Bool { @pulleys.size == most_places }
 // Adds a pulley at the end, with the first letter that's free. A full bag stays as it is.
 pub fn Bag.adding(take self, efficiency: Efficiency) -> Bag {
   claim never panics
+  claim if @is_full() or every tag: Tag { @pulleys.any(pulley => pulley.tag == tag) } {
+    result == self
+  } else {
+    result.pulleys.size == @pulleys.size + 1
+      and result.pulleys[..@pulleys.size] == @pulleys
+      and result.pulleys[@pulleys.size].efficiency == efficiency
+  }
 
   if @is_full() { return self }
   for tag in 0..most_places {
@@ -69,6 +76,11 @@ pub fn Bag.adding(take self, efficiency: Efficiency) -> Bag {
 }
 
 pub fn Bag.without(self, tag: Tag) -> Bag {
+  // The advice counts what's in the bag, so that pulley has to go, and no other.
+  claim every pulley: Pulley {
+    result.pulleys.has(pulley) == (@pulleys.has(pulley) and pulley.tag != tag)
+  }
+
   Bag { pulleys: @pulleys.filter(pulley => pulley.tag != tag) }
 }
 

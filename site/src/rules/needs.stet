@@ -27,6 +27,10 @@ pub fn rope_needed(rig: Rig, plan: Plan) -> Int {
 
 // The largest working space in which the rig would fit the team's rope, if there's any.
 pub fn space_that_fits(rig: Rig, plan: Plan) -> Int? {
+  claim if result is some(largest) {
+    largest >= 1 and by_hand.rope(rig, plan, largest) <= plan.rope
+  }
+
   claim every other: WorkingSpace {
     (by_hand.rope(rig, plan, other) <= plan.rope) == (result is some(largest) and other <= largest)
   }

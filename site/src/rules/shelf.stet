@@ -16,7 +16,9 @@ pub fn Shelf.keep(edit self, plan: Plan) {
 }
 
 pub fn Shelf.take_off(edit self, plan: Plan) {
-  claim every other: Plan { @plans.has(other) == ((old @plans).has(other) and other != plan) }
+  claim every other: Plan {
+    @plans.has(other) == ((old @plans).has(other) and other != plan)
+  }
 
   @plans.retain(other => other != plan)
 }
