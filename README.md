@@ -5,16 +5,31 @@ imperfect pulleys, and shows how much of a rig's promised advantage survives fri
 page with no server, written in Stet. Stet's pages are experimental, and this one has only been tried
 in Chromium.
 
+## Questions for the owner
+
+1. **Should the recommendation reorder the pulleys by itself?** It uses the order that's entered, and
+   a line below it offers another order if that allows a simpler rig. So when no order works, the
+   haulers that it asks for may be more than the best order needs.
+2. **Must a rig fill the working space?** It does now, so more room takes more rope: with 50 m of room
+   and 100 m of rope, the example has no rig, and the banner says to use 15 m. The page could shorten
+   each rig to suit the rope instead, and count the extra resets.
+3. **Does "the effort shown" mean the chosen rig's?** It does now. A worse pulley can move the
+   recommendation to a stronger rig, whose row in the table has a lower effort than the last one's.
+4. **Should a field take decimals, or Devanagari digits?** It refuses "2.5" and "१२०" now.
+5. **Can a rigger check the figures?** The count of rope and the ground's drag have never been
+   compared with a real haul.
+
 ## Using it
 
 1. Enter the haul, the team, and the efficiency of each pulley in the bag.
 2. Pick an arrangement, and stack another on it if you like. The drawing labels every strand with its
    tension. **Haul** plays the pulleys closing and being reset.
 3. The banner names the simplest rig that the team can build and pull, or says what to change. The
-   table compares all 21 rigs.
+   table compares all 21 rigs. If another order of the pulleys would help, the page offers it.
 
 **Zero friction** shows the textbook figures. The browser keeps the plan, and it can be printed or
-sent as a link.
+sent as a link. A plan that's replaced by a link, **Start over** or **Undo** stays under **Earlier
+plans** until someone forgets it there.
 
     stet run --watch    # serves the page, and shows each change that you save
     stet test           # checks the code and runs the tests, some of them in Chromium
@@ -32,22 +47,30 @@ the advice are also proved to give an answer, with no overflow, crash or endless
   as a decimal. That holds with the switch on, and for a bag whose pulleys are all 100%, if it has any.
 - **A rig that needs more rope or pulleys than the team carries is never recommended,** and nor is one
   that's too heavy for it. That counts every crossing, the redirect and the 3 m for knots. If any rig
-  works, the one that's recommended is simpler than every other that does, tie-breaks included.
+  works with the pulleys in the bag's order, the one that's recommended is simpler than every other
+  that does, tie-breaks included.
+- **An order that's offered for the chosen rig has the same pulleys, and lowers its effort.** A rig
+  that's offered with another order is one that the team can then build and pull. That no order is
+  better still is only tested.
 - **Making any pulley less efficient never lowers a rig's effort,** for the team or for each hauler.
   Nor does it lower the number of haulers that's asked for when no rig works. The tension in a strand
   further from the haulers can fall, and so can the load in a snag.
 - **Each strand has what its pulley passes on** of the strand before it, with the bag's pulleys in
   their order. Friction never adds to an advantage, and the effort is the least whole number of
   newtons that moves the load at that advantage.
+- **The load in a snag** is what the team's full pull delivers, and never less than the line holds
+  anyway.
 - **The resets are just enough** to take in all the rope that has to be pulled. The playback never
   counts more, and has counted them all at the top.
 - **When no rig works,** the rig that's named is the easiest that the team has the gear for, and the
-  working space that's offered is the largest smaller one in which a rig works.
+  working space that's offered is the largest smaller one in which a rig works. Both go by the bag's
+  order.
 
 ### Where the proofs stop
 
 - They end at the numbers. No proof says what a view draws, or which plan it's given.
 - They take the load on the line as given. Working it out from the slope and the ground is only tested.
+  Its sines have six places, so it can be up to 0.003 N under the exact figure.
 - Advantages, pulleys, rope and simplicity are proved against rules/by_hand.stet, which counts them
   by hand, apart from the code. That it describes real rigs is for a rigger to judge. No figure has
   been compared with a measurement.
@@ -60,28 +83,35 @@ that's just enough or just short, and after each of a generated run of changes. 
 three rules on what's shown. That includes that a worse pulley never changes the chosen rig and that
 the recommendation gives no effort, so a change of advice can't lower one.
 
-Each pulley's loss, the loads on the anchor and in a snag, kilograms, the drawings, the playback's
-motion, saving and links are tested too, by answers worked out by hand or on generated plans.
+The best order is compared with every order of bags of up to six pulleys, and of one bag of nine.
+Generated runs of edits, links, Start over, Undo and reloads, in two tabs, check that no plan is lost.
+
+Each pulley's loss, the load on the anchor, kilograms, the drawings, the playback's motion, printing,
+saving and links are tested too, by answers worked out by hand or on generated plans.
 
 ### Checked as the page runs
 
-A typed number, a saved plan or a link that's out of range is refused. The indexes and sums in the
-views, the player and drawing/layout.stet aren't all proved safe. Those that aren't are checked as
-they run.
+A typed number or a link that's out of range is refused, and a saved plan that can't be read gives way
+to the example, with no notice. The indexes and sums in the views, the player and drawing/layout.stet
+aren't all proved safe. Those that aren't are checked as they run.
 
 ## What was decided
 
 The brief left these open.
 
 - **Pulleys are rigged in the bag's order,** from the haulers toward the stretcher. The recommendation
-  uses that order, and doesn't search for a better one. The page offers to put the best first.
+  and the table use that order. The best order depends on the rig, and on a stack it may not have the
+  best pulley first.
 - **Simplest** means fewest pulleys, then not stacked, then the smaller rig underneath.
 - **Working space** is how far the traveling pulleys can run. A rig is stretched over all of it, and
   a reset stretches the whole rig out again.
 - **Rope** is one length. A rig needs the haul, a working space for each crossing, and 3 m for knots.
 - **A rig can be studied without the gear for it.** A missing pulley counts as the poorest in the bag,
   or as a 50% carabiner if the bag is empty.
-- **Zero friction** takes away the ground's drag too, and marks its advice as "on paper only".
+- **Zero friction** takes away the ground's drag too, and marks its advice and each rig that works as
+  "on paper".
+- **The playback hides a strand's label** while the strand is too short for it, and all of them in a
+  reset. A printed sheet always has the rig stretched out, with every label.
 - **Entries are whole numbers.** Forces in newtons are rounded up, and advantages down.
 - **Left out** are complex rigs, stacks of three, rope stretch and weight, edges, angles between
   strands, the progress capture, shock loads and the belay. The figures for drag are rough. So this
@@ -96,7 +126,7 @@ All of it is in site/src.
 | rules/ | The rigs, tensions, needs and advice, with their claims. Start with tension.stet |
 | rules/by_hand.stet | What each rig gives and takes, for the claims alone. Don't merge it with the code |
 | drawing/ | The geometry of a rig and the timeline of a haul, as plain functions |
-| planner.stet, player.stet | The page's state: the plan, and how far it's been played |
+| planner.stet, player.stet | The page's state: the plan, the earlier ones, and how far it's been played |
 | app.stet, views/ | The page, with each view's styles beside it |
 | model.tests, reading.tests | The plain model, and its comparison with the page. A new rig needs a row in the model |
 
