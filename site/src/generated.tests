@@ -74,9 +74,10 @@ test "without friction, the page shows whole advantages everywhere" (plan: Plan,
 
 type Margin = just_enough | a_meter_short | a_pulley_short
 
-// Generated plans seldom have just enough of anything, so this fits the gear to the chosen rig. The
-// team is then given about the pull that this rig takes, so that the advice turns on the gear.
-fn fitted(plan: Plan, efficiency: Efficiency, margin: Margin) -> Plan {
+// Generated plans seldom have just enough of anything, so this fits the gear to the chosen rig, at
+// its shortest or at its longest. The team is then given about the pull that this rig takes, so
+// that the advice turns on the gear.
+fn fitted(plan: Plan, efficiency: Efficiency, margin: Margin, is_shortest: Bool) -> Plan {
   rig = model.chosen(plan)
   pulleys = max(0, rig.pulleys_on(plan) - (if margin == :a_pulley_short { 1 } else { 0 }))
 
@@ -87,7 +88,8 @@ fn fitted(plan: Plan, efficiency: Efficiency, margin: Margin) -> Plan {
     working_space: min(39, plan.working_space),
   }
 
-  fit.rope = rig.rope_on(fit) - (if margin == :a_meter_short { 1 } else { 0 })
+  meters = if is_shortest { 1 } else { fit.working_space }
+  fit.rope = rig.rope_over(meters, fit) - (if margin == :a_meter_short { 1 } else { 0 })
   fit.bag = Bag.of(List.filled(pulleys, efficiency))
 
   effort = (model.line_load(fit).ceil() / rig.gain_on(fit)).ceil().to_int_clamped(50, 12 * 600)
@@ -100,8 +102,9 @@ test "the page recommends no rig that the team lacks a meter or a pulley for" (
   generated: Plan,
   efficiency: Efficiency,
   margin: Margin,
+  is_shortest: Bool,
 ) {
-  plan = fitted(generated, efficiency, margin)
+  plan = fitted(generated, efficiency, margin, is_shortest)
   tab = open_plan(plan)
   expect_page_to_show(tab, plan)
 

@@ -51,9 +51,19 @@ fn redirects(plan: Plan) -> Int {
 
 pub fn ModelRig.pulleys_on(self, plan: Plan) -> Int { @pulleys + redirects(plan) }
 
-pub fn ModelRig.rope_on(self, plan: Plan) -> Int {
-  plan.haul_length + (@crossings + redirects(plan)) * plan.working_space + 3
+pub fn ModelRig.rope_over(self, meters: Int, plan: Plan) -> Int {
+  plan.haul_length + (@crossings + redirects(plan)) * meters + 3
 }
+
+// The team starts with the whole working space, and gives up a meter at a time.
+pub fn ModelRig.length_on(self, plan: Plan) -> Int {
+  var meters: Int = plan.working_space
+  while meters > 1 and @rope_over(meters, plan) > plan.rope { meters -= 1 }
+
+  meters
+}
+
+pub fn ModelRig.rope_on(self, plan: Plan) -> Int { @rope_over(@length_on(plan), plan) }
 
 pub fn ModelRig.can_be_built(self, plan: Plan) -> Bool {
   @pulleys_on(plan) <= plan.bag.pulleys.size and @rope_on(plan) <= plan.rope
@@ -62,7 +72,7 @@ pub fn ModelRig.can_be_built(self, plan: Plan) -> Bool {
 pub fn ModelRig.resets_on(self, plan: Plan) -> Int {
   if @base == 1 { return 0 }
   travel = plan.haul_length * (if @top > 1 { @base } else { 1 })
-  (travel - 1) / plan.working_space
+  (travel - 1) / @length_on(plan)
 }
 
 // The percentage that the pulley at this place passes on, counting from the haulers.

@@ -57,6 +57,12 @@ fn verdict(row: Row, plan: Plan) -> Text {
   if plan.is_frictionless { "Works on paper" } else { "Works" }
 }
 
+// What's said of a rig that fits the rope, but not over the whole working space.
+fn shortening(rig: ModelRig, plan: Plan) -> Text? {
+  if rig.rope_on(plan) > plan.rope or rig.length_on(plan) == plan.working_space { return none }
+  "rigged over {rig.length_on(plan)} m"
+}
+
 pub fn simplest_that_works(table: [Row], plan: Plan) -> ModelRig? {
   table.first_where(row => verdict(row, plan).starts_with("Works"))?.rig
 }
@@ -85,7 +91,7 @@ fn expect_table(table: [Row], plan: Plan, load: Int) {
     expect is_rounded_up(row.effort, F64(load) / rig.gain_on(plan))
     expect row.cells[4..] == [
       "{rig.pulleys_on(plan)}",
-      "{rig.rope_on(plan)} m",
+      "{rig.rope_on(plan)} m{shortening(rig, plan).map(words => " {words}") else ""}",
       "{rig.resets_on(plan)}",
       if best == rig { badge } else { verdict(row, plan) },
     ]
@@ -111,8 +117,9 @@ fn banner(table: [Row], plan: Plan) -> List<Text> {
   }
 
   pulleys = counted(rig.pulleys_on(plan), "pulley")
+  start = shortening(rig, plan).map(words => "It's {words}, and") else "It"
   needs =
-    "It takes {pulleys}, {rig.rope_on(plan)} m of rope and {counted(rig.resets_on(plan), "reset")}."
+    "{start} takes {pulleys}, {rig.rope_on(plan)} m of rope and {counted(rig.resets_on(plan), "reset")}."
   if plan.is_frictionless { return ["On paper only: {rig.title}", "{warning} {needs}"] }
 
   team = counted(plan.haulers, "hauler")
@@ -121,21 +128,13 @@ fn banner(table: [Row], plan: Plan) -> List<Text> {
 
 fn remedy(table: [Row], plan: Plan) -> Text {
   easiest = table.filter(row => row.rig.can_be_built(plan)).min_by(row => row.effort)
-  problem = if easiest is some(row) {
+  if easiest is some(row) {
     "The easiest that you have the gear for, the {row.rig.title}, needs {row.effort.ceil_div(plan.pull_each)} haulers."
   } else if plan.is_redirected and plan.bag.pulleys.is_empty() {
     "The redirect needs a pulley, and the bag is empty."
   } else {
     "Even a direct pull needs {model.rigs[0].rope_on(plan)} m of rope."
   }
-
-  for working_space in reverse 1..plan.working_space {
-    if simplest_that_works(table, Plan { ..plan, working_space }) is not none {
-      return "{problem} In a working space of {working_space} m, your rope would be enough for a rig that works."
-    }
-  }
-
-  problem
 }
 
 // The figures and the pocket summary have to say just what the chosen rig's row does.
@@ -147,7 +146,7 @@ fn expect_figures(tab: BrowserTab, row: Row, plan: Plan, load: Int) {
     effort,
     "{row.effort.ceil_div(plan.haulers).with_commas()} N",
     row.cells[6],
-    row.cells[5],
+    "{rig.rope_on(plan)} m",
     row.cells[4],
     "{(load + (if plan.is_redirected { row.effort } else { 0 })).with_commas()} N",
   ]
@@ -155,12 +154,17 @@ fn expect_figures(tab: BrowserTab, row: Row, plan: Plan, load: Int) {
   in_a_snag = max(F64(load), F64(team_pull) * rig.gain_on(plan))
   expect is_rounded_up(number_in(amounts[7], " N"), in_a_snag)
 
+  only = if rig.rope_on(plan) > plan.rope { "Only " } else { "" }
+  so = shortening(rig, plan).map(words => ", so it's {words}") else ""
+  expect tab.texts(css(".figure .hint"))[4] == "{only}{plan.rope} m carried{so}"
+
   var short = List<Text>()
   if row.effort > team_pull { short += ["Effort", "Each hauler"] }
   if rig.rope_on(plan) > plan.rope { short.push("Rope needed") }
   if rig.pulleys_on(plan) > plan.bag.pulleys.size { short.push("Pulleys needed") }
   expect tab.texts(css(".figure.short dt")) == short
 
+  expect tab.texts(css(".playback span"))[0].ends_with(" of {counted(rig.resets_on(plan), "reset")}")
   expect tab.texts(css("#rig h2, .verdict")) == [rig.title, verdict(row, plan)]
   expect tab.texts(css(".pocket > *"))
     == ["{rig.title} gives {gain}", "{effort} · {verdict(row, plan)}"]

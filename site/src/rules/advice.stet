@@ -7,7 +7,7 @@ must not panic
 import ./bag { is_no_better }
 import ./by_hand
 import ./forces { forces, worse_pulleys_never_lower_the_effort }
-import ./needs { pulleys_needed, rope_needed }
+import ./needs { pulleys_needed, resets, rope_needed }
 import ./plan { Plan, WorkingSpace }
 import ./rig { Rig, all_rigs }
 
@@ -128,4 +128,13 @@ pub proof fn worse_pulleys_never_need_fewer_haulers(worse: Plan, better: Plan) {
   if easiest_to_pull(worse) is some(rig) {
     worse_pulleys_never_lower_the_effort(rig, worse, better)
   }
+}
+
+// More working space or more rope never stops a rig from working, and never adds a reset.
+pub proof fn more_room_or_rope_never_hurts(rig: Rig, less: Plan, more: Plan) {
+  require more == Plan { ..less, working_space: more.working_space, rope: more.rope }
+  require less.working_space <= more.working_space and less.rope <= more.rope
+  claim if shortfall(rig, less).is_nothing() { shortfall(rig, more).is_nothing() }
+  claim if recommend(less) is not none { recommend(more) is not none }
+  claim resets(rig, more) <= resets(rig, less)
 }
