@@ -10,13 +10,10 @@ in Chromium.
 1. **Should the recommendation reorder the pulleys by itself?** It uses the order that's entered, and
    a line below it offers another order if that allows a simpler rig. So when no order works, the
    haulers that it asks for may be more than the best order needs.
-2. **Must a rig fill the working space?** It does now, so more room takes more rope: with 50 m of room
-   and 100 m of rope, the example has no rig, and the banner says to use 15 m. The page could shorten
-   each rig to suit the rope instead, and count the extra resets.
-3. **Does "the effort shown" mean the chosen rig's?** It does now. A worse pulley can move the
+2. **Does "the effort shown" mean the chosen rig's?** It does now. A worse pulley can move the
    recommendation to a stronger rig, whose row in the table has a lower effort than the last one's.
-4. **Should a field take decimals, or Devanagari digits?** It refuses "2.5" and "१२०" now.
-5. **Can a rigger check the figures?** The count of rope and the ground's drag have never been
+3. **Should a field take decimals, or Devanagari digits?** It refuses "2.5" and "१२०" now.
+4. **Can a rigger check the figures?** The count of rope and the ground's drag have never been
    compared with a real haul.
 
 ## Using it
@@ -49,6 +46,9 @@ the advice are also proved to give an answer, with no overflow, crash or endless
   that's too heavy for it. That counts every crossing, the redirect and the 3 m for knots. If any rig
   works with the pulleys in the bag's order, the one that's recommended is simpler than every other
   that does, tie-breaks included.
+- **More working space or more rope never stops a rig from working, and never adds to its resets.**
+  A rig's length is the most whole meters of the working space that the rope is enough for. If not
+  even 1 m fits, the shortage is the least rope to add.
 - **An order that's offered for the chosen rig has the same pulleys, and lowers its effort.** A rig
   that's offered with another order is one that the team can then build and pull. That no order is
   better still is only tested.
@@ -62,9 +62,8 @@ the advice are also proved to give an answer, with no overflow, crash or endless
   anyway.
 - **The resets are just enough** to take in all the rope that has to be pulled. The playback never
   counts more, and has counted them all at the top.
-- **When no rig works,** the rig that's named is the easiest that the team has the gear for, and the
-  working space that's offered is the largest smaller one in which a rig works. Both go by the bag's
-  order.
+- **When no rig works,** the rig that the banner names is the easiest that the team has the gear for,
+  in the bag's order.
 
 ### Where the proofs stop
 
@@ -103,9 +102,13 @@ The brief left these open.
   and the table use that order. The best order depends on the rig, and on a stack it may not have the
   best pulley first.
 - **Simplest** means fewest pulleys, then not stacked, then the smaller rig underneath.
-- **Working space** is how far the traveling pulleys can run. A rig is stretched over all of it, and
-  a reset stretches the whole rig out again.
-- **Rope** is one length. A rig needs the haul, a working space for each crossing, and 3 m for knots.
+- **Working space** is how far the traveling pulleys can run. A rig is stretched over as many whole
+  meters of it as the rope allows, and its rope, resets and playback go by that length. A reset
+  stretches the whole rig out again. The page never changes the working space that was entered.
+- **A rig that fits the rope, but not over all of that space,** is marked as in "rigged over 15 m": in
+  the figures, the table and the banner. One that doesn't fit over 1 m is short of rope, and has the
+  figures for 1 m.
+- **Rope** is one length. A rig needs the haul, its own length for each crossing, and 3 m for knots.
 - **A rig can be studied without the gear for it.** A missing pulley counts as the poorest in the bag,
   or as a 50% carabiner if the bag is empty.
 - **Zero friction** takes away the ground's drag too, and marks its advice and each rig that works as

@@ -37,21 +37,22 @@ test "advice that ignores friction says so" {
   ]
 }
 
-test "a team that's a meter of rope short is told how to manage" {
+test "a team that's a meter of rope short of filling the space rigs a meter shorter" {
   tab = open_tab("/")
-  expect tab.texts(css(".verdict")) == ["Works"]
+  enter(tab, "Rope carried", "63")
+  expect advice_shown(tab)[1].ends_with("It takes 2 pulleys, 63 m of rope and 4 resets.")
   enter(tab, "Rope carried", "62")
   expect advice_shown(tab) == [
-    "No rig will do",
-    "The easiest that you have the gear for, the 3:1 Z-rig, needs 4 haulers. In a working space of 7 m, your rope would be enough for a rig that works.",
+    "Recommended: 2:1 on 2:1",
+    "The simplest rig that 3 haulers can pull with this gear. It's rigged over 7 m, and takes 2 pulleys, 58 m of rope and 5 resets.",
   ]
-  expect tab.texts(css(".verdict")) == ["1 m of rope short"] and not tab.is_visible("Show this rig")
+  expect tab.texts(css(".verdict")) == ["Works"] and tab.is_visible("Show this rig")
 }
 
 test "a team that can't build anything is told why" {
   tab = open_tab("/")
   enter(tab, "Rope carried", "20")
-  expect advice_shown(tab)[1] == "Even a direct pull needs 31 m of rope."
+  expect advice_shown(tab)[1] == "Even a direct pull needs 24 m of rope."
   enter(tab, "Rope carried", "200")
   for letter in ["A", "B", "C", "D", "E"] { tab.click("Remove pulley {letter}") }
   expect advice_shown(tab)[1]
@@ -64,13 +65,13 @@ test "a team that can't build anything is told why" {
 test "a count of haulers that ignores friction says so" {
   tab = open_tab("/")
   enter(tab, "Haulers", "1")
-  enter(tab, "Rope carried", "50")
+  enter(tab, "Rope carried", "27")
   expect advice_shown(tab)[1]
     == "The easiest that you have the gear for, the 3:1 Z-rig, needs 4 haulers."
   tab.click("Zero friction")
   expect advice_shown(tab) == [
     "No rig will do, even on paper",
-    "Friction is off, so don't plan a real haul by this. The easiest that you have the gear for, the 3:1 Z-rig, needs 2 haulers. In a working space of 5 m, your rope would be enough for a rig that works.",
+    "Friction is off, so don't plan a real haul by this. The easiest that you have the gear for, the 3:1 Z-rig, needs 2 haulers.",
   ]
 }
 

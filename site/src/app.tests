@@ -31,12 +31,11 @@ test "every entry reaches the figures" {
   tab.click("Redirect to pull downhill")
 
   // The line holds 576 N, and the gain is 0.9 × 2.53 = 2.277.
-  expect figures(tab) == ["2.27:1", "253 N", "127 N", "5", "58 m", "3"]
-  expect tab.texts(css(".figure.short .hint")) == [
-    "Over the team's 200 N",
-    "Like lifting 13 kg",
-    "Only 57 m carried. It fits in 5 m of working space.",
-  ]
+  expect figures(tab) == ["2.27:1", "253 N", "127 N", "6", "54 m", "3"]
+  expect tab.texts(css(".figure.short .hint")) == ["Over the team's 200 N", "Like lifting 13 kg"]
+  expect tab.is_visible("57 m carried, so it's rigged over 5 m")
+  enter(tab, "Rope carried", "58")
+  expect figures(tab)[3..5] == ["5", "58 m"]
 }
 
 test "zero friction shows the whole-number advantage, and can be switched back" {

@@ -12,7 +12,7 @@ import ./rules/tension { Efficiency }
 with test_tabs
 
 test "a team whose carabiner comes first is told that its pulleys would do" {
-  tab = open_plan(Plan { haulers: 4, rope: 50, bag: Bag.of([50, 90, 90]) })
+  tab = open_plan(Plan { haulers: 4, rope: 27, bag: Bag.of([50, 90, 90]) })
   expect tab.texts(css(".advice h2, .other-order p"))
     == ["No rig will do", "But with the pulleys in another order, the 3:1 Z-rig would work."]
   tab.click("Reorder and show it")

@@ -2,7 +2,7 @@
 // milliseconds of playback, and say nothing about how long a real haul takes.
 must not panic
 
-import ../rules/needs { pulley_travel, resets }
+import ../rules/needs { pulley_travel, resets, rigged_length }
 import ../rules/plan { Plan }
 
 const stroke_time = 2200
@@ -18,11 +18,12 @@ pub data Timeline { haul_length: Int, travel: Meters, stroke: Meters, resets: Si
 
 pub fn Timeline.new(plan: Plan) -> Timeline {
   claim result.resets == resets(plan.rig, plan)
+  claim if plan.rig.base != :direct { result.stroke == rigged_length(plan.rig, plan) }
 
   travel = pulley_travel(plan.rig, plan)
 
   // A direct pull has no pulleys to meet, so it's one long stroke.
-  stroke = if plan.rig.base == :direct { travel } else { plan.working_space }
+  stroke = if plan.rig.base == :direct { travel } else { rigged_length(plan.rig, plan) }
   Timeline { haul_length: plan.haul_length, travel, stroke, resets: resets(plan.rig, plan) }
 }
 

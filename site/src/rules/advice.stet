@@ -7,8 +7,8 @@ must not panic
 import ./bag { is_no_better }
 import ./by_hand
 import ./forces { forces, worse_pulleys_never_lower_the_effort }
-import ./needs { pulleys_needed, resets, rope_needed }
-import ./plan { Plan, WorkingSpace }
+import ./needs { pulleys_needed, resets, rigged_length, rope_needed }
+import ./plan { Plan }
 import ./rig { Rig, all_rigs }
 
 // How far the team falls short of what a rig needs. Each is zero if the team has enough.
@@ -16,7 +16,7 @@ pub data Shortfall { pulleys: Int, meters_of_rope: Int, newtons: Int }
 
 pub fn shortfall(rig: Rig, plan: Plan) -> Shortfall {
   claim result.pulleys == max(0, by_hand.pulleys(rig, plan) - plan.bag.pulleys.size)
-  claim result.meters_of_rope == max(0, by_hand.rope(rig, plan, plan.working_space) - plan.rope)
+  claim result.meters_of_rope == max(0, by_hand.rope(rig, plan, 1) - plan.rope)
   claim result.newtons == max(0, forces(rig, plan).effort() - plan.haulers * plan.pull_each)
   claim result.can_be_built() == by_hand.has_the_gear(rig, plan)
   claim result.is_nothing() == is_workable(rig, plan)
@@ -65,7 +65,7 @@ pub fn recommend(plan: Plan) -> Rig? {
     spec bends = rig.base.strands + rig.top.strands - 2 + redirects
     spec tied_off = [rig.base, rig.top].count(layer => layer is :two | :four)
     bends <= plan.bag.pulleys.size
-      and plan.haul_length + (1 + bends + tied_off) * plan.working_space + 3 <= plan.rope
+      and plan.haul_length + (1 + bends + tied_off) * rigged_length(rig, plan) + 3 <= plan.rope
   }
 
   prove every other: Rig { all_rigs.has(other) } by { rig.every_rig_is_listed(other) }
@@ -93,27 +93,6 @@ pub fn haulers_needed(rig: Rig, plan: Plan) -> Int {
   claim (result - 1) * plan.pull_each < forces(rig, plan).effort() <= result * plan.pull_each
 
   forces(rig, plan).effort().ceil_div(plan.pull_each)
-}
-
-// A rig that's stretched over less ground takes less rope. This is the largest working space below
-// the plan's in which some rig can be recommended.
-pub fn tighter_space(plan: Plan) -> WorkingSpace? {
-  claim terminates
-  claim if result is some(working_space) {
-    working_space < plan.working_space and recommend(Plan { ..plan, working_space }) is not none
-  }
-
-  claim every working_space: WorkingSpace {
-    if (result else 0) < working_space < plan.working_space {
-      recommend(Plan { ..plan, working_space }) is none
-    }
-  }
-
-  for working_space in reverse 1..plan.working_space {
-    if recommend(Plan { ..plan, working_space }) is not none { return working_space }
-  }
-
-  none
 }
 
 // When no rig works, the banner says how many haulers the easiest would need. That's an effort too,

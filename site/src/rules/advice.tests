@@ -11,9 +11,9 @@ test "a team that has just enough pull gets the simpler rig" {
 }
 
 test "a rig is recommended down to the last meter of rope and the last pulley" {
-  plan = Plan { ..lift, pull_each: 300, rope: 63, bag: Bag.of([90, 90]) }
+  plan = Plan { ..lift, pull_each: 300, rope: 28, bag: Bag.of([90, 90]) }
   expect recommend(plan) == Rig(:two, top: :two)
-  expect recommend(Plan { ..plan, rope: 62 }) is none
+  expect recommend(Plan { ..plan, rope: 27 }) is none
   expect recommend(Plan { ..plan, bag: Bag.of([90]) }) is none
   expect recommend(Plan { ..plan, is_redirected: true, rope: 200 }) is none
 }
@@ -23,14 +23,14 @@ test "switching friction off doesn't fill an empty bag" {
 }
 
 test "a team that's too small is told what its gear could do" {
-  plan = Plan { ..lift, pull_each: 100, rope: 50 }
+  plan = Plan { ..lift, pull_each: 100, rope: 27 }
   expect recommend(plan) is none and easiest_to_pull(plan) == Rig(:three)
   expect haulers_needed(Rig(:three), plan) == 4
-  expect easiest_to_pull(Plan { ..plan, rope: 30 }) is none
+  expect easiest_to_pull(Plan { ..plan, rope: 23 }) is none
 }
 
 test "a shortfall says how much of each thing is missing" {
-  plan = Plan { ..lift, pull_each: 200, rope: 50 }
+  plan = Plan { ..lift, pull_each: 200, rope: 15 }
 
   // The gain is 4.0951, so the effort is 240 N.
   expect shortfall(Rig(:five), plan) == Shortfall { pulleys: 1, meters_of_rope: 13, newtons: 40 }

@@ -46,15 +46,16 @@ spec fn crossings_added_by(arrangement: Arrangement) -> Int {
   }
 }
 
-// The haul, a working space for each crossing, and 3 m for knots.
-pub spec fn rope(rig: Rig, plan: Plan, working_space: Int) -> Int {
+// The haul, the rig's length for each crossing, and 3 m for knots.
+pub spec fn rope(rig: Rig, plan: Plan, length: Int) -> Int {
   redirect = if plan.is_redirected { 1 } else { 0 }
   crossings = 1 + crossings_added_by(rig.base) + crossings_added_by(rig.top) + redirect
-  plan.haul_length + crossings * working_space + 3
+  plan.haul_length + crossings * length + 3
 }
 
+// A rig can be built as short as 1 m.
 pub spec fn has_the_gear(rig: Rig, plan: Plan) -> Bool {
-  pulleys(rig, plan) <= plan.bag.pulleys.size and rope(rig, plan, plan.working_space) <= plan.rope
+  pulleys(rig, plan) <= plan.bag.pulleys.size and rope(rig, plan, 1) <= plan.rope
 }
 
 // Simpler means fewer pulleys, then not stacked, then the smaller rig underneath.

@@ -12,31 +12,40 @@ pub fn pulleys_needed(rig: Rig, plan: Plan) -> Int {
   rig.pulleys() + (if plan.is_redirected { 1 } else { 0 })
 }
 
-// How many times the rope crosses the working space when the rig is stretched out. The stretcher's
-// line crosses once, each traveling pulley has a strand on either side, and a redirect adds one.
+// How many times the rope runs the length of the rig when it's stretched out. The stretcher's line
+// does so once, each traveling pulley has a strand on either side, and a redirect adds one.
 pub fn crossings(rig: Rig, plan: Plan) -> Int {
   1 + 2 * rig.traveling_pulleys() + (if plan.is_redirected { 1 } else { 0 })
 }
 
-// The most rope is out at the start, when the stretcher is a whole haul below the working space.
-pub fn rope_needed(rig: Rig, plan: Plan) -> Int {
-  claim result == by_hand.rope(rig, plan, plan.working_space)
+// The meters that the rig is stretched over: as much of the working space as the rope allows. One
+// that doesn't fit at all is taken at 1 m, so that its shortage is the least rope to add.
+pub fn rigged_length(rig: Rig, plan: Plan) -> WorkingSpace {
+  claim result <= plan.working_space
+  claim result == 1 or by_hand.rope(rig, plan, result) <= plan.rope
+  claim every longer: WorkingSpace {
+    if result < longer <= plan.working_space { by_hand.rope(rig, plan, longer) > plan.rope }
+  }
 
-  plan.haul_length + crossings(rig, plan) * plan.working_space + spare_rope
+  longest = (plan.rope - plan.haul_length - spare_rope) / crossings(rig, plan)
+  longest.clamp(1, plan.working_space)
 }
 
-// The largest working space in which the rig would fit the team's rope, if there's any.
-pub fn space_that_fits(rig: Rig, plan: Plan) -> Int? {
-  claim if result is some(largest) {
-    largest >= 1 and by_hand.rope(rig, plan, largest) <= plan.rope
-  }
+// The most rope is out at the start, when the stretcher is a whole haul below the rig.
+pub fn rope_needed(rig: Rig, plan: Plan) -> Int {
+  claim result == by_hand.rope(rig, plan, rigged_length(rig, plan))
 
-  claim every other: WorkingSpace {
-    (by_hand.rope(rig, plan, other) <= plan.rope) == (result is some(largest) and other <= largest)
-  }
+  plan.haul_length + crossings(rig, plan) * rigged_length(rig, plan) + spare_rope
+}
 
-  space = (plan.rope - plan.haul_length - spare_rope) / crossings(rig, plan)
-  if space >= 1 { space } else { none }
+// The length of a rig that fits the rope, but not over the whole working space.
+pub fn shortened_to(rig: Rig, plan: Plan) -> WorkingSpace? {
+  claim (result is not none)
+    == (by_hand.rope(rig, plan, 1) <= plan.rope < by_hand.rope(rig, plan, plan.working_space))
+  claim if result is some(meters) { meters == rigged_length(rig, plan) }
+
+  meters = rigged_length(rig, plan)
+  if meters < plan.working_space and rope_needed(rig, plan) <= plan.rope { meters } else { none }
 }
 
 // The meters of rope that pass through the haulers' hands.
@@ -68,17 +77,18 @@ pub fn resets(rig: Rig, plan: Plan) -> Int {
 
   // The strokes bring the stretcher all the way, and one fewer wouldn't.
   claim if rig.base != :direct {
-    result * plan.working_space < pulley_travel(rig, plan) <= (result + 1) * plan.working_space
+    spec stroke = rigged_length(rig, plan)
+    result * stroke < pulley_travel(rig, plan) <= (result + 1) * stroke
   }
 
   // The same from the haulers' side, without that travel: they're never left with rope to pull and
   // no room to pull it, and they never reset for nothing.
   claim if rig.base != :direct {
     spec to_pull = plan.haul_length * by_hand.advantage(rig)
-    spec in_a_stroke = plan.working_space * by_hand.strands_held(rig)
+    spec in_a_stroke = rigged_length(rig, plan) * by_hand.strands_held(rig)
     result * in_a_stroke < to_pull <= (result + 1) * in_a_stroke
   }
 
   if rig.base == :direct { return 0 }
-  pulley_travel(rig, plan).ceil_div(plan.working_space) - 1
+  pulley_travel(rig, plan).ceil_div(rigged_length(rig, plan)) - 1
 }

@@ -1,4 +1,4 @@
-const haul = Plan { haul_length: 20, working_space: 8, rope: 60 }
+const haul = Plan { haul_length: 20, working_space: 8, rope: 100 }
 
 test "rope is needed for the haul, for each crossing of the working space, and for knots" {
   expect rope_needed(Rig(:direct), haul) == 20 + 8 + 3
@@ -27,11 +27,11 @@ test "the order of a stack changes its resets" {
   expect resets(Rig(:two, top: :three), haul) == 4
 }
 
-test "the space that fits is the largest that does" (rig: Rig, plan: Plan) {
-  fits = space_that_fits(rig, plan) else 0
-  for working_space in 1..=50 {
-    needed = rope_needed(rig, Plan { ..plan, working_space })
-    expect (needed <= plan.rope) == (working_space <= fits)
+test "a rig is stretched over the most meters that fit" (rig: Rig, plan: Plan) {
+  fits = rope_needed(rig, plan) <= plan.rope
+  for working_space in 1..=plan.working_space {
+    needed = plan.haul_length + crossings(rig, plan) * working_space + 3
+    expect (needed <= plan.rope) == (fits and working_space <= rigged_length(rig, plan))
   }
 }
 
@@ -44,7 +44,7 @@ fn act_out(rig: Rig, plan: Plan) -> (Int, Int, Int) {
   var since_reset = List.filled(layers.size, 0), traveled = List.filled(layers.size, 0)
   var climbed = 0, pulled = 0, stops = 0
   while climbed < plan.haul_length * meter {
-    if since_reset.any(run => run >= plan.working_space * meter) {
+    if since_reset.any(run => run >= rigged_length(rig, plan) * meter) {
       since_reset.fill(0)
       stops += 1
     }

@@ -2,11 +2,12 @@
 // the effort on the page would then fall.
 import icons { Icon }
 import ../planner
-import ../rules/advice { easiest_to_pull, haulers_needed, recommend, shortfall, tighter_space }
-import ../rules/needs { pulleys_needed, resets, rope_needed }
+import ../rules/advice { easiest_to_pull, haulers_needed, recommend, shortfall }
+import ../rules/needs { pulleys_needed, resets, rope_needed, shortened_to }
 import ../rules/order { best_order, simplest_in_any_order }
 import ../rules/plan { Plan }
 import ../rules/rig { Rig }
+import ./words { rigged_over }
 
 pub view AdviceBanner(plan: Plan) {
   live best = recommend(plan)
@@ -62,20 +63,18 @@ fn heading(best: Rig?, plan: Plan) -> Text {
 fn reason_for(rig: Rig, plan: Plan) -> Text {
   pulleys = pulleys_needed(rig, plan).with_noun("pulley", "pulleys")
   pauses = resets(rig, plan).with_noun("reset", "resets")
-  needs = "It takes {pulleys}, {rope_needed(rig, plan)} m of rope and {pauses}."
+  start = shortened_to(rig, plan).map(meters => "It's {rigged_over(meters)}, and") else "It"
+  needs = "{start} takes {pulleys}, {rope_needed(rig, plan)} m of rope and {pauses}."
   if plan.is_frictionless { return needs }
   "The simplest rig that {plan.haulers.with_noun("hauler", "haulers")} can pull with this gear. {needs}"
 }
 
 fn what_to_change(plan: Plan) -> Text {
-  problem = if easiest_to_pull(plan) is some(rig) {
+  if easiest_to_pull(plan) is some(rig) {
     "The easiest that you have the gear for, the {rig.title()}, needs {haulers_needed(rig, plan)} haulers."
   } else if shortfall(Rig(:direct), plan).pulleys > 0 {
     "The redirect needs a pulley, and the bag is empty."
   } else {
     "Even a direct pull needs {rope_needed(Rig(:direct), plan)} m of rope."
   }
-
-  space = tighter_space(plan) else return problem
-  "{problem} In a working space of {space} m, your rope would be enough for a rig that works."
 }

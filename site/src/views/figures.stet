@@ -1,9 +1,9 @@
 // The figures that the instructor plans by, for the rig that's chosen.
 import ../rules/advice { shortfall }
 import ../rules/forces { forces, gain_text }
-import ../rules/needs { pulleys_needed, resets, rope_needed, rope_pulled, space_that_fits }
+import ../rules/needs { pulleys_needed, resets, rope_needed, rope_pulled, shortened_to }
 import ../rules/plan { Plan }
-import ./words { kilograms, newtons }
+import ./words { kilograms, newtons, rigged_over }
 
 pub view EffortFigures(plan: Plan) {
   live found = forces(plan.rig, plan)
@@ -39,9 +39,7 @@ pub view GearFigures(plan: Plan) {
     >
       if @short.meters_of_rope > 0 { "Only " }
       "{plan.rope} m carried"
-      if @short.meters_of_rope > 0 and space_that_fits(plan.rig, plan) is some(space) {
-        ". It fits in {space} m of working space."
-      }
+      if shortened_to(plan.rig, plan) is some(meters) { ", so it's {rigged_over(meters)}" }
     </Figure>
     <Figure
       name="Pulleys needed"

@@ -20,7 +20,7 @@ pub view Method() {
       <div>
         <dt>"Rope"</dt>
         <dd>
-          "That's the haul, one working space for each time the rope crosses it, and {spare_rope} m for knots. A rig that's tied to the anchor uses the rope's other end."
+          "That's the haul, the rig's length for each time the rope runs along it, and {spare_rope} m for knots. A rig fills as much of the working space as the rope allows. A rig that's tied to the anchor uses the rope's other end."
         </dd>
       </div>
       <div>

@@ -2,6 +2,10 @@
 .panel :global(tr:has([aria-current="true"])) { --row-background: var(--accent) }
 .panel :global(td) { white-space: nowrap }
 
+/* This runs on under the column before it, so that the table still fits a sheet of paper. */
+.shortened { display: block; margin-inline-start: -4.5rem }
+.panel :global(tr:has(.shortened) td) { vertical-align: baseline }
+
 .effort { display: inline-flex; align-items: center; gap: 0.5rem }
 .amount { min-width: 3.75rem }
 

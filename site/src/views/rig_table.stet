@@ -4,10 +4,10 @@ import extra/data_table
 import ../planner
 import ../rules/advice { recommend, shortfall }
 import ../rules/forces { forces, gain_text }
-import ../rules/needs { pulleys_needed, resets, rope_needed }
+import ../rules/needs { pulleys_needed, resets, rope_needed, shortened_to }
 import ../rules/plan { Plan }
 import ../rules/rig { Rig, all_rigs }
-import ./words { newtons, verdict }
+import ./words { newtons, rigged_over, verdict }
 
 // `number` is the rig's place in all_rigs, so sorting by it goes from the simplest.
 data Row {
@@ -83,7 +83,13 @@ view Cell(row: Row, field: Str, plan: Plan, best: Rig?) {
     "gain" => "{gain_text(row.gain)}"
     "effort" => <EffortBar effort={row.effort} limit={plan.team_pull()}/>
     "pulleys" => "{row.pulleys}"
-    "rope" => "{row.rope} m"
+    "rope" => {
+      "{row.rope} m"
+      if shortened_to(rig, plan) is some(meters) {
+        " "
+        <span class="hint shortened">{rigged_over(meters)}</span>
+      }
+    }
     "resets" => "{row.resets.with_commas()}"
     else => if best == rig {
       <span class="badge primary">

@@ -10,6 +10,8 @@ pub fn kilograms(force: Int) -> Text {
   "{((force * 100 + gravity_in_hundredths / 2) / gravity_in_hundredths).with_commas()} kg"
 }
 
+pub fn rigged_over(meters: Int) -> Text { "rigged over {meters} m" }
+
 // The ways to label a strand. Riggers count in multiples of the haulers' pull.
 pub table Unit | label: Str {
   newtons      | "N"
