@@ -1,6 +1,10 @@
 // A number can be finished by clicking something else, and then both have to count.
-import test_tabs { css, open_tab }
+import json
+import test_tabs { BrowserTab, css, open_blank_tab, open_tab }
 import ./helpers { effort }
+import ./rules/bag { Bag }
+import ./rules/plan { Plan }
+import ./rules/shelf { Shelf }
 
 with test_tabs
 
@@ -15,4 +19,97 @@ test "a click isn't lost when the number that it finishes moves the page" {
   expect tab.bounding_box("Stack none").y > top
   expect (tab.value("Pulley A"), tab.texts(css("#rig h2")), effort(tab))
     == ("50", ["3:1 Z-rig"], "872 N")
+}
+
+// On this plan every kind of control is there, and the entries below change what's above them.
+const start = Plan { haulers: 4, bag: Bag.of([50, 90, 90, 70]) }
+
+const entries: List<(Text, Text)> = [
+  ("Load", "60"), ("Slope", "5"), ("Haul length", "90"), ("Working space", "50"),
+  ("Haulers", "12"), ("Each can pull", "600"), ("Rope carried", "40"), ("Pulley A", "95"),
+  ("Pulley B", "40"),
+]
+
+fn controls() -> List<Text> {
+  [
+    "Zero friction",
+    "Copy link",
+    "Start over",
+    "Show this rig",
+    "5:1 Tackle",
+    "Stack none",
+    "kg",
+    "Haul",
+    "Progress of the haul",
+    "Pulley D",
+    "Load slider",
+    "Redirect to pull downhill",
+    css("label", text: "Redirect to pull downhill"),
+    css("label > span", text: "Haulers"),
+    "Move pulley C",
+    "Pulley C slider",
+    "Remove pulley C",
+    "Add a carabiner",
+    "Bring back 99 kg, 20 m at 40°",
+    "Forget 99 kg, 20 m at 40°",
+    css("th button", text: "Resets"),
+    "Show the 3:1 on 3:1",
+  ]
+}
+
+type Device = wide_window | narrow_window | phone
+
+// Types a number and clicks a control, and returns what's then shown, saved and copied.
+fn type_and_click(
+  tab: BrowserTab,
+  device: Device,
+  entry: (Text, Text),
+  control: Str,
+  has_enter: Bool,
+) -> (Text, Text?, Text?) {
+  tab.store(:local, "plan", json.encode(start))
+  tab.store(:local, "earlier plans", json.encode(Shelf { plans: [Plan { load: 99 }] }))
+  tab.set_clipboard("")
+  tab.visit("/")
+
+  // In this order, an entry can move the table's rows too.
+  tab.click(css("th button", text: "Effort"))
+  tab.type(entry.0, entry.1)
+  if has_enter { tab.press("enter") }
+  if device == :phone { tab.tap(control) } else { tab.click(control) }
+  (tab.screen(), tab.stored(:local, "plan"), tab.copied())
+}
+
+test "whatever is clicked after typing, the page ends up as if Enter had come between" {
+  set_time_limit(5m)
+  device = each(Device.all)
+  tab = open_blank_tab()
+  if device == :phone { tab.add_touch_screen() }
+  tab.resize(if device == :wide_window { 1300 } else { 390 }, 3000)
+  tab.visit("/")
+  _ = tab.bounding_box("Haul")
+  for number, control in controls() {
+    entry = entries[(number + 3 * Int(device)) % entries.size]
+    expected = type_and_click(tab, device, entry, control, true)
+    expect type_and_click(tab, device, entry, control, false) == expected
+  }
+}
+
+test "a haul of a length that's just been typed can be played, or slid along" {
+  tab = open_tab("/")
+  _ = tab.bounding_box("Haul")
+  tab.type("Haul length", "8")
+  tab.click("Haul")
+  expect tab.is_visible("Pause")
+  tab.type("Haul length", "16")
+  tab.click("Progress of the haul")
+  expect tab.texts(css(".playback span")) == ["8.0 of 16 m, 3 of 5 resets"]
+}
+
+test "a button whose offer the entry takes away still does what it said" {
+  tab = open_tab("/")
+  _ = tab.bounding_box("Show this rig")
+  tab.type("Haulers", "1")
+  tab.click("Show this rig")
+  expect tab.texts(css(".advice h2, #rig h2")) == ["No rig will do", "2:1 on 2:1"]
 }

@@ -118,8 +118,7 @@ fn banner(table: [Row], plan: Plan) -> List<Text> {
 
   pulleys = counted(rig.pulleys_on(plan), "pulley")
   start = shortening(rig, plan).map(words => "It's {words}, and") else "It"
-  needs =
-    "{start} takes {pulleys}, {rig.rope_on(plan)} m of rope and {counted(rig.resets_on(plan), "reset")}."
+  needs = "{start} takes {pulleys}, {rig.rope_on(plan)} m of rope and {counted(rig.resets_on(plan), "reset")}."
   if plan.is_frictionless { return ["On paper only: {rig.title}", "{warning} {needs}"] }
 
   team = counted(plan.haulers, "hauler")
@@ -164,7 +163,8 @@ fn expect_figures(tab: BrowserTab, row: Row, plan: Plan, load: Int) {
   if rig.pulleys_on(plan) > plan.bag.pulleys.size { short.push("Pulleys needed") }
   expect tab.texts(css(".figure.short dt")) == short
 
-  expect tab.texts(css(".playback span"))[0].ends_with(" of {counted(rig.resets_on(plan), "reset")}")
+  expect tab.texts(css(".playback span"))[0]
+    .ends_with(" of {counted(rig.resets_on(plan), "reset")}")
   expect tab.texts(css("#rig h2, .verdict")) == [rig.title, verdict(row, plan)]
   expect tab.texts(css(".pocket > *"))
     == ["{rig.title} gives {gain}", "{effort} · {verdict(row, plan)}"]
