@@ -84,6 +84,7 @@ the recommendation gives no effort, so a change of advice can't lower one.
 
 The best order is compared with every order of bags of up to six pulleys, and of one bag of nine.
 Generated runs of edits, links, Start over, Undo and reloads, in two tabs, check that no plan is lost.
+Each kind of control is clicked and tapped straight after typing, and has to do what it does after Enter.
 
 Each pulley's loss, the load on the anchor, kilograms, the drawings, the playback's motion, printing,
 saving and links are tested too, by answers worked out by hand or on generated plans.
@@ -115,6 +116,9 @@ The brief left these open.
   "on paper".
 - **The playback hides a strand's label** while the strand is too short for it, and all of them in a
   reset. A printed sheet always has the rig stretched out, with every label.
+- **A typed number counts when it's finished,** by Enter or by leaving its field. A click on another
+  control does both: the number counts first, and then the click. If the number takes that button's
+  offer away, the button still does what it said when it was pressed.
 - **Entries are whole numbers.** Forces in newtons are rounded up, and advantages down.
 - **Left out** are complex rigs, stacks of three, rope stretch and weight, edges, angles between
   strands, the progress capture, shock loads and the belay. The figures for drag are rough. So this

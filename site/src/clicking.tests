@@ -43,6 +43,7 @@ fn controls() -> List<Text> {
     "Progress of the haul",
     "Pulley D",
     "Load slider",
+    "Ground",
     "Redirect to pull downhill",
     css("label", text: "Redirect to pull downhill"),
     css("label > span", text: "Haulers"),

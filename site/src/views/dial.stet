@@ -1,3 +1,5 @@
+import browser
+
 const refusal_time = 10s
 
 // A whole number that can be typed or slid. A typed one counts once it's finished, so the page
@@ -58,4 +60,34 @@ pub view Dial(
       <small role="alert">"Enter a whole number from {low} to {high}. It's still {number}."</small>
     }
   </div>
+}
+
+// A browser finishes an entry in the middle of a press elsewhere. The page can then move or change
+// under the pointer, and the click is lost. So an entry is finished just before the control acts.
+task finish_entries_in_time {
+  // A slider acts as soon as it's pressed.
+  document.on_pointerdown(event => {
+    (field, control) = leaving_for(event.target) else return
+    if control.matches("[type=range]") { field.blur() }
+  })
+
+  // The others wait for the click, so the field keeps the focus until then. A tap comes here too.
+  document.on_mousedown(event => if leaving_for(event.target) is not none {
+    event.prevent_default()
+  })
+
+  // By now the control is sure to get its click, wherever the entry moves it.
+  document.on_click(event => {
+    (field, control) = leaving_for(event.target) else return
+    field.blur()
+    control.focus(focus_visible: false, prevent_scroll: true)
+  }, capture: true)
+}
+
+// The field that's being typed in, and the control that's pressed. A select or another field is
+// left to the browser, since it only has to take the focus.
+fn leaving_for(target: EventTarget?) -> (HTMLElement, Element)? {
+  field = try document.query_selector(".entry input:focus")?.as<HTMLElement>()
+  control = try target?.as<Element>()?.closest("button, label, input, select")
+  if control.matches("select, .entry input") { none } else { (field, control) }
 }
