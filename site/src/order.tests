@@ -31,6 +31,20 @@ test "a team is told if another order would let it use a simpler rig" {
   ]
 }
 
+test "a team that's too small in any order is told the fewest haulers that would do" {
+  tab = open_plan(Plan { haulers: 1, bag: Bag.of([50, 90, 90]) })
+  expect tab.texts(css(".advice p, .other-order p")) == [
+    "The easiest that you have the gear for, the 2:1 on 3:1, needs 3 haulers.",
+    "But with the pulleys in another order, the 3:1 on 2:1 would need 2 haulers.",
+  ]
+  tab.click("Reorder and show it")
+
+  // The gain is 2.35 × 1.9.
+  expect (tab.texts(css("#rig h2")), effort(tab)) == (["3:1 on 2:1"], "376 N")
+  expect tab.texts(css(".advice p, .other-order p"))
+    == ["The easiest that you have the gear for, the 3:1 on 2:1, needs 2 haulers."]
+}
+
 type SmallBag = List<Efficiency> where 2 <= it.size <= 5
 
 // What's recommended in each of the orders that begin with `placed`.
