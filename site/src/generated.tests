@@ -2,7 +2,7 @@
 import test_tabs { BrowserTab, css }
 import ./helpers { enter, figures }
 import ./model
-import ./reading { expect_page_to_show, number_in, open_plan, rows }
+import ./reading { expect_page_to_show, haulers_asked_for, number_in, open_plan, rows }
 import ./rules/bag { Bag }
 import ./rules/plan { Plan }
 import ./rules/rig { Rig }
@@ -123,8 +123,8 @@ test "the page recommends no rig that the team lacks a meter or a pulley for" (
     == [if plan.is_frictionless { "Works on paper" } else { "Works" }]
 }
 
-// Every effort on the page, in the same order whatever the pulleys are.
-fn efforts_shown(tab: BrowserTab) -> List<Int> {
+// Every effort on the page and every count of haulers, in the same order whatever the pulleys are.
+fn efforts_shown(tab: BrowserTab, plan: Plan) -> List<Int> {
   var efforts = rows(tab).map(row => row.effort)
   for text in figures(tab)[1..3] { efforts.push(number_in(text, " N")) }
 
@@ -136,7 +136,8 @@ fn efforts_shown(tab: BrowserTab) -> List<Int> {
     efforts.push(number_in(tab.texts(css(".tension.held text"))[0], unit))
   }
 
-  efforts
+  (in_banner, least) = haulers_asked_for(tab, plan)
+  efforts + [in_banner, least]
 }
 
 test "turning any pulley down lowers no effort on the page" (
@@ -150,10 +151,10 @@ test "turning any pulley down lowers no effort on the page" (
   pulley = plan.bag.pulleys[Int(pick) % plan.bag.pulleys.size]
   plan.bag = plan.bag.with_efficiency(pulley.tag, max(from, to))
   tab = open_plan(plan)
-  earlier = efforts_shown(tab)
+  earlier = efforts_shown(tab, plan)
 
   enter(tab, "Pulley {pulley.letter()}", "{min(from, to)}")
-  for i, effort in efforts_shown(tab) { expect effort >= earlier[i] }
+  for i, effort in efforts_shown(tab, plan) { expect effort >= earlier[i] }
 
   // The change was really made, and the rig on show is still the one that was chosen.
   expect_page_to_show(tab, Plan {

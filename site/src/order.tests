@@ -1,7 +1,8 @@
 // The advice shouldn't depend on the order in which the pulleys happened to be entered.
 import test_tabs { css }
 import ./helpers { effort }
-import ./reading { open_plan }
+import ./model
+import ./reading { haulers_asked_for, open_plan }
 import ./rules/advice { recommend }
 import ./rules/bag { Bag }
 import ./rules/forces { forces }
@@ -47,18 +48,13 @@ test "a team that's too small in any order is told the fewest haulers that would
 
 type SmallBag = List<Efficiency> where 2 <= it.size <= 5
 
-// What's recommended in each of the orders that begin with `placed`.
-fn advice_in_every_order(plan: Plan, placed: [Efficiency], rest: [Efficiency]) -> List<Rig> {
-  var rigs = List<Rig>()
-  if rest.is_empty() and recommend(Plan { ..plan, bag: Bag.of(placed) }) is some(rig) {
-    rigs.push(rig)
-  }
+// Each of the orders that begin with `placed`.
+fn orders(placed: [Efficiency], rest: [Efficiency]) -> List<Bag> {
+  if rest.is_empty() { return [Bag.of(placed)] }
+  var bags = List<Bag>()
+  for i, next in rest { bags += orders(placed + [next], rest[..i] + rest[i + 1..]) }
 
-  for i, next in rest {
-    rigs += advice_in_every_order(plan, placed + [next], rest[..i] + rest[i + 1..])
-  }
-
-  rigs
+  bags
 }
 
 test "following the advice gives the simplest rig that works in any order" (
@@ -70,10 +66,13 @@ test "following the advice gives the simplest rig that works in any order" (
   var plan = Plan { is_redirected, haulers: 6, bag: Bag.of(efficiencies.sorted().reversed()) }
   plan.pull_each = forces(rig, plan).effort_each(6).clamp(50, 600)
   plan.bag = Bag.of(efficiencies)
-  simplest = advice_in_every_order(plan, [], efficiencies).min_by(it => it.complexity())
+  simplest = orders([], efficiencies)
+    .filter_map(bag => recommend(Plan { ..plan, bag }))
+    .min_by(it => it.complexity())
 
   tab = open_plan(plan)
-  expect tab.is_visible("Reorder and show it") == (simplest != recommend(plan))
+  is_offered = tab.texts(css(".other-order p")).any(line => line.ends_with("would work."))
+  expect is_offered == (simplest != recommend(plan))
   for button in ["Reorder and show it", "Show this rig"] {
     if tab.is_visible(button) { tab.click(button) }
   }
@@ -82,4 +81,45 @@ test "following the advice gives the simplest rig that works in any order" (
     expect tab.texts(css(".advice h2, #rig h2, .verdict"))
       == ["Recommended: {best.title()}", best.title(), "Works"]
   }
+}
+
+// With so little pull, no rig of five pulleys lets one hauler move 600 kg.
+type WeakPull = Int where 50 <= it <= 450
+
+// The longest of these is enough for every rig, and the shortest for only a few.
+type ShortRope = Int where 26 <= it <= 33
+
+test "the page asks for the fewest haulers that any rig needs in any order" (
+  efficiencies: SmallBag,
+  is_redirected: Bool,
+  pull_each: WeakPull,
+  rope: ShortRope,
+) {
+  plan = Plan { load: 600, haulers: 1, is_redirected, pull_each, rope, bag: Bag.of(efficiencies) }
+  bags = orders([], efficiencies)
+
+  // The model lists the simplest rig first, so that one is kept in a tie.
+  var fewest = Int.max_value(), title = ""
+  for listed in model.rigs.filter(it => it.can_be_built(plan)) {
+    (base, top) = listed.layers()
+    for bag in bags {
+      haulers = forces(Rig { base, top }, Plan { ..plan, bag }).effort().ceil_div(pull_each)
+      if haulers < fewest { (fewest, title) = (haulers, listed.title) }
+    }
+  }
+
+  tab = open_plan(plan)
+  (in_banner, least) = haulers_asked_for(tab, plan)
+  expect least == fewest
+  if in_banner == fewest {
+    expect tab.count(css(".other-order")) == 0
+    return
+  }
+
+  expect tab.texts(css(".other-order p"))
+    == ["But with the pulleys in another order, the {title} would need {fewest} haulers."]
+  tab.click("Reorder and show it")
+  expect tab.texts(css("#rig h2, .other-order p")) == [title]
+  expect reading.number_in(effort(tab), " N") <= fewest * pull_each
+  expect haulers_asked_for(tab, plan) == (fewest, fewest)
 }

@@ -18,6 +18,18 @@ pub fn number_in(text: Str, unit: Str) -> Int {
   text.strip_suffix(unit)?.replace(",", "").to_int() else panic("{text} isn't a number of{unit}")
 }
 
+// The haulers that the banner asks for, and the fewest that it or the line under it does. Advice
+// that gives no number asks for no more than the team has.
+pub fn haulers_asked_for(tab: BrowserTab, plan: Plan) -> (Int, Int) {
+  in_banner = haulers_in(tab.texts(css(".advice p"))[0]) else plan.haulers
+  line = tab.texts(css(".other-order p")).first() else return (in_banner, in_banner)
+  (in_banner, haulers_in(line) else plan.haulers)
+}
+
+fn haulers_in(sentence: Str) -> Int? {
+  sentence.strip_suffix(" haulers.")?.cut_last(' ').1?.to_int()
+}
+
 pub data Row { rig: ModelRig, cells: List<Text>, effort: Int }
 
 // The table's rows from the simplest rig, however it's sorted on the page.
