@@ -7,13 +7,8 @@ in Chromium.
 
 ## Questions for the owner
 
-1. **Should the recommendation reorder the pulleys by itself?** It uses the order that's entered, and
-   a line below it offers another order if that allows a simpler rig. So when no order works, the
-   haulers that it asks for may be more than the best order needs.
-2. **Does "the effort shown" mean the chosen rig's?** It does now. A worse pulley can move the
-   recommendation to a stronger rig, whose row in the table has a lower effort than the last one's.
-3. **Should a field take decimals, or Devanagari digits?** It refuses "2.5" and "१२०" now.
-4. **Can a rigger check the figures?** The count of rope and the ground's drag have never been
+1. **Should a field take decimals, or Devanagari digits?** It refuses "2.5" and "१२०" now.
+2. **Can a rigger check the figures?** The count of rope and the ground's drag have never been
    compared with a real haul.
 
 ## Using it
@@ -50,11 +45,12 @@ the advice are also proved to give an answer, with no overflow, crash or endless
   A rig's length is the most whole meters of the working space that the rope is enough for. If not
   even 1 m fits, the shortage is the least rope to add.
 - **An order that's offered for the chosen rig has the same pulleys, and lowers its effort.** A rig
-  that's offered with another order is one that the team can then build and pull. That no order is
+  that's said to work in another order is one that the team can then build and pull. That no order is
   better still is only tested.
 - **Making any pulley less efficient never lowers a rig's effort,** for the team or for each hauler.
-  Nor does it lower the number of haulers that's asked for when no rig works. The tension in a strand
-  further from the haulers can fall, and so can the load in a snag.
+  Nor does it lower the number of haulers that the banner asks for when no rig works. For the number
+  in the line under the banner, that's only tested. The tension in a strand further from the haulers
+  can fall, and so can the load in a snag.
 - **Each strand has what its pulley passes on** of the strand before it, with the bag's pulleys in
   their order. Friction never adds to an advantage, and the effort is the least whole number of
   newtons that moves the load at that advantage.
@@ -63,7 +59,9 @@ the advice are also proved to give an answer, with no overflow, crash or endless
 - **The resets are just enough** to take in all the rope that has to be pulled. The playback never
   counts more, and has counted them all at the top.
 - **When no rig works,** the rig that the banner names is the easiest that the team has the gear for,
-  in the bag's order.
+  in the bag's order. A rig that's offered for fewer haulers is one that it has the gear for too, and
+  that many can pull it in the order that's offered. With each rig in the best order that's found for
+  it, none needs fewer, and none that needs as few is simpler.
 
 ### Where the proofs stop
 
@@ -82,7 +80,8 @@ that's just enough or just short, and after each of a generated run of changes. 
 three rules on what's shown. That includes that a worse pulley never changes the chosen rig and that
 the recommendation gives no effort, so a change of advice can't lower one.
 
-The best order is compared with every order of bags of up to six pulleys, and of one bag of nine.
+The best order is compared with every order of bags of up to six pulleys, and of one bag of nine. The
+fewest haulers are compared with every rig in every order of bags of up to five.
 Generated runs of edits, links, Start over, Undo and reloads, in two tabs, check that no plan is lost.
 Each kind of control is clicked and tapped straight after typing, and has to do what it does after Enter.
 
@@ -100,8 +99,13 @@ aren't all proved safe. Those that aren't are checked as they run.
 The brief left these open.
 
 - **Pulleys are rigged in the bag's order,** from the haulers toward the stretcher. The recommendation
-  and the table use that order. The best order depends on the rig, and on a stack it may not have the
-  best pulley first.
+  and the table keep that order, and pulleys move only when the instructor asks. The best order
+  depends on the rig, and on a stack it may not have the best pulley first.
+- **The line under the banner** offers another order if a simpler rig would then work. If no rig works
+  in any order, it gives the fewest haulers that would do, if that's fewer than the banner asks for,
+  and names the simplest rig that they could pull.
+- **"The effort shown"** is every effort that the page gives, and the haulers that it asks for. A worse
+  pulley may still move the advice to a stronger rig.
 - **Simplest** means fewest pulleys, then not stacked, then the smaller rig underneath.
 - **Working space** is how far the traveling pulleys can run. A rig is stretched over as many whole
   meters of it as the rope allows, and its rope, resets and playback go by that length. A reset

@@ -1,7 +1,7 @@
 // Which pulley should go where in a rig.
 must not panic
 
-import ./advice { shortfall }
+import ./advice { easiest_to_pull, haulers_needed, shortfall }
 import ./bag { Bag, Tag }
 import ./by_hand
 import ./forces { forces }
@@ -31,6 +31,48 @@ fn works_in_its_best_order(rig: Rig, plan: Plan) -> Bool {
 
   shortfall(rig, plan).can_be_built()
     and forces(rig, Plan { ..plan, bag: best_order(rig, plan) }).effort() <= plan.team_pull()
+}
+
+// The simplest of the rigs that need the fewest haulers, if moving the pulleys about makes that
+// fewer than any rig needs in the bag's order.
+pub fn fewer_haulers_in_another_order(plan: Plan) -> Rig? {
+  claim terminates
+  claim if result is some(rig) { by_hand.has_the_gear(rig, plan) }
+
+  // Nobody's asked to move a pulley unless that saves a hauler, and no such saving goes unsaid.
+  claim (result is not none)
+    == (easiest_to_pull(plan) is some(easiest) and any rig: Rig {
+      by_hand.has_the_gear(rig, plan)
+        and haulers_in_best_order(rig, plan) < haulers_needed(easiest, plan)
+    })
+
+  claim every other: Rig {
+    if result is some(rig) and by_hand.has_the_gear(other, plan) and other != rig {
+      spec (own, others) = (haulers_in_best_order(rig, plan), haulers_in_best_order(other, plan))
+      own < others or (own == others and by_hand.is_simpler(rig, other))
+    }
+  }
+
+  prove every other: Rig { all_rigs.has(other) } by { rig.every_rig_is_listed(other) }
+  as_entered = haulers_needed(try easiest_to_pull(plan), plan)
+  buildable = all_rigs.filter(rig => shortfall(rig, plan).can_be_built())
+  prove every other: Rig { buildable.has(other) == by_hand.has_the_gear(other, plan) }
+  best = try buildable.min_by(rig => (haulers_in_best_order(rig, plan), rig.complexity()))
+  prove every other: Rig {
+    (best.complexity() < other.complexity()) == by_hand.is_simpler(best, other)
+      and (best.complexity() == other.complexity()) == (best == other)
+  } by {
+    rig.complexity_orders_the_rigs(best, other)
+  }
+
+  if haulers_in_best_order(best, plan) < as_entered { best } else { none }
+}
+
+pub fn haulers_in_best_order(rig: Rig, plan: Plan) -> Int {
+  spec effort = forces(rig, Plan { ..plan, bag: best_order(rig, plan) }).effort()
+  claim (result - 1) * plan.pull_each < effort <= result * plan.pull_each
+
+  haulers_needed(rig, Plan { ..plan, bag: best_order(rig, plan) })
 }
 
 // The order of the bag in which this rig takes the least effort.

@@ -32,3 +32,16 @@ test "the largest rig has its nine pulleys in the best of all their orders" {
   best = Plan { ..plan, bag: best_order(largest, plan) }
   expect forces(largest, best).effort() == least_effort(largest, plan, [], efficiencies)
 }
+
+test "a worse pulley never lowers the haulers that a rig needs in its best order" (
+  plan: Plan,
+  tag: Tag,
+  first: Efficiency,
+  second: Efficiency,
+) {
+  better = Plan { ..plan, bag: plan.bag.with_efficiency(tag, max(first, second)) }
+  worse = Plan { ..plan, bag: plan.bag.with_efficiency(tag, min(first, second)) }
+  for rig in all_rigs {
+    expect haulers_in_best_order(rig, worse) >= haulers_in_best_order(rig, better)
+  }
+}

@@ -4,7 +4,9 @@ import icons { Icon }
 import ../planner
 import ../rules/advice { easiest_to_pull, haulers_needed, recommend, shortfall }
 import ../rules/needs { pulleys_needed, resets, rope_needed, shortened_to }
-import ../rules/order { best_order, simplest_in_any_order }
+import ../rules/order {
+  best_order, fewer_haulers_in_another_order, haulers_in_best_order, simplest_in_any_order,
+}
 import ../rules/plan { Plan }
 import ../rules/rig { Rig }
 import ./words { rigged_over }
@@ -32,16 +34,23 @@ pub view AdviceBanner(plan: Plan) {
       </button>
     }
   </section>
-  if simplest_in_any_order(plan) is some(rig) and rig != @best {
+  if other_order(@best, plan) is some((rig, outcome)) {
     <div class="other-order" role="status">
-      <p>
-        "But with the pulleys in another order, the "
-        if @best is not none { "simpler " }
-        "{rig.title()} would work."
-      </p>
+      <p>"But with the pulleys in another order, the {outcome}."</p>
       <button on.click={reorder_for(rig)}>"Reorder and show it"</button>
     </div>
   }
+}
+
+// The rig that's worth moving the pulleys for, and what would come of it.
+fn other_order(best: Rig?, plan: Plan) -> (Rig, Text)? {
+  if simplest_in_any_order(plan) is some(rig) {
+    if rig == best { return none }
+    return (rig, "{if best is none { "" } else { "simpler " }}{rig.title()} would work")
+  }
+
+  fewest = try fewer_haulers_in_another_order(plan)
+  (fewest, "{fewest.title()} would need {haulers_in_best_order(fewest, plan)} haulers")
 }
 
 fn reorder_for(rig: Rig) {
