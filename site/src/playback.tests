@@ -1,5 +1,5 @@
 import test_tabs { BrowserTab, css, open_tab, wait }
-import ./helpers { enter }
+import ./helpers { enter, legible_labels }
 
 with test_tabs
 
@@ -63,4 +63,15 @@ test "the mountainside has the plan's slope and team, and the stretcher climbs i
   expect tab.attribute(css(".patient"), "transform") == "translate(-98 -7) scale(0.7)"
   tab.type("Progress of the haul", "22800")
   expect tab.attribute(css(".patient"), "transform") == "translate(-6 -7) scale(0.7)"
+}
+
+test "every strand still has its tension at the top, where the pulleys have met" {
+  tab = open_tab("/")
+  tab.resize(each(1300, 390), 900)
+  tab.set_frame_rate(20)
+  enter(tab, "Haul length", "16")
+  tab.click("Haul")
+  wait(20s)
+  expect status(tab) == "At the top. 16.0 of 16 m, 5 of 5 resets"
+  expect legible_labels(tab) == ["1,677 N", "451 N", "564 N", "663 N", "0 N", "314 N", "349 N"]
 }

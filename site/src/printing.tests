@@ -1,14 +1,9 @@
-import test_tabs { BrowserTab, css, open_tab }
-import ./helpers { enter }
+import test_tabs { open_tab }
+import ./helpers { enter, legible_labels }
 import ./model
 import ./rules/plan { Plan }
 
 with test_tabs
-
-// The drawing fades a label out while its strand is too short for it, and all of them in a reset.
-fn legible_labels(tab: BrowserTab) -> List<Text> {
-  tab.texts(css("svg:not(.resetting) .tension:not(.squeezed) text"))
-}
 
 test "a sheet that's printed in a reset, or at the top, has every strand's tension" {
   tab = open_tab("/")
