@@ -1,5 +1,6 @@
 import test_tabs { BrowserTab, css, open_tab }
-import ./helpers { enter }
+import ./helpers { enter, legible_labels }
+import ./model
 
 with test_tabs
 
@@ -70,4 +71,29 @@ test "the words under the drawing describe that rig" {
   expect tab.texts(css(".how-to")) == [
     "Tie a rope to the anchor, and lead it through a pulley on a rope grab. Then build a 3:1 on its last strand. One more pulley on the anchor turns the pull downhill.",
   ]
+}
+
+test "every rig's labels can all be read, part of the way through a stroke and at the top" {
+  set_time_limit(3m)
+  tab = open_tab("/")
+  tab.resize(each(1300, 360), 900)
+  if each(false, true) { tab.click("Redirect to pull downhill") }
+
+  // Every haul of this length ends with its pulleys together.
+  enter(tab, "Haul length", "8")
+  for rig in model.rigs {
+    tab.click("Show the {rig.title}")
+    top = tab.attribute("Progress of the haul", "max") else panic("the slider has no end")
+    for time in ["1500", "1900", top] {
+      tab.type("Progress of the haul", time)
+      expect legible_labels(tab) == strand_labels(tab)
+      sheet = tab.bounding_box(css(".on-screen svg"))
+      boxes = tab.bounding_boxes(css(".on-screen .tension rect"))
+      for i, box in boxes {
+        expect not boxes[..i].any(other => other.overlaps(box))
+        expect sheet.x <= box.x and box.x + box.width <= sheet.x + sheet.width
+        expect sheet.y <= box.y and box.y + box.height <= sheet.y + sheet.height
+      }
+    }
+  }
 }

@@ -1,5 +1,6 @@
 import ../rules/needs { crossings, pulleys_needed }
 import ../rules/plan { Plan }
+import ../rules/rig { all_rigs }
 import ../rules/tension { tensions }
 
 fn layout_of(plan: Plan, closed: F64 = 0.0) -> Layout {
@@ -71,4 +72,27 @@ test "the haulers' label doesn't cover the pulley as it closes" {
   layout = layout_of(Plan { rig: Rig(:two) }, closed: 1.0)
   held = layout.strands[layout.strands.size - 1]
   for is_upright in [false, true] { expect held.label_x(is_upright) - layout.wheels[0].x >= 50.0 }
+}
+
+// A label is 70 wide and 24 high, and what's written on a pulley is about 28 by 24. Both stay level
+// when the sheet stands on end.
+test "all through a stroke, no label covers another, or what's written on a pulley" {
+  is_upright = each(false, true)
+  plan = Plan { rig: each(all_rigs), is_redirected: each(false, true) }
+  for step in 0..=300 {
+    layout = layout_of(plan, closed: F64(step) / 300.0)
+    labels = layout.strands.map(strand => (strand.label_x(is_upright), lane_y(strand.lane)))
+    for i, label in labels {
+      expect labels[..i].all(other => are_apart(label, other, is_upright, 70.0))
+      expect layout.wheels.all(wheel => are_apart(label, (wheel.x, wheel.y()), is_upright, 49.0))
+    }
+  }
+}
+
+// Whether two things that are 24 high are clear of each other, if they'd touch at this distance
+// side by side.
+fn are_apart(a: (F64, F64), b: (F64, F64), is_upright: Bool, touching: F64) -> Bool {
+  (along, across) = ((a.0 - b.0).abs(), (a.1 - b.1).abs())
+  (sideways, upward) = if is_upright { (across, along) } else { (along, across) }
+  sideways >= touching or upward >= 24.0
 }
