@@ -118,8 +118,8 @@ The brief left these open.
   or as a 50% carabiner if the bag is empty.
 - **Zero friction** takes away the ground's drag too, and marks its advice and each rig that works as
   "on paper".
-- **The playback hides a strand's label** while the strand is too short for it, and all of them in a
-  reset. A printed sheet always has the rig stretched out, with every label.
+- **The playback hides the labels only in a reset.** One whose strand has become too short for it
+  stays in line with that strand, by the anchor. A printed sheet always has the rig stretched out, with every label.
 - **A typed number counts when it's finished,** by Enter or by leaving its field. A click on another
   control does both: the number counts first, and then the click. If the number takes that button's
   offer away, the button still does what it said when it was pressed.

@@ -9,9 +9,9 @@ pub fn enter(tab: BrowserTab, label: Str, text: Str) {
 // The real advantage, the effort, each hauler's effort, the resets, the rope and the pulleys.
 pub fn figures(tab: BrowserTab) -> List<Text> { tab.texts(css(".figure .amount"))[..6] }
 
-// The drawing fades a label out while its strand is too short for it, and all of them in a reset.
+// The drawing fades its labels out in a reset.
 pub fn legible_labels(tab: BrowserTab) -> List<Text> {
-  tab.texts(css("svg:not(.resetting) .tension:not(.squeezed) text"))
+  tab.texts(css("svg:not(.resetting) .tension text"))
 }
 
 pub fn effort(tab: BrowserTab) -> Text { figures(tab)[1] }

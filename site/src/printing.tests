@@ -8,8 +8,9 @@ with test_tabs
 test "a sheet that's printed in a reset, or at the top, has every strand's tension" {
   tab = open_tab("/")
   enter(tab, "Haul length", "16")
-  tab.type("Progress of the haul", each("2500", "17700"))
-  expect not legible_labels(tab).has("314 N")
+  is_resetting = each(true, false)
+  tab.type("Progress of the haul", if is_resetting { "2500" } else { "17700" })
+  expect legible_labels(tab).has("314 N") == not is_resetting
   tab.set_printing(true)
   expect legible_labels(tab) == ["1,677 N", "451 N", "564 N", "663 N", "0 N", "314 N", "349 N"]
 }

@@ -16,8 +16,8 @@ const downhill_haulers_x = 150.0
 // From a grab to the hubs of its pulleys.
 const sling_length = 62.0
 
-// A strand needs this much room to show its label.
-pub const label_room = 84.0
+// A strand needs this much room for its label to lie on it.
+const label_room = 84.0
 
 // A rope's color says which layer of the rig it belongs to.
 pub type Rope = line | base | top
@@ -134,12 +134,17 @@ pub fn Wheel.y(self) -> F64 { lane_y(@lane) - wheel_radius }
 // Where a strand's label goes. Labels are wider than lanes, so when the drawing is on end, those of
 // the strands that run side by side to the anchor form two rows.
 pub fn Strand.label_x(self, is_upright: Bool) -> F64 {
-  preferred = if is_upright and @to >= anchor_wheel_x {
-    anchor_wheel_x - (if @lane % 2 == 0 { 48.0 } else { 78.0 })
-  } else {
-    (@from + min(@to, anchor_wheel_x)) / 2.0
+  if is_upright and @to >= anchor_wheel_x {
+    (row, row_on_anchor) = if @lane % 2 == 0 {
+      (anchor_wheel_x - 48.0, anchor_x - 4.0)
+    } else {
+      (anchor_wheel_x - 78.0, anchor_x + 22.0)
+    }
+
+    // When a pulley closes in on a row, its labels move up their lanes, past the anchor's pulleys.
+    return if @from + wheel_radius + 12.0 <= row { row } else { row_on_anchor }
   }
 
   // A pulley that's closing in pushes the label ahead of it.
-  max(preferred, @from + 2.0 * wheel_radius)
+  max((@from + min(@to, anchor_wheel_x)) / 2.0, @from + 2.0 * wheel_radius)
 }

@@ -37,7 +37,6 @@ text { fill: var(--foreground); font-size: 14px; font-weight: 600; text-anchor: 
 .tension.held text { fill: var(--panel); font-weight: 700 }
 .tension.slack rect { stroke: var(--border) }
 .tension.slack text { fill: var(--muted-foreground); font-weight: 400 }
-.tension.squeezed { opacity: 0 }
 
 /* During a reset the anchor holds the stretcher, and the labels don't apply. */
 .resetting .tension { opacity: 0 }

@@ -1,7 +1,6 @@
 // The drawing of the rig, with the tension on every strand.
 import ../drawing/layout {
-  Layout, Strand, Wheel, anchor_x, label_room, lane_y, lay_out, sheet_length, stretcher_x,
-  wheel_radius,
+  Layout, Strand, Wheel, anchor_x, lane_y, lay_out, sheet_length, stretcher_x, wheel_radius,
 }
 import ../drawing/timeline { Instant }
 import ../rules/forces { Forces, forces }
@@ -138,7 +137,6 @@ view TensionLabel(strand: Strand, text: Str, is_held: Bool) {
       class="tension level rope-{strand.rope.name}"
       class.held={is_held}
       class.slack={strand.share == 0}
-      class.squeezed={strand.to - strand.from < label_room}
     >
       <rect x="-35" y="-12" width="70" height="24" rx="12"/>
       <text dy="0.35em">{text}</text>

@@ -34,7 +34,7 @@ pub view RigPanel(plan: Plan) {
     </header>
     <EffortFigures plan={plan}/>
     <div class="on-screen"><Diagram plan={plan} unit={@unit} now={player.now}/></div>
-    // The playback hides some labels, so a printed rig is always stretched out and ready.
+    // A reset hides the labels, so a printed rig is always stretched out and ready.
     <div class="in-print"><Diagram plan={plan} unit={@unit} now={player.timeline.at(0)}/></div>
     <Playback/>
     <p class="hint how-to">{how_to_build(plan)}</p>
