@@ -1,6 +1,7 @@
 // A number can be typed in Devanagari digits, alone or mixed with 0 to 9.
 import test_tabs { css, open_tab }
 import ./helpers { effort, enter }
+import ./rules/setting { Setting }
 
 with test_tabs
 
@@ -21,5 +22,31 @@ test "Devanagari digits don't let in a number that would be refused" {
     expect tab.texts(css(".dial [role=alert]"))
       == ["Enter a whole number from 10 to 600. It's still 180."]
     expect (tab.value("Load"), effort(tab)) == ("180", "349 N")
+  }
+}
+
+const devanagari: List<Text> = ["०", "१", "२", "३", "४", "५", "६", "७", "८", "९"]
+
+// Each bit of `mix` turns one digit into Devanagari.
+fn spell(number: Int, mix: Int) -> Text {
+  var text = ""
+  for place, digit in "{number}".bytes {
+    text.add(if (mix >> place) % 2 == 1 { devanagari[digit - '0'] } else { "{Char(digit)}" })
+  }
+
+  text
+}
+
+test "every field takes every digit, in any mix of the two scripts" {
+  fields = Setting.all.map(it => (Text(it.label), it.high)) + [("Pulley A", 100), ("Pulley E", 100)]
+  (label, high) = each(fields)
+  tab = open_tab("/")
+  for step in 0..10 {
+    number = high - step
+
+    // The first is all in Devanagari, and the last digit always is.
+    last = 1 << ("{number}".size - 1)
+    enter(tab, label, spell(number, (7 - step % 8) | last))
+    expect (tab.value(label), tab.value("{label} slider")) == ("{number}", "{number}")
   }
 }
