@@ -5,11 +5,8 @@ imperfect pulleys, and shows how much of a rig's promised advantage survives fri
 page with no server, written in Stet. Stet's pages are experimental, and this one has only been tried
 in Chromium.
 
-## Questions for the owner
-
-1. **Should a field take decimals, or Devanagari digits?** It refuses "2.5" and "१२०" now.
-2. **Can a rigger check the figures?** The count of rope and the ground's drag have never been
-   compared with a real haul.
+**No rigger has checked the figures.** The count of rope and the ground's drag have never been compared
+with a real haul.
 
 ## Using it
 
@@ -119,11 +116,13 @@ The brief left these open.
 - **Zero friction** takes away the ground's drag too, and marks its advice and each rig that works as
   "on paper".
 - **The playback hides the labels only in a reset.** One whose strand has become too short for it
-  stays in line with that strand, by the anchor. A printed sheet always has the rig stretched out, with every label.
+  stays in line with that strand, by the anchor. A printed sheet always has the rig stretched out,
+  with every label.
 - **A typed number counts when it's finished,** by Enter or by leaving its field. A click on another
   control does both: the number counts first, and then the click. If the number takes that button's
   offer away, the button still does what it said when it was pressed.
-- **Entries are whole numbers.** Forces in newtons are rounded up, and advantages down.
+- **Entries are whole numbers,** in 0 to 9, Devanagari digits or a mix, and are shown in 0 to 9.
+  Forces in newtons are rounded up, and advantages down.
 - **Left out** are complex rigs, stacks of three, rope stretch and weight, edges, angles between
   strands, the progress capture, shock loads and the belay. The figures for drag are rough. So this
   is for planning practice, and not for approving a live rescue.

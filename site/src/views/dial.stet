@@ -27,7 +27,7 @@ pub view Dial(
   }
 
   fn enter(text: Str) {
-    if text.trim().to_int() is some(entered) and low <= entered <= high {
+    if read_number(text) is some(entered) and low <= entered <= high {
       @refused_at = none
       on.change(entered)
     } else {
@@ -60,6 +60,16 @@ pub view Dial(
       <small role="alert">"Enter a whole number from {low} to {high}. It's still {number}."</small>
     }
   </div>
+}
+
+// A Nepali keyboard types Devanagari digits.
+fn read_number(text: Str) -> Int? {
+  var respelled: Text = text.trim()
+  for digit, letter in ["०", "१", "२", "३", "४", "५", "६", "७", "८", "९"] {
+    respelled = respelled.replace(letter, "{digit}")
+  }
+
+  respelled.to_int()
 }
 
 // A browser finishes an entry in the middle of a press elsewhere. The page can then move or change
