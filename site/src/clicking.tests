@@ -114,3 +114,25 @@ test "a button whose offer the entry takes away still does what it said" {
   tab.click("Show this rig")
   expect tab.texts(css(".advice h2, #rig h2")) == ["No rig will do", "2:1 on 2:1"]
 }
+
+test "Pause doesn't start the haul that a typed length has just stopped" {
+  tab = open_tab("/")
+  _ = tab.bounding_box("Haul")
+  tab.click("Haul")
+  tab.type("Haul length", "16")
+  tab.click("Pause")
+  expect tab.texts(css(".playback button, .playback p > *"))
+    == ["Haul", "Ready to haul", "0.0 of 16 m, 0 of 5 resets"]
+  tab.press("enter")
+  expect tab.is_visible("Pause")
+}
+
+test "dragging a pulley finishes the number that was being typed" {
+  tab = open_tab("/")
+  tab.resize(each(1300, 390), 3000)
+  _ = tab.bounding_box("Move pulley B")
+  tab.type("Pulley A", "50")
+  (dragged, other) = each(("A", "B"), ("B", "A"))
+  tab.drag("Move pulley {dragged}", "Move pulley {other}")
+  expect tab.texts(css(".wheel text")) == ["C", "80%", "A", "50%", "B", "85%"]
+}
