@@ -5,7 +5,7 @@ import ../planner
 import ../rules/bag { Bag, Pulley, Tag, carabiner_efficiency }
 import ../rules/needs { pulleys_needed }
 import ../rules/order { best_order }
-import ./dial { Dial }
+import ./dial { Dial, finish_entry }
 
 const new_pulley_efficiency = 90
 
@@ -13,6 +13,7 @@ live carried = planner.plan.bag
 live rigged_count = pulleys_needed(planner.plan.rig, planner.plan)
 
 fn reorder(move: sortable.Move<Tag>) {
+  finish_entry()
   planner.change(it => {
     var pulleys = copy it.bag.pulleys
     move.apply(edit pulleys, pulley => pulley.tag)

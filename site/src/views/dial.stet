@@ -97,7 +97,16 @@ task finish_entries_in_time {
 // The field that's being typed in, and the control that's pressed. A select or another field is
 // left to the browser, since it only has to take the focus.
 fn leaving_for(target: EventTarget?) -> (HTMLElement, Element)? {
-  field = try document.query_selector(".entry input:focus")?.as<HTMLElement>()
+  field = try field_in_use()
   control = try target?.as<Element>()?.closest("button, label, input, select")
   if control.matches("select, .entry input") { none } else { (field, control) }
+}
+
+// This is for a press that ends without a click, as a drag does.
+pub fn finish_entry() {
+  if field_in_use() is some(field) { field.blur() }
+}
+
+fn field_in_use() -> HTMLElement? {
+  document.query_selector(".entry input:focus")?.as<HTMLElement>()
 }

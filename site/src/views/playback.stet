@@ -3,8 +3,18 @@ import icons { Icon }
 import ../player
 
 pub view Playback() {
+  // A typed length counts just before the click, and stops the haul. Pause mustn't then start it.
+  var was_pause_pressed = false
+
   <div class="playback">
-    <button class="primary" on.click={player.toggle()}>
+    <button
+      class="primary"
+      on.mousedown={@was_pause_pressed = player.is_playing}
+      on.click={
+        is_by_key = event.click_count == 0
+        if is_by_key or player.is_playing or not @was_pause_pressed { player.toggle() }
+      }
+    >
       <Icon name={if player.is_playing { icons.pause } else { icons.play }}/>
       if player.is_playing {
         "Pause"
