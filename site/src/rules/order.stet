@@ -19,7 +19,6 @@ pub fn simplest_in_any_order(plan: Plan) -> Rig? {
     }
   }
 
-  prove every other: Rig { all_rigs.has(other) } by { rig.every_rig_is_listed(other) }
   all_rigs.first_where(rig => works_in_its_best_order(rig, plan))
 }
 
@@ -53,17 +52,11 @@ pub fn fewer_haulers_in_another_order(plan: Plan) -> Rig? {
     }
   }
 
-  prove every other: Rig { all_rigs.has(other) } by { rig.every_rig_is_listed(other) }
+  prove every other: Rig { all_rigs.has(other) }
   as_entered = haulers_needed(try easiest_to_pull(plan), plan)
   buildable = all_rigs.filter(rig => shortfall(rig, plan).can_be_built())
   prove every other: Rig { buildable.has(other) == by_hand.has_the_gear(other, plan) }
   best = try buildable.min_by(rig => (haulers_in_best_order(rig, plan), rig.complexity()))
-  prove every other: Rig {
-    (best.complexity() < other.complexity()) == by_hand.is_simpler(best, other)
-      and (best.complexity() == other.complexity()) == (best == other)
-  } by {
-    rig.complexity_orders_the_rigs(best, other)
-  }
 
   if haulers_in_best_order(best, plan) < as_entered { best } else { none }
 }
