@@ -74,13 +74,16 @@ the advice are also proved to give an answer, with no overflow, crash or endless
 The page's tests read back the banner, the table, the figures, the phone's summary and the strand
 labels, and compare them with a plain model. They do that for every rig, for generated plans, for gear
 that's just enough or just short, and after each of a generated run of changes. They also check the
-three rules on what's shown. That includes that a worse pulley never changes the chosen rig and that
+brief's three rules on what's shown. That includes that a worse pulley never changes the chosen rig and that
 the recommendation gives no effort, so a change of advice can't lower one.
 
 The best order is compared with every order of bags of up to six pulleys, and of one bag of nine. The
 fewest haulers are compared with every rig in every order of bags of up to five.
+
 Generated runs of edits, links, Start over, Undo and reloads, in two tabs, check that no plan is lost.
-Each kind of control is clicked and tapped straight after typing, and has to do what it does after Enter.
+Each kind of control is clicked and tapped straight after typing, and has to do what it does after
+Enter. Every field is given every Devanagari digit. Every rig's labels are checked to be in sight and
+clear of each other, in a stroke and at the top, on a wide screen and on a phone.
 
 Each pulley's loss, the load on the anchor, kilograms, the drawings, the playback's motion, printing,
 saving and links are tested too, by answers worked out by hand or on generated plans.
