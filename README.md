@@ -25,6 +25,38 @@ plans** until someone forgets it there.
     stet prove          # proves the claims
     stet release        # writes the site to site/dist, to be served at the top of a site
 
+## Routes and edges
+
+- **A plan is a route of 1 to 8 pitches,** numbered from the bottom. Each has its own slope, ground,
+  haul length, working space, redirect and edge. The rest is shared, the chosen rig too. The inputs,
+  the banner, the figures, the drawings, the playback and the table of rigs are for the selected pitch.
+  Selecting another changes no entry, and rewinds the playback.
+- **Add a pitch** puts a copy just above the selected pitch, and selects it. A pitch that's moved stays
+  selected. Removing one selects the pitch below, or else the new first. The only pitch can't go.
+- **An edge** passes on 90% with a roller, 70% if it's padded and 50% on bare rock, all of them rough.
+  Above it, the line holds the whole newtons below it divided by that share, rounded up. All the forces
+  and the advice go by that. It takes no pulley or rope, and leaves the real advantage alone. Zero
+  friction removes its loss.
+- **With two or more pitches, a summary** has the route's profile and a row for each pitch. For the
+  chosen rig it gives the total length and resets, the most rope and pulleys that any pitch needs, and
+  the hardest pitch, which is the lowest in a tie. It names the simplest rig that works on every pitch,
+  in the bag's order. If there's none, it gives the fewest haulers with which one would, and the
+  simplest such rig, or says that no rig has the gear for every pitch.
+- **A pitch can be split** into pieces of at least 1 m, within the 8 pitches. They're whole meters,
+  differ by at most 1, and go longest first from the bottom. Only the top one keeps the edge, and the
+  lowest is selected. If no rig will do, the page offers the fewest pieces that would each have one.
+  It never splits unasked.
+- **The browser, links and Earlier plans keep the whole route.** A link opens on pitch 1. A removal or
+  a split can be undone, as Start over can. Older links and saved plans open as one pitch with no edge.
+  A printed sheet has the summary and the selected pitch.
+- **On a phone,** both tables' verdicts show without scrolling sideways.
+
+These must always hold:
+
+- The rig that's named for the route is never too heavy, or short of rope or pulleys, on any pitch.
+- A rougher edge or a less efficient pulley never lowers the effort shown.
+- Splitting or moving pitches never changes the route's length.
+
 ## The rules that it keeps
 
 ### Proved
@@ -126,7 +158,7 @@ The brief left these open.
   offer away, the button still does what it said when it was pressed.
 - **Entries are whole numbers,** in 0 to 9, Devanagari digits or a mix, and are shown in 0 to 9.
   Forces in newtons are rounded up, and advantages down.
-- **Left out** are complex rigs, stacks of three, rope stretch and weight, edges, angles between
+- **Left out** are complex rigs, stacks of three, rope stretch and weight, angles between
   strands, the progress capture, shock loads and the belay. The figures for drag are rough. So this
   is for planning practice, and not for approving a live rescue.
 
