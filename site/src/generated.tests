@@ -4,7 +4,7 @@ import ./helpers { enter, figures }
 import ./model
 import ./reading { expect_page_to_show, haulers_asked_for, number_in, open_plan, rows }
 import ./rules/bag { Bag }
-import ./rules/plan { Plan }
+import ./rules/plan { Edge, Plan }
 import ./rules/rig { Rig }
 import ./rules/tension { Efficiency }
 
@@ -32,6 +32,7 @@ test "the page shows the hardest haul, with the least gear and with the most" {
     ground: :scree,
     haul_length: 200,
     is_redirected: true,
+    edge: each(Edge.clear, :rock),
   }
 
   plan = each(
@@ -92,7 +93,8 @@ fn fitted(plan: Plan, efficiency: Efficiency, margin: Margin, is_shortest: Bool)
   fit.rope = rig.rope_over(meters, fit) - (if margin == :a_meter_short { 1 } else { 0 })
   fit.bag = Bag.of(List.filled(pulleys, efficiency))
 
-  effort = (model.line_load(fit).ceil() / rig.gain_on(fit)).ceil().to_int_clamped(50, 12 * 600)
+  load = model.above_edge(model.line_load(fit).ceil().to_int_clamped(0), fit)
+  effort = (F64(load) / rig.gain_on(fit)).ceil().to_int_clamped(50, 12 * 600)
   fit.haulers = effort.ceil_div(600)
   fit.pull_each = effort.ceil_div(fit.haulers)
   fit
@@ -161,4 +163,14 @@ test "turning any pulley down lowers no effort on the page" (
     ..plan,
     bag: plan.bag.with_efficiency(pulley.tag, min(from, to)),
   })
+}
+
+test "a rougher edge lowers no effort on the page" (generated: Plan, other: Edge) {
+  // The edges are listed from the smoothest.
+  [smooth, rough] = [generated.edge, other].sorted_by(edge => Int(edge)) else return
+  plan = Plan { ..generated, edge: smooth, is_frictionless: false }
+  tab = open_plan(plan)
+  earlier = efforts_shown(tab, plan)
+  tab.type("Edge", rough.name)
+  for i, effort in efforts_shown(tab, plan) { expect effort >= earlier[i] }
 }

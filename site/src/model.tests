@@ -125,3 +125,19 @@ pub fn line_load(plan: Plan) -> F64 {
   angle = F64(plan.slope).to_radians()
   F64(plan.load) * 9.81 * (angle.sin() + drag * angle.cos())
 }
+
+// What the line holds above the edge, if it holds these whole newtons below it.
+pub fn above_edge(below: Int, plan: Plan) -> Int {
+  tenths = match plan.edge {
+    _ if plan.is_frictionless => 10
+    :clear => 10
+    :roller => 9
+    :padded => 7
+    :rock => 5
+  }
+
+  var above = below
+  while above * tenths < below * 10 { above += 1 }
+
+  above
+}

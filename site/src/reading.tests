@@ -80,9 +80,14 @@ pub fn simplest_that_works(table: [Row], plan: Plan) -> ModelRig? {
 }
 
 pub fn expect_page_to_show(tab: BrowserTab, plan: Plan) {
-  // The sines have six places, which moves the heaviest load by less than 0.01 N.
   load = number_in(tab.texts(css(".tension text"))[0], " N")
-  expect model.line_load(plan) - 0.01 <= F64(load) <= model.line_load(plan) + 1.01
+  sides = tab.texts(css(".edge-tensions dd")).map(text => number_in(text, " N"))
+  below = sides.first() else load
+  expect sides == if plan.edge == :clear { [] } else { [below, load] }
+  expect load == model.above_edge(below, plan)
+
+  // The sines have six places, which moves the heaviest load by less than 0.01 N.
+  expect model.line_load(plan) - 0.01 <= F64(below) <= model.line_load(plan) + 1.01
 
   expect_paper_to_be_marked(tab, plan)
   table = rows(tab)

@@ -7,7 +7,7 @@ import ./reading { expect_page_to_show, open_plan, rows, simplest_that_works }
 import ./rules/bag { Bag, Pulley }
 import ./rules/order { best_order }
 import ./rules/plan {
-  Degrees, Ground, HaulLength, HaulerPull, Haulers, Kilograms, Plan, RopeLength, WorkingSpace,
+  Degrees, Edge, Ground, HaulLength, HaulerPull, Haulers, Kilograms, Plan, RopeLength, WorkingSpace,
 }
 import ./rules/rig { Rig }
 import ./rules/tension { Efficiency }
@@ -19,6 +19,7 @@ type Step =
   | load(Kilograms)
   | slope(Degrees)
   | ground(Ground)
+  | edge(Edge)
   | haul_length(HaulLength)
   | working_space(WorkingSpace)
   | haulers(Haulers)
@@ -50,6 +51,10 @@ fn take_step(step: Step, tab: BrowserTab, edit plan: Plan) {
     :ground(ground) => {
       tab.type("Ground", ground.name)
       plan.ground = ground
+    }
+    :edge(edge) => {
+      tab.type("Edge", edge.name)
+      plan.edge = edge
     }
     :flip_redirect => {
       tab.click("Redirect to pull downhill")

@@ -6,7 +6,9 @@ must not panic
 
 import ./bag { is_no_better }
 import ./by_hand
-import ./forces { forces, worse_pulleys_never_lower_the_effort }
+import ./forces {
+  a_rougher_edge_never_lowers_the_effort, forces, worse_pulleys_never_lower_the_effort,
+}
 import ./needs { pulleys_needed, resets, rigged_length, rope_needed }
 import ./plan { Plan }
 import ./rig { Rig, all_rigs }
@@ -106,6 +108,20 @@ pub proof fn worse_pulleys_never_need_fewer_haulers(worse: Plan, better: Plan) {
 
   if easiest_to_pull(worse) is some(rig) {
     worse_pulleys_never_lower_the_effort(rig, worse, better)
+  }
+}
+
+// Nor does a rougher edge lower it.
+pub proof fn a_rougher_edge_never_needs_fewer_haulers(rough: Plan, smooth: Plan) {
+  require rough == Plan { ..smooth, edge: rough.edge }
+  require by_hand.passed_on_by(rough.edge) <= by_hand.passed_on_by(smooth.edge)
+  claim if easiest_to_pull(rough) is some(rig) {
+    easiest_to_pull(smooth) is some(other)
+      and haulers_needed(rig, rough) >= haulers_needed(other, smooth)
+  }
+
+  if easiest_to_pull(rough) is some(rig) {
+    a_rougher_edge_never_lowers_the_effort(rig, rough, smooth)
   }
 }
 

@@ -1,8 +1,8 @@
 // What each rig gives and takes, counted by hand from its drawing. Only claims use this.
 //
-// It repeats what rig.stet and needs.stet work out, on purpose. It calls neither and uses no column
-// of their tables, so a slip there can't change the claims too. Don't merge them.
-import ./plan { Plan }
+// It repeats what rig.stet, plan.stet and needs.stet say, on purpose. It calls none of them and
+// uses no column of their tables, so a slip there can't change the claims too. Don't merge them.
+import ./plan { Edge, Plan }
 import ./rig { Arrangement, Rig }
 
 pub spec fn advantage_of(arrangement: Arrangement) -> Int {
@@ -56,6 +56,16 @@ pub spec fn rope(rig: Rig, plan: Plan, length: Int) -> Int {
 // A rig can be built as short as 1 m.
 pub spec fn has_the_gear(rig: Rig, plan: Plan) -> Bool {
   pulleys(rig, plan) <= plan.bag.pulleys.size and rope(rig, plan, 1) <= plan.rope
+}
+
+// The percentage of the tension above an edge that's left below it.
+pub spec fn passed_on_by(edge: Edge) -> Int {
+  match edge {
+    :clear => 100
+    :roller => 90
+    :padded => 70
+    :rock => 50
+  }
 }
 
 // Simpler means fewer pulleys, then not stacked, then the smaller rig underneath.

@@ -1,13 +1,13 @@
 // The forces in a rig on a planned haul, in newtons. They're rounded up, so none is understated.
 import ./bag { Tag, is_no_better, lowering_a_pulley_worsens_the_bag, worse_bag_gives_worse_lineup }
 import ./by_hand
-import ./plan { Haulers, LineLoad, Plan, TeamPull }
+import ./plan { Haulers, Plan, RigLoad, TeamPull }
 import ./rig { Rig }
 import ./tension { Efficiency, Share, Tensions, delivered, tensions, whole_pull }
 
 pub data Forces {
-  // The tension in the stretcher's line.
-  load: LineLoad,
+  // The tension in the stretcher's line, above any edge.
+  load: RigLoad,
   shares: Tensions,
   // The share of the haulers' pull that reaches the stretcher, which is the real advantage.
   gain: Share,
@@ -16,12 +16,12 @@ pub data Forces {
 pub fn forces(rig: Rig, plan: Plan) -> Forces {
   claim never panics
   claim terminates
-  claim result.load == plan.line_load()
+  claim result.load == plan.rig_load()
   claim result.gain == delivered(rig, plan.is_redirected, plan.lineup())
   claim result.shares == tensions(rig, plan.is_redirected, plan.lineup())
 
   shares = tensions(rig, plan.is_redirected, plan.lineup())
-  Forces { load: plan.line_load(), gain: shares.on_load(), shares }
+  Forces { load: plan.rig_load(), gain: shares.on_load(), shares }
 }
 
 // The tension in a strand that has this share of the haulers' pull.
@@ -125,4 +125,14 @@ pub proof fn turning_a_pulley_down_never_lowers_the_effort(
   // The dial gives a bag that's no better, so the rule above applies.
   lowering_a_pulley_worsens_the_bag(plan.bag, tag, efficiency)
   worse_pulleys_never_lower_the_effort(rig, worse, plan)
+}
+
+// A rougher edge never lowers the effort shown, and no edge changes a rig's real advantage.
+pub proof fn a_rougher_edge_never_lowers_the_effort(rig: Rig, rough: Plan, smooth: Plan) {
+  require rough == Plan { ..smooth, edge: rough.edge }
+  require by_hand.passed_on_by(rough.edge) <= by_hand.passed_on_by(smooth.edge)
+  claim forces(rig, rough).gain == forces(rig, smooth).gain
+  claim forces(rig, rough).effort() >= forces(rig, smooth).effort()
+  claim forces(rig, rough).effort_each(rough.haulers)
+    >= forces(rig, smooth).effort_each(smooth.haulers)
 }

@@ -1,6 +1,7 @@
 // Everything that the instructor enters.
 import json { Json }
 import ./bag { Bag }
+import ./by_hand
 import ./rig { Rig }
 import ./tension { Lineup, most_places }
 
@@ -28,6 +29,19 @@ pub table Ground | label: Str         | drag: Percent {
 
 pub Ground is Json
 
+type EdgeShare = Int where 50 <= it <= 100
+
+// What the line runs over between the stretcher and the rig. `share` is roughly the percentage of
+// the tension above it that reaches the stretcher.
+pub table Edge | label: Str    | share: EdgeShare {
+  clear        | "No edge"     | 100
+  roller       | "Edge roller" | 90
+  padded       | "Padded edge" | 70
+  rock         | "Bare rock"   | 50
+}
+
+pub Edge is Json
+
 // Lengths are in meters, and forces in newtons. The defaults are the example that the page opens
 // on.
 pub data Plan {
@@ -39,11 +53,12 @@ pub data Plan {
   // How far the traveling pulleys can run before they meet the anchor's.
   working_space: WorkingSpace = 8,
   is_redirected: Bool = false,
+  edge: Edge = :clear,
   haulers: Haulers = 3,
   pull_each: HaulerPull = 200,
   rope: RopeLength = 100,
   bag: Bag = Bag.of([90, 85, 80, 70, 50]),
-  // This sets aside the friction of the pulleys and the ground, without forgetting it.
+  // This sets aside the friction of the pulleys, the ground and the edge, without forgetting it.
   is_frictionless: Bool = false,
 }
 
@@ -74,6 +89,20 @@ pub type LineLoad = Int where 0 <= it <= 12_000
 // The tension that keeps the stretcher moving up the slope, rounded up to a whole newton.
 pub fn Plan.line_load(self) -> LineLoad {
   line_load_on(@load, @slope, if @is_frictionless { 0 } else { @ground.drag })
+}
+
+pub type RigLoad = Int where 0 <= it <= 24_000
+
+// The tension in the line above the edge, which is what the rig has to haul.
+pub fn Plan.rig_load(self) -> RigLoad {
+  // What the edge passes on is enough to move the stretcher, and a newton less wouldn't be.
+  spec share = if @is_frictionless { 100 } else { by_hand.passed_on_by(@edge) }
+  claim (result - 1) * share < @line_load() * 100 <= result * share
+
+  // No edge helps.
+  claim result >= @line_load()
+
+  if @is_frictionless { @line_load() } else { (@line_load() * 100).ceil_div(@edge.share) }
 }
 
 // The line holds weight × (sin slope + drag × cos slope).

@@ -1,11 +1,11 @@
 // The panels where the instructor describes the haul and the team.
 import ../planner
 import ../player
-import ../rules/plan { Ground }
+import ../rules/plan { Edge, Ground }
 import ../rules/setting { Setting }
 import ./dial { Dial }
 import ./scene { Scene }
-import ./words { kilograms }
+import ./words { kilograms, newtons }
 
 pub view HaulPanel() {
   <section class="panel">
@@ -21,6 +21,25 @@ pub view HaulPanel() {
         }
       </select>
     </label>
+    <label>
+      "Edge"
+      <select
+        aria-label="Edge"
+        value={planner.plan.edge}
+        on.change={planner.change(it => it.edge = value)}
+      >
+        for edge in Edge.all {
+          <option value={edge.name}>"{edge.label} (passes on {edge.share}%)"</option>
+        }
+      </select>
+      <small>"These percentages are rough."</small>
+    </label>
+    if planner.plan.edge != :clear {
+      <dl class="edge-tensions">
+        <div><dt>"Below the edge"</dt><dd>{newtons(planner.plan.line_load())}</dd></div>
+        <div><dt>"Above the edge"</dt><dd>{newtons(planner.plan.rig_load())}</dd></div>
+      </dl>
+    }
     <SettingDial setting={:haul_length}/>
     <SettingDial setting={:working_space} hint="How far pulleys run before they meet"/>
     <label>

@@ -12,6 +12,12 @@ pub view Method() {
         </dd>
       </div>
       <div>
+        <dt>"Edges"</dt>
+        <dd>
+          "The line crosses the edge between the stretcher and the rig. The rig has to haul the line's tension divided by the rough percentage that the edge passes on."
+        </dd>
+      </div>
+      <div>
         <dt>"Resets"</dt>
         <dd>
           "When any pulleys meet, the whole rig is stretched out again. On a stack, the top rig closes first: three times as fast on a 3:1."
@@ -32,7 +38,7 @@ pub view Method() {
     </dl>
     <p class="hint">
       <b>"This is for planning practice hauls. "</b>
-      "It leaves out rope stretch and weight, edges, the angles between strands, the drag of a progress capture, shock loads and the belay. Real hauls are harder, so check every rig on the ground."
+      "It leaves out rope stretch and weight, the angles between strands, the drag of a progress capture, shock loads and the belay. Real hauls are harder, so check every rig on the ground."
     </p>
   </section>
 }

@@ -59,5 +59,9 @@ fn how_to_build(plan: Plan) -> Text {
     sentences.push("One more pulley on the anchor turns the pull downhill.")
   }
 
+  if plan.edge != :clear {
+    sentences.push("The tensions here are those above the edge.")
+  }
+
   sentences.join(" ")
 }

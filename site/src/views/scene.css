@@ -22,6 +22,11 @@ svg {
 .ground-grass { fill: #a99572; stroke: #5d8f3e }
 .ground-scree { fill: #a3a6ad; stroke: #62666f }
 
+.edge { stroke: var(--ink); stroke-width: 1.5; stroke-linejoin: round }
+.edge-roller { fill: #e8edf3 }
+.edge-padded { fill: #f7b91e }
+.edge-rock { fill: #555a63 }
+
 .rope { fill: none; stroke: #d9500f; stroke-width: 2; stroke-linecap: round }
 .stake { stroke: #46556a; stroke-width: 5; stroke-linecap: round }
 .pulley { fill: #fff; stroke: var(--ink); stroke-width: 2 }

@@ -1,5 +1,5 @@
 // The mountainside, at the slope that's planned, with the stretcher on its way up to the team.
-import ../rules/plan { Plan }
+import ../rules/plan { Edge, Plan }
 import ./glyphs { Hauler, Stretcher }
 
 // The slope turns about its middle, so both of its ends stay in the picture at any angle.
@@ -17,17 +17,21 @@ pub view Scene(plan: Plan, climbed: F64) {
   (lip_x, lip_y) = (middle_x + half_slope * angle.cos(), middle_y - half_slope * angle.sin())
   (foot_x, foot_y) = (lip_x - 400.0 * angle.cos(), lip_y + 400.0 * angle.sin())
   below_lip = 6.0 + (1.0 - climbed) * 92.0
+  over_edge = if plan.edge == :clear { "" } else { ". {plan.edge.label} at the top" }
 
   <svg
     viewBox="0 0 300 220"
     role="img"
-    aria-label="A stretcher of {plan.load} kg on a slope of {plan.slope}°"
+    aria-label="A stretcher of {plan.load} kg on a slope of {plan.slope}°{over_edge}"
   >
     <Mountains/>
     <path
       class="ground ground-{plan.ground.name}"
       d="M {foot_x} {foot_y} L {lip_x} {lip_y} H 320 V 640 H {foot_x} z"
     />
+    <g transform="translate({lip_x} {lip_y}) rotate({F64(-plan.slope) / 2.0})">
+      <Lip edge={plan.edge}/>
+    </g>
     <g class="slope" transform="translate({lip_x} {lip_y}) rotate({-plan.slope})">
       <path class="rope" d="M {-below_lip} {-rope_height} H 0"/>
       <g
@@ -46,6 +50,26 @@ pub view Scene(plan: Plan, climbed: F64) {
     </g>
     <text x="288" y="207">"{plan.slope}°"</text>
   </svg>
+}
+
+// What the rope runs over at the top of the slope.
+view Lip(edge: Edge) {
+  match edge {
+    :clear => {}
+    :roller => <g class="edge edge-roller">
+      <path d="M -9 4 L 0 -2 L 9 4 z"/>
+      <circle cy="-2" r="6"/>
+      <circle cy="-2" r="1"/>
+    </g>
+    :padded => <path
+      class="edge edge-padded"
+      d="M -15 5 Q -14 -8 0 -8 Q 14 -8 15 5 Q 0 -1 -15 5 z"
+    />
+    :rock => <path
+      class="edge edge-rock"
+      d="M -15 9 L -11 -2 L -5 -3 L 0 -9 L 7 -5 L 13 0 L 14 10 L 0 15 z"
+    />
+  }
 }
 
 // The anchor and the team, drawn from the lip of the slope. The team stands beyond the anchor,

@@ -1,0 +1,3 @@
+.edge-tensions { display: grid; grid-template-columns: 1fr 1fr; gap: 0.75rem; margin: 0 }
+dt { color: var(--muted-foreground); font-size: 0.8125rem; font-weight: 400 }
+dd { margin: 0; font-weight: 700; font-variant-numeric: tabular-nums }
