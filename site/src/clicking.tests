@@ -4,6 +4,7 @@ import test_tabs { BrowserTab, css, open_blank_tab, open_tab }
 import ./helpers { effort }
 import ./rules/bag { Bag }
 import ./rules/plan { Plan }
+import ./rules/route { Route }
 import ./rules/shelf { Shelf }
 
 with test_tabs
@@ -22,7 +23,7 @@ test "a click isn't lost when the number that it finishes moves the page" {
 }
 
 // On this plan every kind of control is there, and the entries below change what's above them.
-const start = Plan { haulers: 4, bag: Bag.of([50, 90, 90, 70]) }
+const start = Route.of(Plan { haulers: 4, bag: Bag.of([50, 90, 90, 70]) })
 
 const entries: List<(Text, Text)> = [
   ("Load", "60"), ("Slope", "5"), ("Haul length", "90"), ("Working space", "50"),
@@ -69,7 +70,7 @@ fn type_and_click(
   has_enter: Bool,
 ) -> (Text, Text?, Text?) {
   tab.store(:local, "plan", json.encode(start))
-  tab.store(:local, "earlier plans", json.encode(Shelf { plans: [Plan { load: 99 }] }))
+  tab.store(:local, "earlier plans", json.encode(Shelf { plans: [Route.of(Plan { load: 99 })] }))
   tab.set_clipboard("")
   tab.visit("/")
 

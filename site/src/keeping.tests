@@ -3,6 +3,7 @@ import test_tabs { BrowserTab, css, open_tab }
 import ./helpers { enter }
 import ./rules/link
 import ./rules/plan { Plan }
+import ./rules/route { Route }
 
 with test_tabs
 
@@ -26,7 +27,7 @@ test "only typing over a plan ever loses it" (steps: Steps) {
         _ = owed.swap_remove(tab.value("Load"))
         enter(tab, "Load", "{load}")
       }
-      :open_link(load) => tab.visit("/?plan={link.encode(Plan { load })}")
+      :open_link(load) => tab.visit("/?plan={link.encode(Route.of(Plan { load }))}")
       :start_over => if tab.is_enabled("Start over") { tab.click("Start over") }
       :undo => click_if_there(tab, css(newest_undo, text: "Undo"))
       :bring_back => click_if_there(tab, css(oldest_earlier_plan))

@@ -1,22 +1,30 @@
-// The plan that's on the page, and those that it replaced. The browser keeps both between visits.
+// The route that's on the page, and those that it replaced. The browser keeps both between visits.
 import storage
 import ./rules/plan { Plan }
 import ./rules/rig { Rig }
+import ./rules/route { Route, example }
 import ./rules/shelf { Shelf }
 
-live saved = storage.slot("plan", Plan {})
+live saved = storage.slot("plan", example)
 live shelved = storage.slot("earlier plans", Shelf {})
 
-pub live plan = @saved.value
+pub live route = @saved.value
+pub live plan = @route.plan_on(@route.pitches[0])
 pub live earlier_plans = @shelved.value.plans
 
-// This is for a change to one part. To put another plan in its place, use `open`.
-pub fn change(make_change: pure fn(edit Plan)) { @saved.change(it => make_change(edit it)) }
+// This is for a change to one part. To put another route in its place, use `open`.
+pub fn change(make_change: pure fn(edit Plan)) {
+  @saved.change(it => {
+    var changed = it.plan_on(it.pitches[0])
+    make_change(edit changed)
+    it.set_plan(0, changed)
+  })
+}
 
 pub fn choose(rig: Rig) { change(it => it.rig = rig) }
 
-// Returns the plan that was replaced. That's shelved first, so each is saved somewhere all along.
-pub fn open(replacement: Plan) -> Plan {
+// Returns the route that was replaced. That's shelved first, so each is saved somewhere all along.
+pub fn open(replacement: Route) -> Route {
   @saved.read_again()
   previous = copy @saved.value
   shelve(previous)
@@ -25,6 +33,6 @@ pub fn open(replacement: Plan) -> Plan {
   previous
 }
 
-pub fn shelve(earlier: Plan) { @shelved.change(it => it.keep(earlier)) }
+pub fn shelve(earlier: Route) { @shelved.change(it => it.keep(earlier)) }
 
-pub fn forget(earlier: Plan) { @shelved.change(it => it.take_off(earlier)) }
+pub fn forget(earlier: Route) { @shelved.change(it => it.take_off(earlier)) }

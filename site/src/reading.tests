@@ -3,12 +3,15 @@ import json
 import test_tabs { BrowserTab, css, open_blank_tab }
 import ./model { ModelRig }
 import ./rules/plan { Plan }
+import ./rules/route { Route }
+
+pub fn open_plan(plan: Plan) -> BrowserTab { open_route(Route.of(plan)) }
 
 // At a tablet's width, the pocket summary and every column of the table show together.
-pub fn open_plan(plan: Plan) -> BrowserTab {
+pub fn open_route(route: Route) -> BrowserTab {
   tab = open_blank_tab()
   tab.resize(800, 1000)
-  tab.store(:local, "plan", json.encode(plan))
+  tab.store(:local, "plan", json.encode(route))
   tab.visit("/")
   tab
 }

@@ -1,5 +1,10 @@
-import test_tabs { BrowserTab, css, open_tab, wait }
+import codec
+import test_tabs { BrowserTab, css, open_blank_tab, open_tab, wait }
 import ./helpers { effort, enter }
+import ./reading { expect_page_to_show }
+import ./rules/bag { Bag }
+import ./rules/plan { Plan }
+import ./rules/rig { Rig }
 
 with test_tabs
 
@@ -110,4 +115,50 @@ test "a change that this tab hasn't yet heard of is kept too" {
   tab.store(:local, "plan", `{"load":120}`, is_heard: false)
   tab.click("Start over")
   expect tab.texts(css(".earlier b")) == ["120 kg, 20 m at 40°"]
+}
+
+// The page wrote this before there were routes or edges.
+const old_text = `{"rig":{"base":"three","top":"direct"},"load":120,"slope":55,"ground":"scree","haul_length":33,"working_space":6,"is_redirected":true,"haulers":5,"pull_each":250,"rope":70,"bag":{"pulleys":[{"tag":0,"efficiency":95},{"tag":1,"efficiency":60},{"tag":2,"efficiency":88}]},"is_frictionless":false}`
+
+const old_plan = Plan {
+  rig: Rig(:three),
+  load: 120,
+  slope: 55,
+  ground: :scree,
+  haul_length: 33,
+  working_space: 6,
+  is_redirected: true,
+  haulers: 5,
+  pull_each: 250,
+  rope: 70,
+  bag: Bag.of([95, 60, 88]),
+}
+
+type Source = link | saved_plan | earlier_plan
+
+test "a plan from before there were routes opens as one pitch with no edge" {
+  tab = open_blank_tab()
+  tab.resize(800, 1000)
+  match each(Source.all) {
+    :link => tab.visit("/?plan={codec.base64_url(old_text)}")
+    :saved_plan => {
+      tab.store(:local, "plan", old_text)
+      tab.visit("/")
+    }
+    :earlier_plan => {
+      tab.store(:local, "earlier plans", `{"plans":[{"load":99},` + old_text + "]}")
+      tab.visit("/")
+      tab.click("Bring back 120 kg, 33 m at 55°")
+      tab.reload()
+      expect tab.texts(css(".earlier b")) == ["99 kg, 20 m at 40°"]
+    }
+  }
+
+  expect tab.value("Edge") == "clear"
+  expect_page_to_show(tab, old_plan)
+
+  // A change saves it as a route.
+  enter(tab, "Slope", "56")
+  tab.reload()
+  expect_page_to_show(tab, Plan { ..old_plan, slope: 56 })
 }

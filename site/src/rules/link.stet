@@ -1,12 +1,12 @@
-// A plan as text that can go in an address, so that it can be sent to the team.
+// A route as text that can go in an address, so that it can be sent to the team.
 import codec
 import json
-import ./plan { Plan }
+import ./route { Route }
 
-pub fn encode(plan: Plan) -> Text { codec.base64_url(json.encode(plan)) }
+pub fn encode(route: Route) -> Text { codec.base64_url(json.encode(route)) }
 
-pub fn decode(text: Str) -> Plan? {
-  json.try_decode<Plan>(try (try codec.from_base64(text)).utf8())
+pub fn decode(text: Str) -> Route? {
+  json.try_decode<Route>(try (try codec.from_base64(text)).utf8())
 }
 
-test "a link holds the whole plan" (plan: Plan) { expect decode(encode(plan)) == plan }
+test "a link holds the whole plan" (route: Route) { expect decode(encode(route)) == route }

@@ -1,4 +1,4 @@
-// Everything that the instructor enters.
+// The plan for one pitch: its ground, and the load, team and gear that the whole route shares.
 import json { Json }
 import ./bag { Bag }
 import ./by_hand

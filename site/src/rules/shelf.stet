@@ -1,22 +1,22 @@
 // The plans that a link, Start over or Undo has replaced. They stay until someone forgets them.
 import json { Json }
-import ./plan { Plan }
+import ./route { Route, example }
 
 // The newest is first.
-pub data Shelf { plans: List<Plan> = [] }
-pub Shelf is Json
+pub data Shelf { plans: List<Route> = [] }
+pub Shelf is Json { is_saved = true }
 
 // The example isn't kept, since Start over always gives it.
-pub fn Shelf.keep(edit self, plan: Plan) {
-  claim every other: Plan {
-    @plans.has(other) == ((old @plans).has(other) or (other == plan and plan != Plan {}))
+pub fn Shelf.keep(edit self, plan: Route) {
+  claim every other: Route {
+    @plans.has(other) == ((old @plans).has(other) or (other == plan and plan != example))
   }
 
-  if plan != Plan {} and not @plans.has(plan) { @plans.insert(0, plan) }
+  if plan != example and not @plans.has(plan) { @plans.insert(0, plan) }
 }
 
-pub fn Shelf.take_off(edit self, plan: Plan) {
-  claim every other: Plan {
+pub fn Shelf.take_off(edit self, plan: Route) {
+  claim every other: Route {
     @plans.has(other) == ((old @plans).has(other) and other != plan)
   }
 

@@ -2,7 +2,7 @@
 import icons { Icon }
 import widgets/toasts
 import ../planner
-import ../rules/plan { Plan }
+import ../rules/route { Route }
 
 pub view EarlierPlans() {
   if not planner.earlier_plans.is_empty() {
@@ -16,8 +16,8 @@ pub view EarlierPlans() {
   }
 }
 
-view EarlierPlan(plan: Plan) {
-  live name = "{plan.load} kg, {plan.haul_length} m at {plan.slope}°"
+view EarlierPlan(plan: Route) {
+  live name = "{plan.load} kg, {plan.pitches[0].haul_length} m at {plan.pitches[0].slope}°"
 
   <li>
     <button
@@ -34,7 +34,7 @@ view EarlierPlan(plan: Plan) {
   </li>
 }
 
-action forget(plan: Plan) {
+action forget(plan: Route) {
   overlap if running
 
   planner.forget(plan)

@@ -5,7 +5,7 @@ import router
 import widgets/toasts
 import ../planner
 import ../rules/link
-import ../rules/plan { Plan }
+import ../rules/route { Route, example }
 
 pub view Toolbar() {
   <div class="toolbar">
@@ -27,8 +27,8 @@ pub view Toolbar() {
     <button
       class="ghost"
       aria-label="Start over"
-      disabled={planner.plan == Plan {}}
-      on.click={replace_plan(Plan {}, "Back to the example.")}
+      disabled={planner.route == example}
+      on.click={replace_plan(example, "Back to the example.")}
     >
       <Icon name={icons.rotate_ccw}/><span class="wide-only">"Start over"</span>
     </button>
@@ -38,14 +38,14 @@ pub view Toolbar() {
 action copy_link() {
   skip if running
 
-  if await Clipboard.write("{window.origin}/?plan={link.encode(planner.plan)}") {
+  if await Clipboard.write("{window.origin}/?plan={link.encode(planner.route)}") {
     toasts.show("A link to this plan has been copied.", kind: :success)
   } else {
     toasts.show("This browser wouldn't copy the link.", kind: :error)
   }
 }
 
-action replace_plan(replacement: Plan, notice: Text) {
+action replace_plan(replacement: Route, notice: Text) {
   overlap if running
 
   previous = planner.open(replacement)
