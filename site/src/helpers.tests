@@ -15,3 +15,32 @@ pub fn legible_labels(tab: BrowserTab) -> List<Text> {
 }
 
 pub fn effort(tab: BrowserTab) -> Text { figures(tab)[1] }
+
+// The part of the copied link that follows the site's name.
+pub fn copied_address(tab: BrowserTab) -> Text {
+  tab.click("Copy link")
+  (_, query) = (tab.copied() else panic("nothing was copied")).cut_text("/?")
+  "/?{query else panic("the link has no query")}"
+}
+
+// The heading over the inputs, which says which pitch they're for.
+pub fn selected(tab: BrowserTab) -> Text { tab.texts(css("#haul h2"))[0] }
+
+// The length of each pitch. Reading them leaves the top one selected.
+pub fn lengths(tab: BrowserTab) -> List<Text> {
+  var found = List<Text>()
+  for number in 1..=tab.count(css("[role=tab]")) {
+    tab.click("Pitch {number}")
+    found.push(tab.value("Haul length"))
+  }
+
+  if found.is_empty() { [tab.value("Haul length")] } else { found }
+}
+
+// Adds a pitch of each of these lengths above the selected one.
+pub fn add_pitches(tab: BrowserTab, meters: [Int]) {
+  for length in meters {
+    tab.click("Add a pitch")
+    enter(tab, "Haul length", "{length}")
+  }
+}

@@ -13,9 +13,9 @@ pub live now = @timeline.at(@elapsed)
 
 live rig = planner.plan.rig
 
-// Another rig or another length is another haul. A change of force can be watched as it plays.
+// Another rig, length or pitch is another haul. A change of force can be watched as it plays.
 task start_over {
-  restart on @timeline, @rig
+  restart on @timeline, @rig, planner.selections
 
   seek(0)
 }

@@ -1,19 +1,12 @@
 import codec
-import test_tabs { BrowserTab, css, open_blank_tab, open_tab, wait }
-import ./helpers { effort, enter }
+import test_tabs { css, open_blank_tab, open_tab, wait }
+import ./helpers { copied_address, effort, enter }
 import ./reading { expect_page_to_show }
 import ./rules/bag { Bag }
 import ./rules/plan { Plan }
 import ./rules/rig { Rig }
 
 with test_tabs
-
-// The part of the copied link that follows the site's name.
-fn copied_address(tab: BrowserTab) -> Text {
-  tab.click("Copy link")
-  (_, query) = (tab.copied() else panic("nothing was copied")).cut_text("/?")
-  "/?{query else panic("the link has no query")}"
-}
 
 test "a link opens the same plan on another phone, where it can then be changed" {
   tab = open_tab("/")

@@ -105,3 +105,51 @@ pub fn Route.set_plan(edit self, index: Size, plan: Plan) {
   @pitches[index] = Pitch.of(plan)
   self = sharing(plan, @pitches)
 }
+
+pub fn Route.length(self) -> Int { @pitches.sum(pitch => Int(pitch.haul_length)) }
+
+// The route with a copy of this pitch just above it, if there's room for one.
+pub fn Route.adding(self, index: Size) -> Route? {
+  require index < @pitches.size
+  claim (result is none) == (@pitches.size == 8)
+  claim if result is some(added) {
+    added == Route { ..self, pitches: added.pitches }
+      and added.pitches == @pitches[..index + 1] + @pitches[index..]
+  }
+
+  if @pitches.size == most_pitches { return none }
+  Route { ..self, pitches: @pitches[..index + 1] + @pitches[index..] }
+}
+
+// The route in which this pitch has changed places with the one at `to`, if there's one there.
+pub fn Route.moving(self, index: Size, to: Int) -> Route? {
+  require index < @pitches.size
+  claim (result is not none) == (0 <= to < @pitches.size)
+  claim if result is some(moved) {
+    moved == Route { ..self, pitches: moved.pitches }
+      and moved.pitches.size == @pitches.size
+      and moved.pitches[to] == @pitches[index]
+      and moved.pitches[index] == @pitches[to]
+      and every i, pitch in @pitches { i == index or i == to or moved.pitches[i] == pitch }
+  }
+
+  claim if result is some(moved) { moved.length() == @length() }
+
+  if to < 0 or to >= @pitches.size { return none }
+  var pitches = @pitches
+  pitches.swap(index, to)
+  Route { ..self, pitches }
+}
+
+// The route without this pitch, unless it's the only one.
+pub fn Route.without(self, index: Size) -> Route? {
+  require index < @pitches.size
+  claim (result is none) == (@pitches.size == 1)
+  claim if result is some(rest) {
+    rest == Route { ..self, pitches: rest.pitches }
+      and rest.pitches == @pitches[..index] + @pitches[index + 1..]
+  }
+
+  if @pitches.size == 1 { return none }
+  Route { ..self, pitches: @pitches[..index] + @pitches[index + 1..] }
+}

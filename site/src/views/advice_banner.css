@@ -14,6 +14,7 @@
 
 .advice > :global(svg) { flex: none; width: 2rem; height: 2rem }
 [role="status"] { flex: 1 1 14rem }
+small { color: inherit; font-weight: 600; opacity: 0.92 }
 h2 { margin: 0; color: inherit; font-size: 1.15rem }
 p { margin: 0; font-size: 0.875rem; line-height: 1.35; opacity: 0.92 }
 

@@ -22,6 +22,7 @@ pub view AdviceBanner(plan: Plan) {
   >
     <Icon name={if @best is none { icons.triangle_alert } else { icons.mountain_snow }}/>
     <div role="status">
+      if planner.has_several_pitches { <small>{planner.selected_name}</small> }
       <h2>{heading(@best, plan)}</h2>
       <p>
         if plan.is_frictionless { "Friction is off, so don't plan a real haul by this. " }

@@ -17,7 +17,10 @@ pub view EarlierPlans() {
 }
 
 view EarlierPlan(plan: Route) {
-  live name = "{plan.load} kg, {plan.pitches[0].haul_length} m at {plan.pitches[0].slope}°"
+  live name = match plan.pitches {
+    [only] => "{plan.load} kg, {only.haul_length} m at {only.slope}°"
+    else => "{plan.load} kg, {plan.length()} m in {plan.pitches.size} pitches"
+  }
 
   <li>
     <button

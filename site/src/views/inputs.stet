@@ -1,17 +1,39 @@
 // The panels where the instructor describes the haul and the team.
+import widgets/tabs
 import ../planner
 import ../player
 import ../rules/plan { Edge, Ground }
 import ../rules/setting { Setting }
 import ./dial { Dial }
+import ./pitch_controls { AddPitch, PitchTabs }
 import ./scene { Scene }
 import ./words { kilograms, newtons }
 
 pub view HaulPanel() {
-  <section class="panel">
-    <h2>"The haul"</h2>
+  <section class="panel" id="haul">
+    <header>
+      <h2>
+        if planner.has_several_pitches { {planner.selected_name} } else { "The haul" }
+      </h2>
+      <AddPitch/>
+    </header>
+    if planner.has_several_pitches {
+      <PitchTabs/>
+      <tabs.Panel id="pitches"><PitchInputs/></tabs.Panel>
+    } else {
+      <PitchInputs/>
+    }
+  </section>
+}
+
+view PitchInputs() {
+  <div class="pitch-inputs">
     <Scene plan={planner.plan} climbed={player.now.climbed}/>
-    <SettingDial setting={:load} hint="Patient, stretcher and anyone hanging on it"/>
+    <SettingDial
+      setting={:load}
+      badge={if planner.has_several_pitches { "every pitch" } else { "" }}
+      hint="Patient, stretcher and anyone hanging on it"
+    />
     <SettingDial setting={:slope}/>
     <label>
       "Ground"
@@ -50,7 +72,7 @@ pub view HaulPanel() {
       />
       "Redirect to pull downhill"
     </label>
-  </section>
+  </div>
 }
 
 pub view TeamPanel() {
@@ -65,7 +87,7 @@ pub view TeamPanel() {
   </section>
 }
 
-view SettingDial(setting: Setting, hint: Str = "") {
+view SettingDial(setting: Setting, hint: Str = "", badge: Str = "") {
   <Dial
     label={setting.label}
     unit={setting.unit}
@@ -73,6 +95,7 @@ view SettingDial(setting: Setting, hint: Str = "") {
     low={setting.low}
     high={setting.high}
     hint={hint}
+    badge={badge}
     on.change={planner.change(it => setting.set(edit it, value))}
   />
 }

@@ -1,4 +1,5 @@
 // The chosen rig: its picker, its drawing and a few words on how to build it.
+import ../planner
 import ../player
 import ../rules/advice { shortfall }
 import ../rules/plan { Plan }
@@ -17,6 +18,7 @@ pub view RigPanel(plan: Plan) {
     <RigPicker/>
     <header>
       <h2>{plan.rig.title()}</h2>
+      if planner.has_several_pitches { <span class="badge">"Pitch {planner.selected + 1}"</span> }
       <span
         class="badge verdict"
         class.success={@short.is_nothing()}

@@ -55,7 +55,10 @@ pub view RigTable(plan: Plan) {
   live best = recommend(plan)
 
   <section class="panel">
-    <h2>"Every rig on this haul"</h2>
+    <h2>
+      "Every rig on "
+      if planner.has_several_pitches { "pitch {planner.selected + 1}" } else { "this haul" }
+    </h2>
     <p class="hint">
       "Simpler means fewer pulleys, then not stacked, then a smaller rig underneath. The mark on each bar is the team's {newtons(plan.team_pull())}."
     </p>

@@ -5,7 +5,8 @@ import router
 import widgets/toasts
 import ../planner
 import ../rules/link
-import ../rules/route { Route, example }
+import ../rules/route { example }
+import ./replacing
 
 pub view Toolbar() {
   <div class="toolbar">
@@ -28,7 +29,7 @@ pub view Toolbar() {
       class="ghost"
       aria-label="Start over"
       disabled={planner.route == example}
-      on.click={replace_plan(example, "Back to the example.")}
+      on.click={replacing.replace_plan(example, "Back to the example.")}
     >
       <Icon name={icons.rotate_ccw}/><span class="wide-only">"Start over"</span>
     </button>
@@ -45,21 +46,12 @@ action copy_link() {
   }
 }
 
-action replace_plan(replacement: Route, notice: Text) {
-  overlap if running
-
-  previous = planner.open(replacement)
-  is_shelved = planner.earlier_plans.has(previous)
-  text = if is_shelved { "{notice} Yours is under Earlier plans." } else { notice }
-  if await toasts.show_with_button(text, "Undo") { _ = planner.open(previous) }
-}
-
 // The plan is taken out of the address, or a reload would undo every change made since.
 task open_link {
   text = router.query("plan") else return
   router.replace("/")
   if link.decode(text) is some(shared) {
-    replace_plan(shared, "Opened the plan from the link.")
+    replacing.replace_plan(shared, "Opened the plan from the link.")
   } else {
     toasts.show("That link is damaged, so the plan hasn't changed.", kind: :error, duration: 0s)
   }

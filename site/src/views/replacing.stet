@@ -1,0 +1,31 @@
+// The changes that can be undone. Each also leaves the route that it replaced under Earlier plans.
+import widgets/toasts
+import ../planner
+import ../rules/route { Route }
+
+const old_route = "The route as it was"
+
+pub action replace_plan(
+  replacement: Route,
+  notice: Text,
+  index: Size = 0,
+  what_was_there: Text = "Yours",
+) {
+  overlap if running
+
+  (previous, was_selected) = planner.open(replacement, index: index)
+  is_shelved = planner.earlier_plans.has(previous)
+  text = if is_shelved { "{notice} {what_was_there} is under Earlier plans." } else { notice }
+  if await toasts.show_with_button(text, "Undo") { _ = planner.open(previous, index: was_selected) }
+}
+
+pub fn remove_pitch() {
+  (route, index) = planner.latest()
+  rest = route.without(index) else return
+  replace_plan(
+    rest,
+    "Removed pitch {index + 1}.",
+    index: max(0, index - 1),
+    what_was_there: old_route,
+  )
+}
