@@ -21,7 +21,7 @@ p { margin: 0; font-size: 0.875rem; line-height: 1.35; opacity: 0.92 }
 button { flex: none; border-color: #fff; background: #fff; color: #16345c; font-weight: 600 }
 button:disabled { background: none; color: #fff; opacity: 0.85 }
 
-.other-order {
+.other-order, .split-offer {
   display: flex;
   align-items: center;
   justify-content: space-between;
@@ -34,7 +34,7 @@ button:disabled { background: none; color: #fff; opacity: 0.85 }
 }
 
 @media (max-width: 30rem) {
-  .advice, .other-order { flex-wrap: wrap }
+  .advice, .other-order, .split-offer { flex-wrap: wrap }
   button { width: 100% }
 }
 

@@ -9,6 +9,8 @@ import ../rules/order {
 }
 import ../rules/plan { Plan }
 import ../rules/rig { Rig }
+import ../rules/split { pieces_to_offer }
+import ./replacing { split_pitch }
 import ./words { rigged_over }
 
 pub view AdviceBanner(plan: Plan) {
@@ -39,6 +41,15 @@ pub view AdviceBanner(plan: Plan) {
     <div class="other-order" role="status">
       <p>"But with the pulleys in another order, the {outcome}."</p>
       <button on.click={reorder_for(rig)}>"Reorder and show it"</button>
+    </div>
+  }
+  if pieces_to_offer(planner.route, planner.selected) is some(count) {
+    <div class="split-offer" role="status">
+      <p>
+        "Split into {count} pitches, each would have a rig that works"
+        if plan.is_frictionless { " on paper." } else { "." }
+      </p>
+      <button on.click={split_pitch(count)}>"Split it into {count}"</button>
     </div>
   }
 }

@@ -5,7 +5,7 @@ import ../player
 import ../rules/plan { Edge, Ground }
 import ../rules/setting { Setting }
 import ./dial { Dial }
-import ./pitch_controls { AddPitch, PitchTabs }
+import ./pitch_controls { AddPitch, PitchTabs, SplitButtons }
 import ./scene { Scene }
 import ./words { kilograms, newtons }
 
@@ -72,6 +72,7 @@ view PitchInputs() {
       />
       "Redirect to pull downhill"
     </label>
+    <SplitButtons/>
   </div>
 }
 

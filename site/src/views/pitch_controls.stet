@@ -2,7 +2,9 @@
 import icons { Icon }
 import widgets/tabs
 import ../planner
-import ./replacing { remove_pitch }
+import ../rules/route { most_pitches }
+import ../rules/split { can_split }
+import ./replacing { remove_pitch, split_pitch }
 
 pub view AddPitch() {
   <button
@@ -44,4 +46,22 @@ view MoveButton(step: Int, children: view()) {
   >
     children()
   </button>
+}
+
+pub view SplitButtons() {
+  <div class="pitch-controls" role="group" aria-label="Split this pitch">
+    <span>"Split this pitch into"</span>
+    <div class="buttons">
+      for count in 2..=most_pitches {
+        <button
+          class="small"
+          aria-label="Split into {count} pieces"
+          disabled={not can_split(planner.route, planner.selected, count)}
+          on.click={split_pitch(count)}
+        >
+          "{count}"
+        </button>
+      }
+    </div>
+  </div>
 }

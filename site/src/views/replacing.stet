@@ -2,6 +2,7 @@
 import widgets/toasts
 import ../planner
 import ../rules/route { Route }
+import ../rules/split { split }
 
 const old_route = "The route as it was"
 
@@ -28,4 +29,11 @@ pub fn remove_pitch() {
     index: max(0, index - 1),
     what_was_there: old_route,
   )
+}
+
+pub fn split_pitch(count: Int) {
+  (route, index) = planner.latest()
+  longer = split(route, index, count) else return
+  notice = "Split pitch {index + 1} into {count}."
+  replace_plan(longer, notice, index: index, what_was_there: old_route)
 }
