@@ -34,7 +34,7 @@ pub fn Shortfall.can_be_built(self) -> Bool { @pulleys == 0 and @meters_of_rope 
 
 pub fn Shortfall.is_nothing(self) -> Bool { @can_be_built() and @newtons == 0 }
 
-spec fn is_workable(rig: Rig, plan: Plan) -> Bool {
+pub spec fn is_workable(rig: Rig, plan: Plan) -> Bool {
   by_hand.has_the_gear(rig, plan) and forces(rig, plan).effort() <= plan.haulers * plan.pull_each
 }
 
