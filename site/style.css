@@ -43,7 +43,14 @@ html, body { background: var(--page) }
   gap: 1rem;
 }
 
+/* The summary goes beside the pitch's controls, so that they stay put as it comes and grows. */
+.workbench.has-route {
+  grid-template-areas: "haul route route" "haul rig team" "haul rigs rigs";
+  grid-template-rows: auto auto 1fr;
+}
+
 .column { display: grid; grid-template-columns: minmax(0, 1fr); gap: 1rem }
+.route-column { grid-area: route }
 .haul-column { grid-area: haul }
 .rig-column { grid-area: rig }
 .team-column { grid-area: team }
@@ -63,14 +70,20 @@ html, body { background: var(--page) }
 .panel p { margin: 0 }
 .hint { color: var(--muted-foreground); font-size: 0.8125rem; line-height: 1.4 }
 
-/* Where it fits, the haul stays in reach while the table is read. */
+/* The haul stays in reach while the table is read. If it's taller than the window, its foot does. */
 @media screen and (min-width: 76.01rem) and (min-height: 45rem) {
-  .haul-column { position: sticky; top: 1rem }
+  .haul-column { position: sticky; top: min(1rem, 100dvh - 57rem) }
+  .has-route .haul-column { top: min(1rem, 100dvh - 62rem) }
 }
 
 @media (max-width: 76rem) {
   .workbench {
     grid-template: "haul rig" auto "team rig" 1fr "rigs rigs" auto / 19rem minmax(0, 1fr);
+  }
+
+  .workbench.has-route {
+    grid-template-areas: "haul route" "haul rig" "team rig" "rigs rigs";
+    grid-template-rows: auto auto 1fr auto;
   }
 }
 
@@ -82,12 +95,14 @@ html, body { background: var(--page) }
 @media (max-width: 56rem) {
   .page { padding: 0.75rem 0.625rem 2rem }
   .workbench { grid-template: "rig" "haul" "team" "rigs" / minmax(0, 1fr) }
+  .workbench.has-route { grid-template: "route" "rig" "haul" "team" "rigs" / minmax(0, 1fr) }
 }
 
-/* On paper, the rig comes first, with what was entered below it. */
+/* On paper, the route and the rig come first, with what was entered below it. */
 @media print {
   html, body { background: none; print-color-adjust: exact }
   .page { padding: 0 }
   .workbench { display: grid; grid-template: "rig rig" "haul team" "rigs rigs" / 1fr 1fr }
+  .workbench.has-route { grid-template: "route route" "rig rig" "haul team" "rigs rigs" / 1fr 1fr }
   .panel { break-inside: avoid }
 }

@@ -9,13 +9,17 @@ import ./views/method { Method }
 import ./views/pocket_summary { PocketSummary }
 import ./views/rig_panel { RigPanel }
 import ./views/rig_table { RigTable }
+import ./views/route_summary { RouteSummary }
 import ./views/toolbar { Toolbar }
 import ./planner
 
 view Page() {
   <div class="page">
     <Masthead/>
-    <main class="workbench">
+    <main class="workbench" class.has-route={planner.has_several_pitches}>
+      if planner.has_several_pitches {
+        <div class="column route-column"><RouteSummary route={planner.route}/></div>
+      }
       <div class="column haul-column"><HaulPanel/></div>
       <div class="column rig-column">
         <AdviceBanner plan={planner.plan}/>

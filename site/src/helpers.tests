@@ -1,4 +1,4 @@
-import test_tabs { BrowserTab, css }
+import test_tabs { BrowserTab, css, open_tab }
 
 // Types into a number's field, and finishes the entry.
 pub fn enter(tab: BrowserTab, label: Str, text: Str) {
@@ -43,4 +43,42 @@ pub fn add_pitches(tab: BrowserTab, meters: [Int]) {
     tab.click("Add a pitch")
     enter(tab, "Haul length", "{length}")
   }
+}
+
+// One pitch of 100 m with a padded edge, and 50 m of rope.
+pub fn open_long_pitch() -> BrowserTab {
+  tab = open_tab("/")
+  enter(tab, "Haul length", "100")
+  tab.type("Edge", "padded")
+  enter(tab, "Rope carried", "50")
+  tab
+}
+
+// The example's pitch, then a short and steep one, and then a long and gentle one.
+pub fn open_three_pitches() -> BrowserTab {
+  tab = open_tab("/")
+  for (length, ground, slope, space, edge) in [
+    ("12", "scree", "70", "4", "padded"), ("45", "snow", "20", "10", "clear"),
+  ] {
+    tab.click("Add a pitch")
+    enter(tab, "Haul length", length)
+    tab.type("Ground", ground)
+    enter(tab, "Slope", slope)
+    enter(tab, "Working space", space)
+    tab.type("Edge", edge)
+  }
+
+  tab.click("Redirect to pull downhill")
+  tab
+}
+
+pub fn pitch_rows(tab: BrowserTab) -> List<Text> {
+  tab.texts(css("#route tbody td")).chunks(9).map(cells => cells.join(" | "))
+}
+
+// The route's length, resets, rope, pulleys and hardest pitch.
+pub fn totals(tab: BrowserTab) -> List<Text> { tab.texts(css(".totals dd")) }
+
+pub fn route_advice(tab: BrowserTab) -> List<Text> {
+  tab.texts(css(".route-advice h3, .route-advice p"))
 }

@@ -37,7 +37,7 @@ pub data Row { rig: ModelRig, cells: List<Text>, effort: Int }
 
 // The table's rows from the simplest rig, however it's sorted on the page.
 pub fn rows(tab: BrowserTab) -> List<Row> {
-  cells = tab.texts(css("tbody td"))
+  cells = tab.texts(css("#rigs tbody td"))
   expect cells.size == 21 * 8
   model.rigs.map(rig => {
     start = cells.find(rig.title) else panic("the table has no {rig.title}")

@@ -1,17 +1,8 @@
 // A pitch is split into shorter ones, but only when the instructor asks.
 import test_tabs { BrowserTab, css, open_tab }
-import ./helpers { add_pitches, enter, lengths, selected }
+import ./helpers { add_pitches, enter, lengths, open_long_pitch, selected }
 
 with test_tabs
-
-// One pitch of 100 m with a padded edge, and 50 m of rope.
-pub fn open_long_pitch() -> BrowserTab {
-  tab = open_tab("/")
-  enter(tab, "Haul length", "100")
-  tab.type("Edge", "padded")
-  enter(tab, "Rope carried", "50")
-  tab
-}
 
 fn offer(tab: BrowserTab) -> List<Text> { tab.texts(css(".split-offer button")) }
 

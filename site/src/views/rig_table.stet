@@ -54,7 +54,7 @@ pub view RigTable(plan: Plan) {
   live table = data_table.table(@rows, row => "{row.number}", @columns, default_sort: "number")
   live best = recommend(plan)
 
-  <section class="panel">
+  <section class="panel" id="rigs">
     <h2>
       "Every rig on "
       if planner.has_several_pitches { "pitch {planner.selected + 1}" } else { "this haul" }

@@ -1,0 +1,41 @@
+.pitch-table {
+  display: grid;
+  grid-template-columns: minmax(0, 1fr);
+  gap: 0.5rem;
+  container: pitches / inline-size;
+}
+
+.row-link { font-weight: 600; white-space: nowrap }
+.status { white-space: normal }
+td .hint { display: inline-block }
+
+.pitch-table :global(tr) { --row-background: var(--panel) }
+.pitch-table :global(tr:has([aria-current="true"])) { --row-background: var(--accent) }
+.pitch-table :global(th) { background: var(--panel) }
+.pitch-table :global(td) { height: auto; padding-block: 0.375rem }
+.pitch-table :global(:is(th, td):first-child) { text-align: start }
+
+/* Without room for nine columns, a row takes three lines. The table's own cards would take nine. */
+@container pitches (max-width: 52rem) {
+  .pitch-table :global(:is(table, tbody)) { display: block }
+  .pitch-table :global(thead) { display: none }
+
+  .pitch-table :global(tr) {
+    position: relative;
+    display: flex;
+    flex-wrap: wrap;
+    align-items: baseline;
+    gap: 0.125rem 0.75rem;
+    padding: 0.5rem;
+    border-top: 1px solid var(--border);
+    background: var(--row-background);
+    break-inside: avoid;
+  }
+
+  .pitch-table :global(td) { min-width: 0; padding: 0; border: 0; background: none; box-shadow: none }
+  .pitch-table :global(td::before) { color: var(--muted-foreground) }
+  .pitch-table :global(td:nth-child(6)) { flex-basis: 100%; max-width: none }
+  .pitch-table :global(td:nth-child(6)::before) { content: "Recommended: " }
+  .pitch-table :global(td:nth-child(7)::before) { content: "Effort: " }
+  .pitch-table :global(td:nth-child(8)::before) { content: "Resets: " }
+}
