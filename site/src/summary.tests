@@ -107,3 +107,17 @@ test "a summary that ignores friction says so" {
     "Friction is off, so don't plan a real haul by this. It's the simplest rig that works on every pitch.",
   ]
 }
+
+test "the profile draws each pitch, and picks out the selected one" {
+  tab = open_three_pitches()
+  tab.click("Select pitch 2")
+  expect tab.attribute(css("#route [role=img]"), "aria-label")
+    == "The route's profile, from the bottom: 20 m at 40°, 12 m at 70°, 45 m at 20°"
+  expect tab.texts(css("#route text")) == ["1", "2", "3"]
+  expect tab.texts(css("#route text.selected")) == ["2"]
+
+  // The pitches rise 12.9 m, 11.3 m and 15.4 m, and run 15.3 m, 4.1 m and 42.3 m.
+  [low, steep, high] = tab.bounding_boxes(css(".leg")) else panic("there aren't three legs")
+  expect low.y > steep.y > high.y and high.width > low.width > steep.width
+  expect tab.bounding_boxes(css(".leg.selected")) == [steep]
+}

@@ -6,11 +6,13 @@ import ../rules/whole_route {
   rope_to_carry, total_resets,
 }
 import ./pitch_table { PitchTable }
+import ./route_profile { RouteProfile }
 
 pub view RouteSummary(route: Route) {
   <section class="panel" id="route" aria-label="The route">
     <h2>"The route"</h2>
     <div class="overview">
+      <RouteProfile pitches={route.pitches} selected={planner.selected}/>
       <div class="findings"><RouteAdvice route={route}/><Totals route={route}/></div>
     </div>
     <PitchTable route={route}/>
