@@ -1,5 +1,7 @@
-import test_tabs { open_tab }
-import ./helpers { enter, legible_labels }
+import test_tabs { css, open_tab }
+import ./helpers {
+  effort, enter, legible_labels, open_three_pitches, pitch_rows, route_advice, selected, totals,
+}
 import ./model
 import ./rules/plan { Plan }
 
@@ -33,4 +35,27 @@ test "every rig prints with all of its labels, wherever the playback has stopped
       tab.set_printing(false)
     }
   }
+}
+
+test "a printed sheet has the summary and the selected pitch, and no control of the route" {
+  tab = open_three_pitches()
+  tab.click("Select pitch 2")
+  on_screen = (pitch_rows(tab), totals(tab), route_advice(tab))
+  controls = [
+    "Add a pitch",
+    "Move up",
+    "Remove this pitch",
+    "Split into 2 pieces",
+    "Choose this rig",
+  ]
+  expect controls.all(control => tab.is_visible(control))
+
+  tab.resize(740, 1000)
+  tab.set_printing(true)
+  expect (pitch_rows(tab), totals(tab), route_advice(tab)) == on_screen
+  expect tab.is_visible(css("#route [role=img]"))
+  expect (selected(tab), effort(tab)) == ("Pitch 2 of 3", "601 N")
+  expect tab.texts(css(".edge-tensions dd")) == ["2,022 N", "2,889 N"]
+  expect not controls.any(control => tab.is_visible(control))
+  expect not tab.overflows_horizontally(css("html, :has(> table)"))
 }

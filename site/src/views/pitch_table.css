@@ -12,7 +12,7 @@ td .hint { display: inline-block }
 .pitch-table :global(tr) { --row-background: var(--panel) }
 .pitch-table :global(tr:has([aria-current="true"])) { --row-background: var(--accent) }
 .pitch-table :global(th) { background: var(--panel) }
-.pitch-table :global(td) { height: auto; padding-block: 0.375rem }
+.pitch-table :global(td) { min-width: 0; height: auto; padding-block: 0.375rem }
 .pitch-table :global(:is(th, td):first-child) { text-align: start }
 
 /* Without room for nine columns, a row takes three lines. The table's own cards would take nine. */
@@ -32,7 +32,7 @@ td .hint { display: inline-block }
     break-inside: avoid;
   }
 
-  .pitch-table :global(td) { min-width: 0; padding: 0; border: 0; background: none; box-shadow: none }
+  .pitch-table :global(td) { padding: 0; border: 0; background: none; box-shadow: none }
   .pitch-table :global(td::before) { color: var(--muted-foreground) }
   .pitch-table :global(td:nth-child(6)) { flex-basis: 100%; max-width: none }
   .pitch-table :global(td:nth-child(6)::before) { content: "Recommended: " }
