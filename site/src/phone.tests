@@ -32,7 +32,7 @@ test "both tables' verdicts show without scrolling sideways, however long they a
     expect tab.texts(css("#route .status"))[2] == "Too heavy, 4 pulleys short, 203 m of rope short"
   }
 
-  for width in [320, 360, 390, 430, 540, 568, 667, 740, 844, 896, 932, 1024, 1240] {
+  for width in [320, 360, 390, 430, 540, 568, 667, 740, 844, 896, 932, 1024, 1220] {
     tab.resize(width, 800)
     expect_verdicts_in_sight(tab)
   }

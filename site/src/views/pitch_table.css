@@ -1,10 +1,4 @@
-.pitch-table {
-  display: grid;
-  grid-template-columns: minmax(0, 1fr);
-  gap: 0.5rem;
-  container: pitches / inline-size;
-}
-
+.pitch-table { display: grid; grid-template-columns: minmax(0, 1fr); gap: 0.5rem }
 .row-link { font-weight: 600; white-space: nowrap }
 .status { white-space: normal }
 td .hint { display: inline-block }
@@ -16,7 +10,7 @@ td .hint { display: inline-block }
 .pitch-table :global(:is(th, td):first-child) { text-align: start }
 
 /* Without room for nine columns, a row takes three lines. The table's own cards would take nine. */
-@container pitches (max-width: 52rem) {
+@media print, (max-width: 76rem) {
   .pitch-table :global(:is(table, tbody)) { display: block }
   .pitch-table :global(thead) { display: none }
 

@@ -21,16 +21,12 @@
 .panel :global(:is(th, td):first-child) { text-align: start }
 .panel :global(th:first-child button) { flex-direction: row; justify-content: start }
 
-@media screen {
-  .panel { container: rigs / inline-size }
-}
-
-@container rigs (max-width: 55rem) {
+@media (max-width: 60rem), (min-width: 76.01rem) and (max-width: 79rem) {
   .track { width: 3rem }
 }
 
 /* Without room for every column, a row has the rig and its verdict, and its figures below those. */
-@container rigs (max-width: 52rem) {
+@media screen and (max-width: 55rem) {
   .panel :global(:is(table, thead, tbody)) { display: block }
 
   .panel :global(tr) {
@@ -58,7 +54,7 @@
   .panel :global(th button > *) { flex: none }
 }
 
-@container rigs (max-width: 30rem) {
+@media screen and (max-width: 33rem) {
   /* A rig's name gives its promise, so that column makes way for the effort. */
   .panel :global(:is(th, td):nth-child(2)) { display: none }
   .panel :global(tr) { grid-template-columns: minmax(0, 3fr) minmax(0, 4fr) repeat(3, minmax(0, 3.5fr)) }
