@@ -3,6 +3,7 @@ import test_tabs { BrowserTab, css }
 import ./helpers { enter, figures }
 import ./model
 import ./reading { expect_page_to_show, haulers_asked_for, number_in, open_plan, rows }
+import ./reading_route { expect_summary_to_show, open_plans }
 import ./rules/bag { Bag }
 import ./rules/plan { Edge, Plan }
 import ./rules/rig { Rig }
@@ -173,4 +174,46 @@ test "a rougher edge lowers no effort on the page" (generated: Plan, other: Edge
   earlier = efforts_shown(tab, plan)
   tab.type("Edge", rough.name)
   for i, effort in efforts_shown(tab, plan) { expect effort >= earlier[i] }
+}
+
+type SeveralPlans = List<Plan> where 2 <= it.size <= 8
+
+// A generated rope is seldom near a pitch's length, which is where the advice for a route turns.
+type SpareRope = Int where -60 <= it <= 14
+
+test "the summary shows what the plain model works out" (
+  generated: SeveralPlans,
+  spare: SpareRope?,
+) {
+  var shared = generated[0]
+  if spare is some(meters) { shared.rope = max(10, shared.haul_length + meters) }
+  plans = generated.map(plan => model.sharing(plan, shared))
+  expect_summary_to_show(open_plans(plans), plans, 0)
+}
+
+test "the page shows the longest and hardest route, with the least gear and with the most" {
+  set_time_limit(2m)
+  hardest = Plan {
+    rig: Rig(:five, top: :five),
+    load: 600,
+    slope: 59,
+    ground: :scree,
+    haul_length: 200,
+    working_space: 1,
+    is_redirected: true,
+    edge: :rock,
+    haulers: 1,
+    pull_each: 50,
+  }
+
+  plan = each(
+    Plan { ..hardest, rope: 205, bag: Bag.of([10]) },
+    Plan { ..hardest, rope: 600, bag: Bag.of([35, 97, 60, 88, 50, 93, 71, 80, 44]) },
+  )
+  plans = List.filled(8, plan)
+  tab = open_plans(plans)
+  tab.click("Select pitch 8")
+  expect_summary_to_show(tab, plans, 7)
+  expect_page_to_show(tab, plan, pitch: 8)
+  expect tab.texts(css(".totals dd"))[..2] == ["1,600 m", "7,992"]
 }

@@ -141,3 +141,26 @@ pub fn above_edge(below: Int, plan: Plan) -> Int {
 
   above
 }
+
+// The plan with its own pitch, and with all else taken from `other`.
+pub fn sharing(plan: Plan, other: Plan) -> Plan {
+  Plan {
+    ..other,
+    slope: plan.slope,
+    ground: plan.ground,
+    haul_length: plan.haul_length,
+    working_space: plan.working_space,
+    is_redirected: plan.is_redirected,
+    edge: plan.edge,
+  }
+}
+
+// Deals the pitch's meters out from the bottom, or gives none if the split isn't allowed.
+pub fn pieces(plan: Plan, count: Int, pitches: Int) -> List<Plan>? {
+  if count > plan.haul_length or pitches - 1 + count > 8 { return none }
+  var dealt = List.filled(count, Plan { ..plan, haul_length: 1, edge: :clear })
+  for meter in count..plan.haul_length { dealt[meter % count].haul_length += 1 }
+
+  dealt[count - 1].edge = plan.edge
+  dealt
+}

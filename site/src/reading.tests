@@ -61,7 +61,7 @@ fn counted(number: Int, noun: Str) -> Text {
   if number == 1 { "1 {noun}" } else { "{number.with_commas()} {noun}s" }
 }
 
-fn verdict(row: Row, plan: Plan) -> Text {
+pub fn verdict(row: Row, plan: Plan) -> Text {
   pulleys = row.rig.pulleys_on(plan) - plan.bag.pulleys.size
   meters = row.rig.rope_on(plan) - plan.rope
   var problems = List<Text>()
@@ -73,7 +73,7 @@ fn verdict(row: Row, plan: Plan) -> Text {
 }
 
 // What's said of a rig that fits the rope, but not over the whole working space.
-fn shortening(rig: ModelRig, plan: Plan) -> Text? {
+pub fn shortening(rig: ModelRig, plan: Plan) -> Text? {
   if rig.rope_on(plan) > plan.rope or rig.length_on(plan) == plan.working_space { return none }
   "rigged over {rig.length_on(plan)} m"
 }
@@ -82,7 +82,8 @@ pub fn simplest_that_works(table: [Row], plan: Plan) -> ModelRig? {
   table.first_where(row => verdict(row, plan).starts_with("Works"))?.rig
 }
 
-pub fn expect_page_to_show(tab: BrowserTab, plan: Plan) {
+// `pitch` is the selected pitch's number, if the route has several.
+pub fn expect_page_to_show(tab: BrowserTab, plan: Plan, pitch: Int? = none) {
   load = number_in(tab.texts(css(".tension text"))[0], " N")
   sides = tab.texts(css(".edge-tensions dd")).map(text => number_in(text, " N"))
   below = sides.first() else load
@@ -97,7 +98,7 @@ pub fn expect_page_to_show(tab: BrowserTab, plan: Plan) {
   expect_table(table, plan, load)
   expect_banner(tab, table, plan)
   chosen = table.first_where(row => row.rig == model.chosen(plan)) else panic("no such row")
-  expect_figures(tab, chosen, plan, load)
+  expect_figures(tab, chosen, plan, load, pitch)
   expect_drawing(tab, chosen, plan, load)
 }
 
@@ -157,7 +158,7 @@ fn remedy(table: [Row], plan: Plan) -> Text {
 }
 
 // The figures and the pocket summary have to say just what the chosen rig's row does.
-fn expect_figures(tab: BrowserTab, row: Row, plan: Plan, load: Int) {
+fn expect_figures(tab: BrowserTab, row: Row, plan: Plan, load: Int, pitch: Int?) {
   (rig, gain, effort) = (row.rig, row.cells[2], row.cells[3])
   amounts = tab.texts(css(".figure .amount"))
   expect amounts[..7] == [
@@ -186,8 +187,9 @@ fn expect_figures(tab: BrowserTab, row: Row, plan: Plan, load: Int) {
   expect tab.texts(css(".playback span"))[0]
     .ends_with(" of {counted(rig.resets_on(plan), "reset")}")
   expect tab.texts(css("#rig h2, .verdict")) == [rig.title, verdict(row, plan)]
+  which = pitch.map(number => "Pitch {number} · ") else ""
   expect tab.texts(css(".pocket > *"))
-    == ["{rig.title} gives {gain}", "{effort} · {verdict(row, plan)}"]
+    == ["{which}{rig.title} gives {gain}", "{effort} · {verdict(row, plan)}"]
 }
 
 fn expect_drawing(tab: BrowserTab, row: Row, plan: Plan, load: Int) {

@@ -4,6 +4,7 @@ import test_tabs { BrowserTab, css }
 import ./helpers { enter }
 import ./model
 import ./reading { expect_page_to_show, open_plan, rows, simplest_that_works }
+import ./reading_route { expect_summary_to_show, open_plans }
 import ./rules/bag { Bag, Pulley }
 import ./rules/order { best_order }
 import ./rules/plan {
@@ -92,7 +93,7 @@ fn take_step(step: Step, tab: BrowserTab, edit plan: Plan) {
       (base, top) = best.layers()
       plan.rig = Rig { base, top }
     }
-    :sort_by_effort => tab.click(css("th button", text: "Effort"))
+    :sort_by_effort => tab.click(css("#rigs th button", text: "Effort"))
   }
 
   plan.bag = Bag { pulleys }
@@ -110,4 +111,69 @@ test "the whole page keeps up with any run of changes" (steps: Steps) {
     take_step(step, tab, edit plan)
     expect_page_to_show(tab, plan)
   }
+}
+
+type Pieces = Int where 2 <= it <= 8
+
+// `pick` is counted round the pitches.
+type RouteStep =
+  | change(Step)
+  | select(pick: u8)
+  | add
+  | move_up
+  | move_down
+  | remove
+  | split(Pieces)
+
+type RouteSteps = List<RouteStep> where it.size <= 5
+
+// Presses a control that should be there to press just if it's allowed, and says whether it was.
+fn press_if(is_allowed: Bool, tab: BrowserTab, control: Str) -> Bool {
+  expect (tab.is_visible(control) and tab.is_enabled(control)) == is_allowed
+  if is_allowed { tab.click(control) }
+  is_allowed
+}
+
+test "the summary keeps up with any run of changes to a route" (steps: RouteSteps) {
+  var plans: List<Plan> = [Plan {}, Plan { haul_length: 7, slope: 70, edge: :padded }]
+  var at = 0
+  tab = open_plans(plans)
+  for step in steps {
+    plan = copy plans[at]
+    match step {
+      :change(change) => {
+        take_step(change, tab, edit plans[at])
+        plans = plans.map(other => model.sharing(other, plans[at]))
+      }
+      :select(pick) => {
+        at = Int(pick) % plans.size
+        _ = press_if(plans.size > 1, tab, "Select pitch {at + 1}")
+      }
+      :add => if press_if(plans.size < 8, tab, "Add a pitch") {
+        at += 1
+        plans.insert(at, plan)
+      }
+      :move_up => if press_if(at + 1 < plans.size, tab, "Move up") {
+        plans.swap(at, at + 1)
+        at += 1
+      }
+      :move_down => if press_if(at > 0, tab, "Move down") {
+        plans.swap(at, at - 1)
+        at -= 1
+      }
+      :remove => if press_if(plans.size > 1, tab, "Remove this pitch") {
+        plans.remove(at)
+        if at > 0 { at -= 1 }
+      }
+      :split(count) => {
+        pieces = model.pieces(plan, count, plans.size)
+        _ = press_if(pieces is not none, tab, "Split into {count} pieces")
+        plans = plans[..at] + (pieces else [plan]) + plans[at + 1..]
+      }
+    }
+
+    expect_summary_to_show(tab, plans, at)
+  }
+
+  expect_page_to_show(tab, plans[at], pitch: if plans.size > 1 { at + 1 } else { none })
 }
