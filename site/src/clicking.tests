@@ -1,10 +1,10 @@
 // A number can be finished by clicking something else, and then both have to count.
 import json
 import test_tabs { BrowserTab, css, open_blank_tab, open_tab }
-import ./helpers { effort }
+import ./helpers { effort, selected }
 import ./rules/bag { Bag }
 import ./rules/plan { Plan }
-import ./rules/route { Route }
+import ./rules/route { Pitch, Route }
 import ./rules/shelf { Shelf }
 
 with test_tabs
@@ -54,7 +54,7 @@ fn controls() -> List<Text> {
     "Add a carabiner",
     "Bring back 99 kg, 20 m at 40°",
     "Forget 99 kg, 20 m at 40°",
-    css("th button", text: "Resets"),
+    css("#rigs th button", text: "Resets"),
     "Show the 3:1 on 3:1",
   ]
 }
@@ -64,37 +64,67 @@ type Device = wide_window | narrow_window | phone
 // Types a number and clicks a control, and returns what's then shown, saved and copied.
 fn type_and_click(
   tab: BrowserTab,
+  route: Route,
   device: Device,
   entry: (Text, Text),
   control: Str,
   has_enter: Bool,
 ) -> (Text, Text?, Text?) {
-  tab.store(:local, "plan", json.encode(start))
+  tab.store(:local, "plan", json.encode(route))
   tab.store(:local, "earlier plans", json.encode(Shelf { plans: [Route.of(Plan { load: 99 })] }))
   tab.set_clipboard("")
   tab.visit("/")
 
   // In this order, an entry can move the table's rows too.
-  tab.click(css("th button", text: "Effort"))
+  tab.click(css("#rigs th button", text: "Effort"))
   tab.type(entry.0, entry.1)
   if has_enter { tab.press("enter") }
   if device == :phone { tab.tap(control) } else { tab.click(control) }
   (tab.screen(), tab.stored(:local, "plan"), tab.copied())
 }
 
-test "whatever is clicked after typing, the page ends up as if Enter had come between" {
-  set_time_limit(5m)
-  device = each(Device.all)
+fn open_on(device: Device) -> BrowserTab {
   tab = open_blank_tab()
   if device == :phone { tab.add_touch_screen() }
   tab.resize(if device == :wide_window { 1300 } else { 390 }, 3000)
   tab.visit("/")
   _ = tab.bounding_box("Haul")
+  tab
+}
+
+test "whatever is clicked after typing, the page ends up as if Enter had come between" {
+  set_time_limit(5m)
+  device = each(Device.all)
+  tab = open_on(device)
   for number, control in controls() {
     entry = entries[(number + 3 * Int(device)) % entries.size]
-    expected = type_and_click(tab, device, entry, control, true)
-    expect type_and_click(tab, device, entry, control, false) == expected
+    expected = type_and_click(tab, start, device, entry, control, true)
+    expect type_and_click(tab, start, device, entry, control, false) == expected
   }
+}
+
+test "a typed number goes to its own pitch, whichever control of the route is clicked next" {
+  set_time_limit(5m)
+  device = each(Device.wide_window, :phone)
+  tab = open_on(device)
+  pitch = start.pitches[0]
+  for (first, control) in [
+    (20, "Add a pitch"), (20, "Pitch 2"), (20, "Select pitch 2"), (20, "Move up"),
+    (20, "Remove this pitch"), (20, "Split into 4 pieces"), (20, "Choose this rig"),
+    (100, "Split it into 2"),
+  ] {
+    route = Route { ..start, pitches: [Pitch { ..pitch, haul_length: first }, pitch] }
+    entry = (Text("Haul length"), "{first + 11}")
+    expected = type_and_click(tab, route, device, entry, control, true)
+    expect type_and_click(tab, route, device, entry, control, false) == expected
+  }
+}
+
+test "a split that the typed length rules out isn't made" {
+  tab = open_on(:wide_window)
+  tab.type("Haul length", "2")
+  tab.click("Split into 3 pieces")
+  expect (selected(tab), tab.value("Haul length")) == ("The haul", "2")
 }
 
 test "a haul of a length that's just been typed can be played, or slid along" {

@@ -1,6 +1,9 @@
 // Pitches are added, selected, moved and removed.
+import codec
+import json
 import test_tabs { BrowserTab, css, open_tab, wait }
 import ./helpers { add_pitches, copied_address, effort, enter, lengths, selected }
+import ./rules/route { example }
 
 with test_tabs
 
@@ -110,4 +113,24 @@ test "a control still works if the selected pitch has gone, unknown to this tab"
   control = each("Add a pitch", "Move down", "Remove this pitch", "Redirect to pull downhill")
   tab.click(control)
   expect lengths(tab) == if control == "Add a pitch" { ["55", "55"] } else { ["55"] }
+}
+
+test "undoing a removal doesn't erase what's been entered since, in any tab" {
+  (tab, other) = (open_tab("/"), open_tab("/"))
+  add_pitches(tab, [30, 40])
+  tab.click("Remove this pitch")
+  enter(other, "Haul length", "25")
+  tab.click("Undo")
+  expect lengths(tab) == ["20", "30", "40"]
+  tab.click("Bring back 180 kg, 55 m in 2 pitches")
+  expect lengths(tab) == ["25", "30"]
+}
+
+test "a link whose route has no pitch, or too many, changes nothing" {
+  pitches = List.filled(each(0, 9), json.encode(example.pitches[0])).join(",")
+  text = json.encode(example).replace(json.encode(example.pitches[0]), pitches)
+  expect text != json.encode(example)
+  tab = open_tab("/?plan={codec.base64_url(text)}")
+  expect tab.is_visible("That link is damaged, so the plan hasn't changed.")
+  expect selected(tab) == "The haul"
 }

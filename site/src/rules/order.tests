@@ -1,3 +1,4 @@
+import ./plan { Edge }
 import ./tension { Efficiency }
 
 type SmallBag = List<Efficiency> where it.size <= 6
@@ -43,5 +44,13 @@ test "a worse pulley never lowers the haulers that a rig needs in its best order
   worse = Plan { ..plan, bag: plan.bag.with_efficiency(tag, min(first, second)) }
   for rig in all_rigs {
     expect haulers_in_best_order(rig, worse) >= haulers_in_best_order(rig, better)
+  }
+}
+
+test "a rougher edge never lowers the haulers that a rig needs in its best order" (plan: Plan) {
+  for rig in all_rigs {
+    // The edges are listed from the smoothest.
+    haulers = Edge.all.map(edge => haulers_in_best_order(rig, Plan { ..plan, edge }))
+    expect haulers == haulers.sorted()
   }
 }
