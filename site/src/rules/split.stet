@@ -31,6 +31,8 @@ fn pieces_of(pitch: Pitch, count: Int) -> List<Pitch> {
   (shortest, spare) = (pitch.haul_length / count, pitch.haul_length % count)
   var pieces = List<Pitch>()
   for i in 0..count {
+    invariant pieces.sum(piece => Int(piece.haul_length)) == i * shortest + min(i, spare)
+
     pieces.push(Pitch {
       ..pitch,
       haul_length: if i < spare { shortest + 1 } else { shortest },

@@ -59,6 +59,18 @@ spec fn has_the_gear_throughout(rig: Rig, route: Route) -> Bool {
   every pitch in route.pitches { by_hand.has_the_gear(rig, route.plan_on(pitch)) }
 }
 
+fn works_on_every_pitch(rig: Rig, route: Route) -> Bool {
+  claim result == works_throughout(rig, route)
+
+  route.pitches.all(pitch => shortfall(rig, route.plan_on(pitch)).is_nothing())
+}
+
+fn can_be_built_on_every_pitch(rig: Rig, route: Route) -> Bool {
+  claim result == has_the_gear_throughout(rig, route)
+
+  route.pitches.all(pitch => shortfall(rig, route.plan_on(pitch)).can_be_built())
+}
+
 // The simplest rig that the team can build and pull on every pitch, in the bag's order.
 pub fn rig_for_route(route: Route) -> Rig? {
   claim terminates
@@ -76,9 +88,10 @@ pub fn rig_for_route(route: Route) -> Rig? {
       and haulers_for_route(rig, route) <= route.haulers
   }
 
-  all_rigs
-    .filter(rig => route.pitches.all(pitch => shortfall(rig, route.plan_on(pitch)).is_nothing()))
-    .min_by(rig => rig.complexity())
+  prove every other: Rig { all_rigs.has(other) } by { rig.every_rig_is_listed(other) }
+  working = all_rigs.filter(rig => works_on_every_pitch(rig, route))
+  prove every other: Rig { working.has(other) == works_throughout(other, route) }
+  working.min_by(rig => rig.complexity())
 }
 
 pub fn haulers_for_route(rig: Rig, route: Route) -> Int {
@@ -105,9 +118,13 @@ pub fn rig_for_fewest_haulers(route: Route) -> Rig? {
     }
   }
 
-  all_rigs
-    .filter(rig => route.pitches.all(pitch => shortfall(rig, route.plan_on(pitch)).can_be_built()))
-    .min_by(rig => (haulers_for_route(rig, route), rig.complexity()))
+  prove every other: Rig { all_rigs.has(other) } by { rig.every_rig_is_listed(other) }
+  buildable = all_rigs.filter(rig => can_be_built_on_every_pitch(rig, route))
+  prove every other: Rig {
+    buildable.has(other) == has_the_gear_throughout(other, route)
+  }
+
+  buildable.min_by(rig => (haulers_for_route(rig, route), rig.complexity()))
 }
 
 // The routes differ only in their pulleys and their edges, and none of those is better in `worse`.
