@@ -85,7 +85,7 @@ pub fn easiest_to_pull(plan: Plan) -> Rig? {
     }
   }
 
-  prove every other: Rig { all_rigs.has(other) } by { rig.every_rig_is_listed(other) }
+  prove every other: Rig { all_rigs.has(other) }
   all_rigs
     .filter(rig => shortfall(rig, plan).can_be_built())
     .min_by(rig => forces(rig, plan).effort())

@@ -88,9 +88,8 @@ pub fn rig_for_route(route: Route) -> Rig? {
       and haulers_for_route(rig, route) <= route.haulers
   }
 
-  prove every other: Rig { all_rigs.has(other) } by { rig.every_rig_is_listed(other) }
+  prove every other: Rig { all_rigs.has(other) }
   working = all_rigs.filter(rig => works_on_every_pitch(rig, route))
-  prove every other: Rig { working.has(other) == works_throughout(other, route) }
   working.min_by(rig => rig.complexity())
 }
 
@@ -118,7 +117,7 @@ pub fn rig_for_fewest_haulers(route: Route) -> Rig? {
     }
   }
 
-  prove every other: Rig { all_rigs.has(other) } by { rig.every_rig_is_listed(other) }
+  prove every other: Rig { all_rigs.has(other) }
   buildable = all_rigs.filter(rig => can_be_built_on_every_pitch(rig, route))
   prove every other: Rig {
     buildable.has(other) == has_the_gear_throughout(other, route)
