@@ -13,7 +13,7 @@ fn allowed(tab: BrowserTab) -> List<Text> {
 test "a pitch that outruns the rope is offered the fewest pieces that work" {
   tab = open_long_pitch()
   expect tab.texts(css(".advice h2, .split-offer p"))
-    == ["No rig will do", "Split into 3 pitches, each would have a rig that works."]
+    == ["No rig will do", "If it were split into 3, each piece would have a rig that works."]
   expect lengths(tab) == ["100"]
 
   tab.click("Split it into 3")
@@ -38,7 +38,7 @@ test "an offer that ignores friction says so" {
   tab = open_long_pitch()
   tab.click("Zero friction")
   expect tab.texts(css(".split-offer p"))
-    == ["Split into 3 pitches, each would have a rig that works on paper."]
+    == ["If it were split into 3, each piece would have a rig that works on paper."]
 }
 
 test "a split stays within the eight pitches" {
@@ -68,4 +68,10 @@ test "a pitch in the middle is split where it is, and its lowest piece is select
   tab.click("Split into 5 pieces")
   expect selected(tab) == "Pitch 2 of 7" and lengths(tab) == ["20", "5", "5", "5", "4", "4", "40"]
   expect tab.texts(css(".earlier b")) == ["180 kg, 83 m in 3 pitches"]
+}
+
+test "the focus stays with the pitch when a split takes its button away" {
+  tab = open_tab("/")
+  tab.press_in("Split into 2 pieces", "enter")
+  expect selected(tab) == "Pitch 1 of 2" and tab.is_focused(css("#haul"))
 }

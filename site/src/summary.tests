@@ -119,5 +119,5 @@ test "the profile draws each pitch, and picks out the selected one" {
   // The pitches rise 12.9 m, 11.3 m and 15.4 m, and run 15.3 m, 4.1 m and 42.3 m.
   [low, steep, high] = tab.bounding_boxes(css(".leg")) else panic("there aren't three legs")
   expect low.y > steep.y > high.y and high.width > low.width > steep.width
-  expect tab.bounding_boxes(css(".leg.selected")) == [steep]
+  expect tab.attribute(css(".highlight"), "d") == tab.attribute(css(".hillside + .leg + .leg"), "d")
 }

@@ -46,7 +46,7 @@ pub view AdviceBanner(plan: Plan) {
   if pieces_to_offer(planner.route, planner.selected) is some(count) {
     <div class="split-offer" role="status">
       <p>
-        "Split into {count} pitches, each would have a rig that works"
+        "If it were split into {count}, each piece would have a rig that works"
         if plan.is_frictionless { " on paper." } else { "." }
       </p>
       <button on.click={split_pitch(count)}>"Split it into {count}"</button>

@@ -1,3 +1,4 @@
+.panel { outline: none }
 header { display: flex; align-items: center; justify-content: space-between; gap: 0.5rem }
 .panel :global([role="tabpanel"]) { margin: 0; padding: 0 }
 .pitch-inputs { display: grid; grid-template-columns: minmax(0, 1fr); gap: 0.75rem }

@@ -10,7 +10,7 @@ import ./scene { Scene }
 import ./words { kilograms, newtons }
 
 pub view HaulPanel() {
-  <section class="panel" id="haul">
+  <section class="panel" id="haul" tabindex="-1">
     <header>
       <h2>
         if planner.has_several_pitches { {planner.selected_name} } else { "The haul" }

@@ -1,7 +1,7 @@
 .pitch-table { display: grid; grid-template-columns: minmax(0, 1fr); gap: 0.5rem }
 .row-link { font-weight: 600; white-space: nowrap }
 .status { white-space: normal }
-td .hint { display: inline-block }
+.status + .hint { display: inline-block }
 
 .pitch-table :global(tr) { --row-background: var(--panel) }
 .pitch-table :global(tr:has([aria-current="true"])) { --row-background: var(--accent) }

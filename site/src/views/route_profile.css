@@ -10,7 +10,7 @@ svg {
 
 .hillside { fill: color-mix(in srgb, var(--steel) 22%, var(--sheet)) }
 .leg { fill: none; stroke: var(--steel); stroke-width: 2.5; stroke-linecap: round }
-.leg.selected { stroke: var(--base-rope); stroke-width: 6 }
+.highlight { stroke: var(--base-rope); stroke-width: 7.5; stroke-linecap: round }
 circle { fill: var(--panel); stroke: var(--steel); stroke-width: 1.5 }
 
 text { fill: var(--foreground); font-size: 13px; font-weight: 600; text-anchor: middle }

@@ -11,16 +11,12 @@ pub view RouteProfile(pitches: Pitches, selected: Size) {
     aria-label="The route's profile, from the bottom: {describe(pitches)}"
   >
     <path class="hillside" d={outline(@drawn)}/>
-    for i, leg in @drawn key i {
-      <path
-        class="leg"
-        class.selected={i == selected}
-        d="M {leg.x} {leg.y} l {leg.run} {-leg.rise}"
-      />
-    }
+    for i, leg in @drawn key i { <path class="leg" d={line(leg)}/> }
     for i, leg in @drawn key i {
       <Marks leg={leg} pitch={pitches[i]} number={i + 1} is_selected={i == selected}/>
     }
+    // This is drawn last, or the dots would hide a short pitch.
+    if @drawn.get(selected) is some(leg) { <path class="highlight" d={line(leg)}/> }
   </svg>
 }
 
@@ -40,6 +36,8 @@ view Marks(leg: Leg, pitch: Pitch, number: Int, is_selected: Bool) {
     </text>
   }
 }
+
+fn line(leg: Leg) -> Text { "M {leg.x} {leg.y} l {leg.run} {-leg.rise}" }
 
 fn outline(drawn: [Leg]) -> Text {
   climb = drawn.map(leg => "l {leg.run} {-leg.rise}").join(" ")
