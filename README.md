@@ -5,8 +5,8 @@ imperfect pulleys, and shows how much of a rig's promised advantage survives fri
 page with no server, written in Stet. Stet's pages are experimental, and this one has only been tried
 in Chromium.
 
-**No rigger has checked the figures.** The count of rope and the ground's drag have never been compared
-with a real haul.
+**No rigger has checked the figures.** The count of rope, the ground's drag and the loss at an edge have
+never been compared with a real haul.
 
 ## Using it
 
@@ -15,6 +15,8 @@ with a real haul.
    tension. **Haul** plays the pulleys closing and being reset.
 3. The banner names the simplest rig that the team can build and pull, or says what to change. The
    table compares all 21 rigs. If another order of the pulleys would help, the page offers it.
+4. If the ground changes on the way up, or the haul outruns the rope, **Add a pitch** or split one. A
+   summary then adds up the route, and names one rig for all of it.
 
 **Zero friction** shows the textbook figures. The browser keeps the plan, and it can be printed or
 sent as a link. A plan that's replaced by a link, **Start over** or **Undo** stays under **Earlier
@@ -91,15 +93,30 @@ the advice are also proved to give an answer, with no overflow, crash or endless
   in the bag's order. A rig that's offered for fewer haulers is one that it has the gear for too, and
   that many can pull it in the order that's offered. With each rig in the best order that's found for
   it, none needs fewer, and none that needs as few is simpler.
+- **The tension above an edge** is the least whole number of newtons of which the edge passes on enough.
+  The forces and the advice go by it, and no edge changes a real advantage, or the rope or pulleys.
+- **A rougher edge never lowers a rig's effort,** or the haulers that the banner asks for. Neither it
+  nor a worse pulley lowers the effort on any pitch, or the haulers that the summary asks for. For the
+  number in the line under the banner, that's only tested.
+- **The rig that's named for the route is never too heavy, or short of rope or pulleys, on any pitch.**
+  If any rig works on them all, it's the simplest that does. Otherwise the rig that's named has the gear
+  for every pitch, and is the simplest of those that need the fewest haulers.
+- **The rope and pulleys to carry** are the most that any pitch needs. The hardest pitch has the
+  greatest effort, and is the lowest in a tie. Adding up the length and the resets is only tested.
+- **Splitting or moving pitches never changes the route's length.** A split is allowed, and cuts its
+  pieces, just as is said above. Adding, moving, removing or splitting a pitch leaves the other pitches'
+  entries and the shared ones as they were.
+- **A split is offered** just if the pitch has no rig and an allowed split gives every piece one. It has
+  the fewest pieces that do.
 
 ### Where the proofs stop
 
-- They end at the numbers. No proof says what a view draws, or which plan it's given.
-- They take the load on the line as given. Working it out from the slope and the ground is only tested.
-  Its sines have six places, so it can be up to 0.003 N under the exact figure.
-- Advantages, pulleys, rope and simplicity are proved against rules/by_hand.stet, which counts them
-  by hand, apart from the code. That it describes real rigs is for a rigger to judge. No figure has
-  been compared with a measurement.
+- They end at the numbers. No proof says what a view draws, or which plan or pitch it's given.
+- They take the load on the line below the edge as given. Working it out from the slope and the ground
+  is only tested. Its sines have six places, so it can be up to 0.003 N under the exact figure.
+- Advantages, pulleys, rope, edges and simplicity are proved against rules/by_hand.stet, which counts
+  them by hand, apart from the code. That it describes real rigs is for a rigger to judge. No figure
+  has been compared with a measurement.
 
 ### Only tested
 
@@ -109,6 +126,11 @@ that's just enough or just short, and after each of a generated run of changes. 
 brief's three rules on what's shown. That includes that a worse pulley never changes the chosen rig and that
 the recommendation gives no effort, so a change of advice can't lower one.
 
+The summary and the offer to split are compared with the model on generated routes, and after each of
+a generated run of changes to a route. Which pitch is selected, rewinding, undoing a removal or a
+split, and opening older links and saved plans are tested by examples. Both tables' verdicts are checked
+to be in sight at 13 widths, from 320 to 1,220 pixels.
+
 The best order is compared with every order of bags of up to six pulleys, and of one bag of nine. The
 fewest haulers are compared with every rig in every order of bags of up to five.
 
@@ -117,18 +139,18 @@ Each kind of control is clicked and tapped straight after typing, and has to do 
 Enter. Every field is given every Devanagari digit. Every rig's labels are checked to be in sight and
 clear of each other, in a stroke and at the top, on a wide screen and on a phone.
 
-Each pulley's loss, the load on the anchor, kilograms, the drawings, the playback's motion, printing,
-saving and links are tested too, by answers worked out by hand or on generated plans.
+Each pulley's loss, the load on the anchor, kilograms, the drawings, the profile, the playback's motion,
+printing, saving and links are tested too, by answers worked out by hand or on generated plans.
 
 ### Checked as the page runs
 
 A typed number or a link that's out of range is refused, and a saved plan that can't be read gives way
-to the example, with no notice. The indexes and sums in the views, the player and drawing/layout.stet
+to the example, with no notice. The indexes and sums in the views, the page's state and drawing/
 aren't all proved safe. Those that aren't are checked as they run.
 
 ## What was decided
 
-The brief left these open.
+The brief and the tickets left these open.
 
 - **Pulleys are rigged in the bag's order,** from the haulers toward the stretcher. The recommendation
   and the table keep that order, and pulleys move only when the instructor asks. The best order
@@ -149,7 +171,16 @@ The brief left these open.
 - **A rig can be studied without the gear for it.** A missing pulley counts as the poorest in the bag,
   or as a 50% carabiner if the bag is empty.
 - **Zero friction** takes away the ground's drag too, and marks its advice and each rig that works as
-  "on paper".
+  "on paper". That includes the summary and the offer to split.
+- **The selected pitch belongs to the tab,** and isn't saved. A reload and an earlier plan open on pitch
+  1, and Undo goes back to the pitch that was selected. If another tab changes the route, the same
+  number stays selected, or else the top pitch. Moving a pitch doesn't rewind the playback.
+- **A removal or a split leaves the route as it was under Earlier plans,** as Start over does. A split
+  has at least two pieces. One that a number just typed rules out isn't made.
+- **Rigging again at the top of a pitch** isn't counted as a reset.
+- **The rig's drawing has the tensions above the edge.** Both sides are given under the choice of edge.
+- **The profile is to scale,** so a pitch that's drawn very short has no number on it.
+- **On a narrow screen, a table's row takes two or three lines,** so that its verdict is in sight.
 - **The playback hides the labels only in a reset.** One whose strand has become too short for it
   stays in line with that strand, by the anchor. A printed sheet always has the rig stretched out,
   with every label.
@@ -169,12 +200,15 @@ All of it is in site/src.
 | Where | What |
 |-|-|
 | rules/ | The rigs, tensions, needs and advice, with their claims. Start with tension.stet |
+| rules/route.stet, rules/plan.stet | A `Route` is all that's entered and saved. A `Plan` is one pitch of it with the shared entries, and is what older links and saves hold |
 | rules/by_hand.stet | What each rig gives and takes, for the claims alone. Don't merge it with the code |
-| drawing/ | The geometry of a rig and the timeline of a haul, as plain functions |
-| planner.stet, player.stet | The page's state: the plan, the earlier ones, and how far it's been played |
+| drawing/ | The geometry of a rig and of the profile, and the timeline of a haul, as plain functions |
+| planner.stet, player.stet | The page's state: the route, the selected pitch, the earlier plans, and how far it's been played |
 | app.stet, views/ | The page, with each view's styles beside it |
-| model.tests, reading.tests | The plain model, and its comparison with the page. A new rig needs a row in the model |
+| model.tests, reading.tests, reading_route.tests | The plain model, and its comparison with the page. A new rig needs a row in the model |
 
-It uses Stet's look, data table, sortable list, toasts and icons. It leaves out extra/zoomable, since
-the drawing always fits and stands on end on a phone, and widgets/tabs, since the rig is a pair of
-choices and not a set of panels.
+It uses Stet's look, data table, sortable list, tabs, toasts and icons. It leaves out extra/zoomable,
+since the drawing always fits and stands on end on a phone, and extra/undo, since Earlier plans has to
+outlast a reload. The rig is a pair of choices and not a set of panels, so it has no tabs. Pitches move
+by buttons and not by extra/sortable, since their rows are a table's, and a press on one selects it.
+The tables have their own narrow layout, since the data table's cards take a line for every column.
