@@ -59,6 +59,31 @@ These must always hold:
 - A rougher edge or a less efficient pulley never lowers the effort shown.
 - Splitting or moving pitches never changes the route's length.
 
+## The usual rig
+
+- **Usual rig** is one of the team's entries: "None", or any of the 21 rigs. All pitches share it, and
+  setting it doesn't change the chosen rig.
+- **Wherever the team can build and pull it,** in the bag's order, it's recommended, even if a simpler
+  rig would do. The banner, the table's mark and the pitch's row all follow. The banner says "It's your
+  usual rig", and the line under it offers no other order.
+- **Where it's too heavy, or short of rope or pulleys,** the advice is what it would be with no usual
+  rig, and the banner adds why.
+- **The summary names it for the whole route** if it works on every pitch. Otherwise the summary's
+  advice is what it would be with no usual rig.
+- **With zero friction** the advice is still "on paper", and the table's mark is "Usual, on paper".
+- **The browser, links and Earlier plans keep it,** and a printed sheet gives it. The example, Start
+  over, and older links and saved plans have "None".
+
+**A question for the owner.** The ticket recommends the usual rig wherever it "isn't too heavy". But
+SPEC.md says that a rig that needs more rope or pulleys than the team carries is never recommended, and
+the same must hold for the route. Those rules were kept, so a usual rig that's light enough but short of
+gear isn't recommended or named for the route. Is that what you meant?
+
+These must always hold:
+
+- With no usual rig, the advice is the simplest rig that works.
+- The usual rig changes no rig's tensions, effort, pulleys, rope or resets.
+
 ## The rules that it keeps
 
 ### Proved
