@@ -56,6 +56,7 @@ fn controls() -> List<Text> {
     "Forget 99 kg, 20 m at 40°",
     css("#rigs th button", text: "Resets"),
     "Show the 3:1 on 3:1",
+    "Usual rig",
   ]
 }
 

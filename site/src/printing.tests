@@ -59,3 +59,10 @@ test "a printed sheet has the summary and the selected pitch, and no control of 
   expect not controls.any(control => tab.is_visible(control))
   expect not tab.overflows_horizontally(css("html, :has(> table)"))
 }
+
+test "a printed sheet gives the usual rig" {
+  tab = open_tab("/")
+  tab.type("Usual rig", "4:1 Tackle")
+  tab.set_printing(true)
+  expect tab.is_visible("Usual rig") and tab.value("Usual rig") == "4:1 Tackle"
+}

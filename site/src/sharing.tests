@@ -1,6 +1,6 @@
 import codec
 import test_tabs { css, open_blank_tab, open_tab, wait }
-import ./helpers { copied_address, effort, enter }
+import ./helpers { copied_address, effort, enter, open_three_pitches, route_advice }
 import ./reading { expect_page_to_show }
 import ./rules/bag { Bag }
 import ./rules/plan { Plan }
@@ -147,11 +147,50 @@ test "a plan from before there were routes opens as one pitch with no edge" {
     }
   }
 
-  expect tab.value("Edge") == "clear"
+  expect (tab.value("Edge"), tab.value("Usual rig")) == ("clear", "None")
   expect_page_to_show(tab, old_plan)
 
   // A change saves it as a route.
   enter(tab, "Slope", "56")
   tab.reload()
   expect_page_to_show(tab, Plan { ..old_plan, slope: 56 })
+}
+
+test "a reload, a link, Undo and Earlier plans all keep the usual rig" {
+  tab = open_three_pitches()
+  tab.type("Usual rig", "3:1 on 3:1")
+  tab.reload()
+  expect tab.value("Usual rig") == "3:1 on 3:1"
+  expect open_tab(copied_address(tab), browser: "phone").value("Usual rig") == "3:1 on 3:1"
+
+  for way_back in ["Undo", "Bring back 180 kg, 77 m in 3 pitches"] {
+    tab.click("Start over")
+    expect tab.value("Usual rig") == "None"
+    if way_back != "Undo" { tab.reload() }
+    tab.click(way_back)
+    expect tab.value("Usual rig") == "3:1 on 3:1"
+  }
+}
+
+// The page wrote this before there was a usual rig.
+const old_route = `{"stet_version":2,"pitches":[{"slope":40,"ground":"grass","haul_length":20,"working_space":8,"is_redirected":false,"edge":"clear"},{"slope":40,"ground":"grass","haul_length":20,"working_space":8,"is_redirected":false,"edge":"roller"}],"rig":{"base":"three","top":"two"},"load":120,"haulers":3,"pull_each":200,"rope":100,"bag":{"pulleys":[{"tag":0,"efficiency":90},{"tag":1,"efficiency":85},{"tag":2,"efficiency":80},{"tag":3,"efficiency":70},{"tag":4,"efficiency":50}]},"is_frictionless":false}`
+
+test "a route from before there was a usual rig opens with none" {
+  tab = open_tab("/")
+  tab.type("Usual rig", "3:1 on 3:1")
+  match each(Source.all) {
+    :link => tab.visit("/?plan={codec.base64_url(old_route)}")
+    :saved_plan => {
+      tab.store(:local, "plan", old_route)
+      tab.reload()
+    }
+    :earlier_plan => {
+      tab.store(:local, "earlier plans", `{"plans":[` + old_route + "]}")
+      tab.reload()
+      tab.click("Bring back 120 kg, 40 m in 2 pitches")
+    }
+  }
+
+  expect (tab.value("Usual rig"), tab.value("Load")) == ("None", "120")
+  expect route_advice(tab)[0] == "For the whole route: 3:1 Z-rig"
 }

@@ -57,6 +57,8 @@ pub data Plan {
   haulers: Haulers = 3,
   pull_each: HaulerPull = 200,
   rope: RopeLength = 100,
+  // The rig that the team has drilled, which needn't be the chosen one.
+  usual_rig: Rig? = none,
   bag: Bag = Bag.of([90, 85, 80, 70, 50]),
   // This sets aside the friction of the pulleys, the ground and the edge, without forgetting it.
   is_frictionless: Bool = false,

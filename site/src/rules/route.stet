@@ -42,6 +42,7 @@ pub data Route {
   haulers: Haulers,
   pull_each: HaulerPull,
   rope: RopeLength,
+  usual_rig: Rig? = none,
   bag: Bag,
   is_frictionless: Bool,
 }
@@ -70,6 +71,7 @@ fn sharing(plan: Plan, take pitches: Pitches) -> Route {
     haulers: plan.haulers,
     pull_each: plan.pull_each,
     rope: plan.rope,
+    usual_rig: plan.usual_rig,
     bag: plan.bag,
     is_frictionless: plan.is_frictionless,
   }
@@ -91,6 +93,7 @@ pub fn Route.plan_on(self, pitch: Pitch) -> Plan {
     haulers: @haulers,
     pull_each: @pull_each,
     rope: @rope,
+    usual_rig: @usual_rig,
     bag: @bag,
     is_frictionless: @is_frictionless,
   }

@@ -3,6 +3,7 @@ import widgets/tabs
 import ../planner
 import ../player
 import ../rules/plan { Edge, Ground }
+import ../rules/rig { all_rigs }
 import ../rules/setting { Setting }
 import ./dial { Dial }
 import ./pitch_controls { AddPitch, PitchTabs, SplitButtons }
@@ -85,7 +86,26 @@ pub view TeamPanel() {
       hint="About {kilograms(planner.plan.pull_each)}. Allow for the altitude."
     />
     <SettingDial setting={:rope}/>
+    <label>
+      "Usual rig"
+      <select
+        aria-label="Usual rig"
+        value={planner.plan.usual_rig?.title() else "None"}
+        on.change={set_usual_rig(value)}
+      >
+        <option value="None">"None"</option>
+        for rig in all_rigs key rig.title() {
+          <option value={rig.title()}>{rig.title()}</option>
+        }
+      </select>
+      <small>"Recommended wherever the team can build and pull it"</small>
+    </label>
   </section>
+}
+
+fn set_usual_rig(title: Str) {
+  usual = all_rigs.first_where(rig => rig.title() == title)
+  planner.change(it => it.usual_rig = usual)
 }
 
 view SettingDial(setting: Setting, hint: Str = "", badge: Str = "") {
