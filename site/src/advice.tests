@@ -1,9 +1,7 @@
-import test_tabs { BrowserTab, css, open_tab }
-import ./helpers { effort, enter, figures }
+import test_tabs { css, open_tab }
+import ./helpers { advice_shown, effort, enter, figures }
 
 with test_tabs
-
-fn advice_shown(tab: BrowserTab) -> List<Text> { tab.texts(css(".advice h2, .advice p")) }
 
 test "the simplest rig that works is recommended, and one press shows it" {
   tab = open_tab("/")

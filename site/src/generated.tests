@@ -126,6 +126,17 @@ test "the page recommends no rig that the team lacks a meter or a pulley for" (
     == [if plan.is_frictionless { "Works on paper" } else { "Works" }]
 }
 
+test "each rig is recommended as the usual one down to its last meter and pulley, and no further" {
+  (base, top) = model.rigs[each(0..21)].layers()
+  (rig, margin) = (Rig { base, top }, each(Margin.all))
+  var plan = fitted(Plan { rig, usual_rig: rig, is_redirected: true }, 90, margin, true)
+  (plan.haulers, plan.pull_each) = (12, 600)
+  tab = open_plan(plan)
+  expect_page_to_show(tab, plan)
+  expect tab.texts(css(".advice p"))[0].starts_with("It's your usual rig.")
+    == (margin == :just_enough)
+}
+
 // Every effort on the page and every count of haulers, in the same order whatever the pulleys are.
 fn efforts_shown(tab: BrowserTab, plan: Plan) -> List<Int> {
   var efforts = rows(tab).map(row => row.effort)

@@ -16,6 +16,8 @@ pub fn legible_labels(tab: BrowserTab) -> List<Text> {
 
 pub fn effort(tab: BrowserTab) -> Text { figures(tab)[1] }
 
+pub fn advice_shown(tab: BrowserTab) -> List<Text> { tab.texts(css(".advice h2, .advice p")) }
+
 // The part of the copied link that follows the site's name.
 pub fn copied_address(tab: BrowserTab) -> Text {
   tab.click("Copy link")
@@ -75,6 +77,8 @@ pub fn open_three_pitches() -> BrowserTab {
 pub fn pitch_rows(tab: BrowserTab) -> List<Text> {
   tab.texts(css("#route tbody td")).chunks(9).map(cells => cells.join(" | "))
 }
+
+pub fn recommended(tab: BrowserTab) -> List<Text> { tab.texts(css("#route td:nth-child(6)")) }
 
 // The route's length, resets, rope, pulleys and hardest pitch.
 pub fn totals(tab: BrowserTab) -> List<Text> { tab.texts(css(".totals dd")) }

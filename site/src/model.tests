@@ -45,6 +45,8 @@ pub fn chosen(plan: Plan) -> ModelRig {
   rigs.first_where(rig => rig.layers() == (plan.rig.base, plan.rig.top)) else panic("no such rig")
 }
 
+pub fn usual(plan: Plan) -> ModelRig? { plan.usual_rig.map(rig => chosen(Plan { rig })) }
+
 fn redirects(plan: Plan) -> Int {
   if plan.is_redirected { 1 } else { 0 }
 }

@@ -78,8 +78,9 @@ pub fn shortening(rig: ModelRig, plan: Plan) -> Text? {
   "rigged over {rig.length_on(plan)} m"
 }
 
-pub fn simplest_that_works(table: [Row], plan: Plan) -> ModelRig? {
-  table.first_where(row => verdict(row, plan).starts_with("Works"))?.rig
+pub fn rig_to_recommend(table: [Row], plan: Plan) -> ModelRig? {
+  working = table.filter(row => verdict(row, plan).starts_with("Works")).map(row => row.rig)
+  if working.any(rig => rig == model.usual(plan)) { model.usual(plan) } else { working.first() }
 }
 
 // `pitch` is the selected pitch's number, if the route has several.
@@ -103,8 +104,9 @@ pub fn expect_page_to_show(tab: BrowserTab, plan: Plan, pitch: Int? = none) {
 }
 
 fn expect_table(table: [Row], plan: Plan, load: Int) {
-  best = simplest_that_works(table, plan)
-  badge = if plan.is_frictionless { "Simplest on paper" } else { "Recommended" }
+  best = rig_to_recommend(table, plan)
+  on_paper = if best == model.usual(plan) { "Usual, on paper" } else { "Simplest on paper" }
+  badge = if plan.is_frictionless { on_paper } else { "Recommended" }
   for row in table {
     rig = row.rig
     expect row.cells[1] == "{rig.base * rig.top}:1"
@@ -120,7 +122,25 @@ fn expect_table(table: [Row], plan: Plan, load: Int) {
 }
 
 fn expect_banner(tab: BrowserTab, table: [Row], plan: Plan) {
-  expect tab.texts(css(".advice h2, .advice p")) == banner(table, plan)
+  var lines = banner(table, plan)
+  if table.first_where(row => row.rig == model.usual(plan)) is some(usual) {
+    if rig_to_recommend(table, plan) == usual.rig {
+      expect tab.count(css(".other-order")) == 0
+    } else {
+      lines.push(excuse(usual, plan))
+    }
+  }
+
+  expect tab.texts(css(".advice h2, .advice p")) == lines
+}
+
+// Why the usual rig isn't recommended.
+fn excuse(usual: Row, plan: Plan) -> Text {
+  start = "Your usual rig, the {usual.rig.title}, is"
+  problems = verdict(usual, plan).replace(", ", " and ")
+  if problems == "Too heavy" { return "{start} too heavy here." }
+  gear = problems.strip_prefix("Too heavy and ") else return "{start} {problems} here."
+  "{start} too heavy here. It's also {gear}."
 }
 
 // However it's worded, whatever tells the team that it can haul says so if it ignores friction.
@@ -132,7 +152,7 @@ fn expect_paper_to_be_marked(tab: BrowserTab, plan: Plan) {
 
 fn banner(table: [Row], plan: Plan) -> List<Text> {
   warning = "Friction is off, so don't plan a real haul by this."
-  rig = simplest_that_works(table, plan) else {
+  rig = rig_to_recommend(table, plan) else {
     if not plan.is_frictionless { return ["No rig will do", remedy(table, plan)] }
     return ["No rig will do, even on paper", "{warning} {remedy(table, plan)}"]
   }
@@ -140,7 +160,9 @@ fn banner(table: [Row], plan: Plan) -> List<Text> {
   pulleys = counted(rig.pulleys_on(plan), "pulley")
   start = shortening(rig, plan).map(words => "It's {words}, and") else "It"
   needs = "{start} takes {pulleys}, {rig.rope_on(plan)} m of rope and {counted(rig.resets_on(plan), "reset")}."
-  if plan.is_frictionless { return ["On paper only: {rig.title}", "{warning} {needs}"] }
+  usual = if rig == model.usual(plan) { "It's your usual rig. " } else { "" }
+  if plan.is_frictionless { return ["On paper only: {rig.title}", "{warning} {usual}{needs}"] }
+  if usual != "" { return ["Recommended: {rig.title}", "{usual}{needs}"] }
 
   team = counted(plan.haulers, "hauler")
   ["Recommended: {rig.title}", "The simplest rig that {team} can pull with this gear. {needs}"]

@@ -18,10 +18,18 @@ fn effort(rig: ModelRig, plan: Plan) -> Int {
   forces(Rig { base, top }, plan).effort()
 }
 
+fn works(rig: ModelRig, plan: Plan, haulers: Int) -> Bool {
+  rig.can_be_built(plan) and effort(rig, plan) <= haulers * plan.pull_each
+}
+
 fn simplest_for(plans: [Plan], haulers: Int) -> ModelRig? {
-  model.rigs.first_where(rig => plans.all(plan => {
-    rig.can_be_built(plan) and effort(rig, plan) <= haulers * plan.pull_each
-  }))
+  model.rigs.first_where(rig => plans.all(plan => works(rig, plan, haulers)))
+}
+
+// The usual rig, if the team can build it and pull it on all of these.
+fn usual_for(plans: [Plan]) -> ModelRig? {
+  rig = try model.usual(plans[0])
+  if plans.all(plan => works(rig, plan, plan.haulers)) { rig } else { none }
 }
 
 pub fn expect_summary_to_show(tab: BrowserTab, plans: [Plan], index: Int) {
@@ -52,12 +60,13 @@ fn most(numbers: [Int]) -> Int { numbers.sorted()[numbers.size - 1] }
 fn row(plan: Plan) -> Text {
   rig = model.chosen(plan)
   on_paper = if plan.is_frictionless { ", on paper" } else { "" }
+  advised = usual_for([plan]) else simplest_for([plan], plan.haulers)
   [
     "{plan.haul_length} m",
     "{plan.slope}°",
     Text(plan.ground.label),
     Text(plan.edge.label),
-    simplest_for([plan], plan.haulers).map(best => "{best.title}{on_paper}") else "No rig will do",
+    advised.map(best => "{best.title}{on_paper}") else "No rig will do",
     "{effort(rig, plan).with_commas()} N",
     "{rig.resets_on(plan)}",
     verdict(Row { rig, cells: [], effort: effort(rig, plan) }, plan)

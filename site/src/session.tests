@@ -3,7 +3,7 @@
 import test_tabs { BrowserTab, css }
 import ./helpers { enter }
 import ./model
-import ./reading { expect_page_to_show, open_plan, rows, simplest_that_works }
+import ./reading { expect_page_to_show, open_plan, rig_to_recommend, rows }
 import ./reading_route { expect_summary_to_show, open_plans }
 import ./rules/bag { Bag, Pulley }
 import ./rules/order { best_order }
@@ -26,6 +26,7 @@ type Step =
   | haulers(Haulers)
   | pull_each(HaulerPull)
   | rope(RopeLength)
+  | usual_rig(Rig?)
   | flip_redirect
   | flip_friction
   | slide_pulley(pick: u8, efficiency: Efficiency)
@@ -56,6 +57,10 @@ fn take_step(step: Step, tab: BrowserTab, edit plan: Plan) {
     :edge(edge) => {
       tab.type("Edge", edge.name)
       plan.edge = edge
+    }
+    :usual_rig(rig) => {
+      plan.usual_rig = rig
+      tab.type("Usual rig", model.usual(plan)?.title else "None")
     }
     :flip_redirect => {
       tab.click("Redirect to pull downhill")
@@ -88,7 +93,7 @@ fn take_step(step: Step, tab: BrowserTab, edit plan: Plan) {
       plan.rig = rig
       tab.click("Show the {model.chosen(plan).title}")
     }
-    :follow_advice => if simplest_that_works(rows(tab), plan) is some(best) {
+    :follow_advice => if rig_to_recommend(rows(tab), plan) is some(best) {
       if best != model.chosen(plan) { tab.click("Show this rig") }
       (base, top) = best.layers()
       plan.rig = Rig { base, top }

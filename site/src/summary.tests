@@ -2,12 +2,10 @@
 import test_tabs { BrowserTab, css, open_tab }
 import ./helpers {
   copied_address, effort, enter, figures, open_long_pitch, open_three_pitches, pitch_rows,
-  route_advice, selected, totals,
+  recommended, route_advice, selected, totals,
 }
 
 with test_tabs
-
-fn recommended(tab: BrowserTab) -> List<Text> { tab.texts(css("#route td:nth-child(6)")) }
 
 fn expect_three_pitches(tab: BrowserTab) {
   expect pitch_rows(tab) == [

@@ -38,22 +38,26 @@ pub spec fn is_workable(rig: Rig, plan: Plan) -> Bool {
   by_hand.has_the_gear(rig, plan) and forces(rig, plan).effort() <= plan.haulers * plan.pull_each
 }
 
-// The simplest rig that the team can build and pull, or none if there's no such rig.
+// The usual rig if the team can build and pull it, or else the simplest that it can, if there's
+// one.
 pub fn recommend(plan: Plan) -> Rig? {
   claim never panics
   claim terminates
   claim if result is some(rig) { is_workable(rig, plan) }
 
-  // It's simpler than every other rig that works, so there's only one right answer.
+  spec usual_works = plan.usual_rig is some(usual) and is_workable(usual, plan)
+  claim if usual_works { result == plan.usual_rig }
+
+  // Otherwise it's simpler than every other rig that works, so there's only one right answer.
   claim every other: Rig {
-    if is_workable(other, plan) {
+    if not usual_works and is_workable(other, plan) {
       result is some(rig) and (rig == other or by_hand.is_simpler(rig, other))
     }
   }
 
-  // However ties are broken, no rig that works has fewer pulleys.
+  // However ties are broken, no rig that works then has fewer pulleys.
   claim every other: Rig {
-    if is_workable(other, plan) {
+    if not usual_works and is_workable(other, plan) {
       result is some(rig)
         and rig.base.strands + rig.top.strands <= other.base.strands + other.top.strands
     }
@@ -69,6 +73,8 @@ pub fn recommend(plan: Plan) -> Rig? {
     bends <= plan.bag.pulleys.size
       and plan.haul_length + (1 + bends + tied_off) * rigged_length(rig, plan) + 3 <= plan.rope
   }
+
+  if plan.usual_rig is some(usual) and shortfall(usual, plan).is_nothing() { return usual }
 
   prove every other: Rig { all_rigs.has(other) } by { rig.every_rig_is_listed(other) }
   all_rigs.filter(rig => shortfall(rig, plan).is_nothing()).min_by(rig => rig.complexity())

@@ -11,7 +11,7 @@ import ../rules/plan { Plan }
 import ../rules/rig { Rig }
 import ../rules/split { pieces_to_offer }
 import ./replacing { split_pitch }
-import ./words { rigged_over }
+import ./words { missing_gear, rigged_over }
 
 pub view AdviceBanner(plan: Plan) {
   live best = recommend(plan)
@@ -30,6 +30,7 @@ pub view AdviceBanner(plan: Plan) {
         if plan.is_frictionless { "Friction is off, so don't plan a real haul by this. " }
         if @best is some(rig) { {reason_for(rig, plan)} } else { {what_to_change(plan)} }
       </p>
+      if plan.usual_rig is some(usual) and @best != usual { <p>{why_not(usual, plan)}</p> }
     </div>
     if @best is some(rig) {
       <button disabled={rig == plan.rig} on.click={planner.choose(rig)}>
@@ -56,6 +57,7 @@ pub view AdviceBanner(plan: Plan) {
 
 // The rig that's worth moving the pulleys for, and what would come of it.
 fn other_order(best: Rig?, plan: Plan) -> (Rig, Text)? {
+  if best is some(rig) and rig == plan.usual_rig { return none }
   if simplest_in_any_order(plan) is some(rig) {
     if rig == best { return none }
     return (rig, "{if best is none { "" } else { "simpler " }}{rig.title()} would work")
@@ -86,8 +88,18 @@ fn reason_for(rig: Rig, plan: Plan) -> Text {
   pauses = resets(rig, plan).with_noun("reset", "resets")
   start = shortened_to(rig, plan).map(meters => "It's {rigged_over(meters)}, and") else "It"
   needs = "{start} takes {pulleys}, {rope_needed(rig, plan)} m of rope and {pauses}."
+  if rig == plan.usual_rig { return "It's your usual rig. {needs}" }
   if plan.is_frictionless { return needs }
   "The simplest rig that {plan.haulers.with_noun("hauler", "haulers")} can pull with this gear. {needs}"
+}
+
+// What stops the team from using its usual rig.
+fn why_not(usual: Rig, plan: Plan) -> Text {
+  short = shortfall(usual, plan)
+  start = "Your usual rig, the {usual.title()}, is"
+  gear = missing_gear(short).join(" and ")
+  if short.newtons == 0 { return "{start} {gear} here." }
+  "{start} too heavy here.{if short.can_be_built() { "" } else { " It's also {gear}." }}"
 }
 
 fn what_to_change(plan: Plan) -> Text {

@@ -96,7 +96,11 @@ view Cell(row: Row, field: Str, plan: Plan, best: Rig?) {
     "resets" => "{row.resets.with_commas()}"
     else => if best == rig {
       <span class="badge primary">
-        if plan.is_frictionless { "Simplest on paper" } else { "Recommended" }
+        match (plan.is_frictionless, rig == plan.usual_rig) {
+          (false, _) => "Recommended"
+          (true, true) => "Usual, on paper"
+          (true, false) => "Simplest on paper"
+        }
       </span>
     } else {
       <span

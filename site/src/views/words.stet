@@ -27,16 +27,21 @@ pub fn Unit.tension(self, share: Int, found: Forces) -> Text {
   }
 }
 
-// Everything that stops the team from using a rig, in a few words.
-pub fn verdict(short: Shortfall, plan: Plan) -> Text {
+pub fn missing_gear(short: Shortfall) -> List<Text> {
   var problems = List<Text>()
-  if short.newtons > 0 { problems.push("Too heavy") }
   if short.pulleys > 0 {
     problems.push("{short.pulleys.with_noun("pulley", "pulleys")} short")
   }
 
   if short.meters_of_rope > 0 { problems.push("{short.meters_of_rope} m of rope short") }
 
+  problems
+}
+
+// Everything that stops the team from using a rig, in a few words.
+pub fn verdict(short: Shortfall, plan: Plan) -> Text {
+  var problems = missing_gear(short)
+  if short.newtons > 0 { problems.insert(0, "Too heavy") }
   if not problems.is_empty() { return problems.join(", ") }
   if plan.is_frictionless { "Works on paper" } else { "Works" }
 }
