@@ -77,10 +77,12 @@ fn row(plan: Plan) -> Text {
 fn advice(plans: [Plan]) -> List<Text> {
   is_ideal = plans[0].is_frictionless
   warning = if is_ideal { "Friction is off, so don't plan a real haul by this. " } else { "" }
-  if simplest_for(plans, plans[0].haulers) is some(rig) {
+  usual = usual_for(plans)
+  if (usual else simplest_for(plans, plans[0].haulers)) is some(rig) {
+    reason = if usual is none { "It's the simplest rig that" } else { "It's your usual rig. It" }
     return [
       "For the whole route{if is_ideal { ", on paper only" } else { "" }}: {rig.title}",
-      "{warning}It's the simplest rig that works on every pitch.",
+      "{warning}{reason} works on every pitch.",
     ]
   }
 

@@ -1,10 +1,15 @@
 // The team's usual rig, with answers that were worked out by hand.
 import test_tabs { BrowserTab, css, open_tab }
-import ./helpers { advice_shown, effort, enter, open_three_pitches, recommended }
+import ./helpers { advice_shown, effort, enter, open_three_pitches, recommended, route_advice }
 import ./model
 import ./reading { rows }
 
 with test_tabs
+
+const simplest_for_route: List<Text> = [
+  "For the whole route: 4:1 on 2:1",
+  "It's the simplest rig that works on every pitch.",
+]
 
 fn open_with_usual(title: Str) -> BrowserTab {
   tab = open_tab("/")
@@ -133,14 +138,47 @@ test "a usual rig that works on every pitch is recommended on each, in the bag's
   tab.type("Usual rig", "3:1 on 3:1")
   expect recommended(tab) == List.filled(3, Text("3:1 on 3:1"))
   expect other_order(tab) == []
+  expect route_advice(tab)
+    == ["For the whole route: 3:1 on 3:1", "It's your usual rig. It works on every pitch."]
+  tab.click("Zero friction")
+  expect recommended(tab) == List.filled(3, Text("3:1 on 3:1, on paper"))
+  expect route_advice(tab) == [
+    "For the whole route, on paper only: 3:1 on 3:1",
+    "Friction is off, so don't plan a real haul by this. It's your usual rig. It works on every pitch.",
+  ]
 }
 
 test "a usual rig that's too heavy on one pitch is still recommended on the others" {
   tab = open_three_pitches()
   tab.type("Usual rig", "2:1 on 3:1")
   expect recommended(tab) == ["2:1 on 3:1", "4:1 on 2:1", "2:1 on 3:1"]
+  expect route_advice(tab) == simplest_for_route
   tab.click("Select pitch 2")
   expect advice_shown(tab)[2] == "Your usual rig, the 2:1 on 3:1, is too heavy here."
   expect other_order(tab)
     == ["But with the pulleys in another order, the simpler 3:1 on 2:1 would work."]
+}
+
+test "a usual rig that's short of gear on one pitch isn't named for the route" {
+  // It takes all five pulleys, and the third pitch's redirect would take another.
+  tab = open_three_pitches()
+  tab.type("Usual rig", "4:1 on 3:1")
+  expect recommended(tab) == ["4:1 on 3:1", "4:1 on 3:1", "3:1 Z-rig"]
+  expect route_advice(tab) == simplest_for_route
+
+  // On the third pitch, it takes at least 45 + 8 + 3 m of rope.
+  tab.click("Add a carabiner")
+  enter(tab, "Rope carried", "56")
+  expect route_advice(tab)[0] == "For the whole route: 4:1 on 3:1"
+  enter(tab, "Rope carried", "55")
+  expect route_advice(tab)
+    == ["For the whole route: 3:1 on 3:1", "It's the simplest rig that works on every pitch."]
+}
+
+test "where the usual rig works nowhere, the summary still asks for the fewest haulers" {
+  tab = open_three_pitches()
+  enter(tab, "Haulers", "2")
+  tab.type("Usual rig", "3:1 Z-rig")
+  expect route_advice(tab)
+    == ["No one rig does every pitch", "The 4:1 on 2:1 would with 3 haulers."]
 }

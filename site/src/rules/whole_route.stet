@@ -71,12 +71,16 @@ fn can_be_built_on_every_pitch(rig: Rig, route: Route) -> Bool {
   route.pitches.all(pitch => shortfall(rig, route.plan_on(pitch)).can_be_built())
 }
 
-// The simplest rig that the team can build and pull on every pitch, in the bag's order.
+// The usual rig if the team can build and pull it on every pitch, in the bag's order, or else the
+// simplest rig that it can.
 pub fn rig_for_route(route: Route) -> Rig? {
   claim terminates
   claim if result is some(rig) { works_throughout(rig, route) }
+
+  spec usual_works = route.usual_rig is some(usual) and works_throughout(usual, route)
+  claim if usual_works { result == route.usual_rig }
   claim every other: Rig {
-    if works_throughout(other, route) {
+    if not usual_works and works_throughout(other, route) {
       result is some(rig) and (rig == other or by_hand.is_simpler(rig, other))
     }
   }
@@ -87,6 +91,8 @@ pub fn rig_for_route(route: Route) -> Rig? {
       and pulleys_to_carry(rig, route) <= route.bag.pulleys.size
       and haulers_for_route(rig, route) <= route.haulers
   }
+
+  if route.usual_rig is some(usual) and works_on_every_pitch(usual, route) { return usual }
 
   prove every other: Rig { all_rigs.has(other) }
   working = all_rigs.filter(rig => works_on_every_pitch(rig, route))

@@ -37,6 +37,8 @@ view RouteAdvice(route: Route) {
         if route.is_frictionless { "Friction is off, so don't plan a real haul by this. " }
         if @best is none {
           {what_to_change(route)}
+        } else if @best == route.usual_rig {
+          "It's your usual rig. It works on every pitch."
         } else {
           "It's the simplest rig that works on every pitch."
         }
