@@ -161,7 +161,10 @@ fn banner(table: [Row], plan: Plan) -> List<Text> {
   start = shortening(rig, plan).map(words => "It's {words}, and") else "It"
   needs = "{start} takes {pulleys}, {rig.rope_on(plan)} m of rope and {counted(rig.resets_on(plan), "reset")}."
   usual = if rig == model.usual(plan) { "It's your usual rig. " } else { "" }
-  if plan.is_frictionless { return ["On paper only: {rig.title}", "{warning} {usual}{needs}"] }
+  if plan.is_frictionless {
+    return ["On paper only: {rig.title}", "{warning} {usual}{needs}"]
+  }
+
   if usual != "" { return ["Recommended: {rig.title}", "{usual}{needs}"] }
 
   team = counted(plan.haulers, "hauler")

@@ -139,3 +139,23 @@ pub proof fn more_room_or_rope_never_hurts(rig: Rig, less: Plan, more: Plan) {
   claim if recommend(less) is not none { recommend(more) is not none }
   claim resets(rig, more) <= resets(rig, less)
 }
+
+// The usual rig changes which rig is recommended, and nothing about any rig.
+pub proof fn the_usual_rig_changes_no_figure(rig: Rig, plan: Plan, usual_rig: Rig?) {
+  spec drilled = Plan { ..plan, usual_rig }
+  claim forces(rig, drilled) == forces(rig, plan)
+  claim pulleys_needed(rig, drilled) == pulleys_needed(rig, plan)
+  claim rigged_length(rig, drilled) == rigged_length(rig, plan)
+  claim rope_needed(rig, drilled) == rope_needed(rig, plan)
+  claim resets(rig, drilled) == resets(rig, plan)
+  claim shortfall(rig, drilled) == shortfall(rig, plan)
+}
+
+// A team that names its usual rig is never left without a rig, or sent to some third one.
+pub proof fn the_usual_rig_is_the_only_new_advice(plan: Plan, usual: Rig) {
+  require plan.usual_rig is none
+
+  spec advice = recommend(Plan { ..plan, usual_rig: usual })
+  claim advice == if is_workable(usual, plan) { some(usual) } else { recommend(plan) }
+  claim (advice is none) == (recommend(plan) is none)
+}

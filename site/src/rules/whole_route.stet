@@ -165,3 +165,16 @@ pub proof fn more_friction_never_needs_fewer_haulers(worse: Route, better: Route
     more_friction_never_eases_a_pitch(rig, worse, better, hardest_pitch(rig, better))
   }
 }
+
+// If the usual rig won't do for the whole route, the summary names the rig that it would without.
+pub proof fn the_usual_rig_is_the_only_new_rig_for_route(route: Route, usual: Rig) {
+  require route.usual_rig is none
+
+  spec drilled = Route { ..route, usual_rig: usual }
+  claim rig_for_route(drilled)
+    == if works_throughout(usual, route) { some(usual) } else { rig_for_route(route) }
+
+  prove every rig: Rig {
+    works_throughout(rig, drilled) == works_throughout(rig, route)
+  }
+}
