@@ -215,6 +215,7 @@ test "the page shows the longest and hardest route, with the least gear and with
     edge: :rock,
     haulers: 1,
     pull_each: 50,
+    usual_rig: each(none, some(Rig(:five, top: :five))),
   }
 
   plan = each(

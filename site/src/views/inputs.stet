@@ -98,7 +98,7 @@ pub view TeamPanel() {
           <option value={rig.title()}>{rig.title()}</option>
         }
       </select>
-      <small>"Recommended wherever the team can build and pull it"</small>
+      <small>"Recommended wherever it works"</small>
     </label>
   </section>
 }
