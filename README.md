@@ -13,8 +13,9 @@ never been compared with a real haul.
 1. Enter the haul, the team, and the efficiency of each pulley in the bag.
 2. Pick an arrangement, and stack another on it if you like. The drawing labels every strand with its
    tension. **Haul** plays the pulleys closing and being reset.
-3. The banner names the simplest rig that the team can build and pull, or says what to change. The
-   table compares all 21 rigs. If another order of the pulleys would help, the page offers it.
+3. The banner names the team's usual rig if it works, or else the simplest rig that the team can build
+   and pull, or says what to change. The table compares all 21 rigs. If another order of the pulleys
+   would help, the page offers it.
 4. If the ground changes on the way up, or the haul outruns the rope, **Add a pitch** or split one. A
    summary then adds up the route, and names one rig for all of it.
 
@@ -41,9 +42,10 @@ plans** until someone forgets it there.
   friction removes its loss.
 - **With two or more pitches, a summary** has the route's profile and a row for each pitch. For the
   chosen rig it gives the total length and resets, the most rope and pulleys that any pitch needs, and
-  the hardest pitch, which is the lowest in a tie. It names the simplest rig that works on every pitch,
-  in the bag's order. If there's none, it gives the fewest haulers with which one would, and the
-  simplest such rig, or says that no rig has the gear for every pitch.
+  the hardest pitch, which is the lowest in a tie. It names the usual rig if that works on every pitch,
+  in the bag's order, or else the simplest that does. If there's none, it gives the fewest haulers with
+  which one would, even if that's over 12, and the simplest such rig, or says that no rig has the gear
+  for every pitch.
 - **A pitch can be split** into pieces of at least 1 m, within the 8 pitches. They're whole meters,
   differ by at most 1, and go longest first from the bottom. Only the top one keeps the edge, and the
   lowest is selected. If no rig will do, the page offers the fewest pieces that would each have one.
@@ -94,9 +96,13 @@ the advice are also proved to give an answer, with no overflow, crash or endless
 - **With friction at zero, every rig has its exact whole-number advantage,** written as "6:1" and not
   as a decimal. That holds with the switch on, and for a bag whose pulleys are all 100%, if it has any.
 - **A rig that needs more rope or pulleys than the team carries is never recommended,** and nor is one
-  that's too heavy for it. That counts every crossing, the redirect and the 3 m for knots. If any rig
-  works with the pulleys in the bag's order, the one that's recommended is simpler than every other
-  that does, tie-breaks included.
+  that's too heavy for it. That counts every crossing, the redirect and the 3 m for knots, and it goes
+  for the usual rig too.
+- **The usual rig is recommended wherever it works** with the pulleys in the bag's order. Otherwise, or
+  if there's no usual rig, the one that's recommended is simpler than every other that works,
+  tie-breaks included. If any rig works, one is recommended.
+- **The usual rig changes no rig's tensions, effort, pulleys, rope or resets.** What the banner says of
+  it, and that the line under the banner then offers no other order, are only tested.
 - **More working space or more rope never stops a rig from working, and never adds to its resets.**
   A rig's length is the most whole meters of the working space that the rope is enough for. If not
   even 1 m fits, the shortage is the least rope to add.
@@ -124,8 +130,8 @@ the advice are also proved to give an answer, with no overflow, crash or endless
   nor a worse pulley lowers the effort on any pitch, or the haulers that the summary asks for. For the
   number in the line under the banner, that's only tested.
 - **The rig that's named for the route is never too heavy, or short of rope or pulleys, on any pitch.**
-  If any rig works on them all, it's the simplest that does. Otherwise the rig that's named has the gear
-  for every pitch, and is the simplest of those that need the fewest haulers.
+  It's the usual rig if that works on them all, or else the simplest that does. If none does, the rig
+  that's named has the gear for every pitch, and is the simplest of those that need the fewest haulers.
 - **The rope and pulleys to carry** are the most that any pitch needs. The hardest pitch has the
   greatest effort, and is the lowest in a tie. Adding up the length and the resets is only tested.
 - **Splitting or moving pitches never changes the route's length.** A split is allowed, and cuts its
@@ -156,6 +162,10 @@ a generated run of changes to a route. Which pitch is selected, rewinding, undoi
 split, and opening older links and saved plans are tested by examples. Both tables' verdicts are checked
 to be in sight at 13 widths, from 320 to 1,220 pixels.
 
+The generated plans and changes include a usual rig. Each of the 21 is also tried as the usual one with
+just enough gear, a meter short and a pulley short. Keeping it, printing it, and that setting it leaves
+the chosen rig alone are tested by examples.
+
 The best order is compared with every order of bags of up to six pulleys, and of one bag of nine. The
 fewest haulers are compared with every rig in every order of bags of up to five.
 
@@ -180,9 +190,14 @@ The brief and the tickets left these open.
 - **Pulleys are rigged in the bag's order,** from the haulers toward the stretcher. The recommendation
   and the table keep that order, and pulleys move only when the instructor asks. The best order
   depends on the rig, and on a stack it may not have the best pulley first.
-- **The line under the banner** offers another order if a simpler rig would then work. If no rig works
-  in any order, it gives the fewest haulers that would do, if that's fewer than the banner asks for,
-  and names the simplest rig that they could pull.
+- **The line under the banner** offers another order if a simpler rig would then work, unless the usual
+  rig is recommended. If no rig works in any order, it gives the fewest haulers that would do, if that's
+  fewer than the banner asks for, and names the simplest rig that they could pull. It doesn't look for
+  an order in which the usual rig would work.
+- **A usual rig that's short of gear** is explained in the banner, as in "Your usual rig, the 4:1 on
+  4:1, is 1 pulley short here." If it's too heavy as well, the banner says both. One that fits the rope
+  only over part of the working space still works, and is recommended.
+- **A usual rig that's also the simplest** is called the usual rig.
 - **"The effort shown"** is every effort that the page gives, and the haulers that it asks for. A worse
   pulley may still move the advice to a stronger rig.
 - **Simplest** means fewest pulleys, then not stacked, then the smaller rig underneath.
@@ -236,4 +251,5 @@ It uses Stet's look, data table, sortable list, tabs, toasts and icons. It leave
 since the drawing always fits and stands on end on a phone, and extra/undo, since Earlier plans has to
 outlast a reload. The rig is a pair of choices and not a set of panels, so it has no tabs. Pitches move
 by buttons and not by extra/sortable, since their rows are a table's, and a press on one selects it.
+The usual rig is a plain select and not a combobox, since its 22 choices are fixed and need no search.
 The tables have their own narrow layout, since the data table's cards take a line for every column.
