@@ -8,6 +8,11 @@ in Chromium.
 **No rigger has checked the figures.** The count of rope, the ground's drag and the loss at an edge have
 never been compared with a real haul.
 
+**A question for the owner.** The usual rig's ticket recommends it wherever it "isn't too heavy". But
+SPEC.md says that a rig that needs more rope or pulleys than the team carries is never recommended, and
+the same must hold for the route. Those rules were kept, so a usual rig that's light enough but short
+of gear isn't recommended or named for the route. Is that what you meant?
+
 ## Using it
 
 1. Enter the haul, the team, and the efficiency of each pulley in the bag.
@@ -75,11 +80,6 @@ These must always hold:
 - **With zero friction** the advice is still "on paper", and the table's mark is "Usual, on paper".
 - **The browser, links and Earlier plans keep it,** and a printed sheet gives it. The example, Start
   over, and older links and saved plans have "None".
-
-**A question for the owner.** The ticket recommends the usual rig wherever it "isn't too heavy". But
-SPEC.md says that a rig that needs more rope or pulleys than the team carries is never recommended, and
-the same must hold for the route. Those rules were kept, so a usual rig that's light enough but short of
-gear isn't recommended or named for the route. Is that what you meant?
 
 These must always hold:
 
