@@ -93,58 +93,72 @@ These must always hold:
 These hold for every rig and every plan that can be entered. The forces, the needs, the resets and
 the advice are also proved to give an answer, with no overflow, crash or endless loop.
 
+A rig *works* on a pitch if the team has the pulleys and the rope for it, and can pull it. The pulleys
+are in the bag's order, unless a rule speaks of another. The rope only has to be enough to rig it over
+1 m, counting every crossing, the redirect and 3 m for knots.
+
+**Forces**
+
 - **With friction at zero, every rig has its exact whole-number advantage,** written as "6:1" and not
-  as a decimal. That holds with the switch on, and for a bag whose pulleys are all 100%, if it has any.
-- **A rig that needs more rope or pulleys than the team carries is never recommended,** and nor is one
-  that's too heavy for it. That counts every crossing, the redirect and the 3 m for knots, and it goes
-  for the usual rig too.
-- **The usual rig is recommended wherever it works** with the pulleys in the bag's order. Otherwise, or
-  if there's no usual rig, the one that's recommended is simpler than every other that works,
-  tie-breaks included. If any rig works, one is recommended.
-- **The usual rig changes no rig's tensions, effort, pulleys, rope or resets.** What the banner says of
-  it, and that the line under the banner then offers no other order, are only tested.
-- **More working space or more rope never stops a rig from working, and never adds to its resets.**
-  A rig's length is the most whole meters of the working space that the rope is enough for. If not
-  even 1 m fits, the shortage is the least rope to add.
-- **An order that's offered for the chosen rig has the same pulleys, and lowers its effort.** A rig
-  that's said to work in another order is one that the team can then build and pull. That no order is
-  better still is only tested.
-- **Making any pulley less efficient never lowers a rig's effort,** for the team or for each hauler.
-  Nor does it lower the number of haulers that the banner asks for when no rig works. For the number
-  in the line under the banner, that's only tested. The tension in a strand further from the haulers
-  can fall, and so can the load in a snag.
-- **Each strand has what its pulley passes on** of the strand before it, with the bag's pulleys in
-  their order. Friction never adds to an advantage, and the effort is the least whole number of
-  newtons that moves the load at that advantage.
+  as a decimal. That holds with the switch on, and for a bag that has only 100% pulleys.
+- **A less efficient pulley or a rougher edge never lowers a rig's effort** on any pitch, for the team
+  or for each hauler. Nor does it lower the number of haulers that the banner or the summary asks for.
+  A worse pulley can lower the tension in a strand further from the haulers, and the load in a snag.
+- **Each strand has the tension that its pulley passes on** from the strand before it. Friction never
+  adds to an advantage. The effort is the fewest whole newtons that move the load at that advantage.
+- **The tension above an edge** is the fewest whole newtons that still move the load after the edge's
+  loss. The forces and the advice go by it. No edge changes a real advantage, the rope or the pulleys.
 - **The load in a snag** is what the team's full pull delivers, and never less than the line holds
   anyway.
+
+**Rope and resets**
+
+- **A rig is stretched over as many whole meters of the working space as the rope allows.** If not even
+  1 m fits, the shortage is the least rope to add.
+- **More working space or more rope never stops a rig from working, and never adds to its resets.**
 - **The resets are just enough** to take in all the rope that has to be pulled. The playback never
   counts more, and has counted them all at the top.
-- **When no rig works,** the rig that the banner names is the easiest that the team has the gear for,
-  in the bag's order. A rig that's offered for fewer haulers is one that it has the gear for too, and
-  that many can pull it in the order that's offered. With each rig in the best order that's found for
-  it, none needs fewer, and none that needs as few is simpler.
-- **The tension above an edge** is the least whole number of newtons of which the edge passes on enough.
-  The forces and the advice go by it, and no edge changes a real advantage, or the rope or pulleys.
-- **A rougher edge never lowers a rig's effort,** or the haulers that the banner asks for. Neither it
-  nor a worse pulley lowers the effort on any pitch, or the haulers that the summary asks for. For the
-  number in the line under the banner, that's only tested.
-- **The rig that's named for the route is never too heavy, or short of rope or pulleys, on any pitch.**
-  It's the usual rig if that works on them all, or else the simplest that does. If none does, the rig
-  that's named has the gear for every pitch, and is the simplest of those that need the fewest haulers.
-- **The rope and pulleys to carry** are the most that any pitch needs. The hardest pitch has the
-  greatest effort, and is the lowest in a tie. Adding up the length and the resets is only tested.
-- **Splitting or moving pitches never changes the route's length.** A split is allowed, and cuts its
-  pieces, just as is said above. Adding, moving, removing or splitting a pitch leaves the other pitches'
-  entries and the shared ones as they were.
-- **A split is offered** just if the pitch has no rig and an allowed split gives every piece one. It has
-  the fewest pieces that do.
+
+**Advice on a pitch**
+
+- **A rig that needs more rope or pulleys than the team carries is never recommended,** and nor is one
+  that's too heavy for it. That goes for the usual rig too.
+- **The usual rig is recommended wherever it works.** Otherwise the simplest rig that works is
+  recommended, if there is one.
+- **The usual rig changes no rig's tensions, effort, pulleys, rope or resets.**
+- **When no rig works,** the banner names the easiest that the team has the gear for.
+- **Use the best order keeps the same pulleys, and lowers the chosen rig's effort on the selected
+  pitch.** It can make another pitch harder, or another rig, even the usual one.
+- **A rig that's offered in another order does what's said of it** on the selected pitch. The team has
+  the gear for it, and can pull it in that order, or could with the haulers that are named. Of the rigs
+  and orders that the page tries, it's the simplest that works, or else the simplest of those that need
+  the fewest haulers.
+
+**Routes**
+
+- **The rig that's named "for the whole route" works on every pitch.** It's the usual rig if that does,
+  or else the simplest that does.
+- **If no rig works on every pitch,** the summary gives the fewest haulers with which one would, and the
+  simplest such rig. That rig has the gear for every pitch. Another order might need fewer haulers.
+- **The rope and pulleys to carry** are the most that the chosen rig needs on any pitch. The hardest
+  pitch is the one where it takes the greatest effort, and the lowest in a tie.
+- **Splitting or moving pitches never changes the route's length.** Adding, moving, removing or
+  splitting a pitch changes no other pitch, and no shared entry.
+- **A split makes two or more pieces of at least 1 m,** within the 8 pitches. They differ by at most
+  1 m and go longest first, and only the top one keeps the edge.
+- **A split is offered** when no rig works on the pitch but a split would give every piece one, and at
+  no other time. It has the fewest pieces that do.
 
 ### Where the proofs stop
 
-- They end at the numbers. No proof says what a view draws, or which plan or pitch it's given.
+- They end at the numbers. What the page shows and says is only tested, as is which plan or pitch it
+  works from, and when the line under the banner appears.
 - They take the load on the line below the edge as given. Working it out from the slope and the ground
-  is only tested. Its sines have six places, so it can be up to 0.003 N under the exact figure.
+  is only tested. Its sines have six places, so about one load in 1,300 is rounded to a newton more or
+  less than it should be.
+- The page tries only some orders of the pulleys. That no other is better is only tested. So is the rule
+  that more friction never lowers the haulers in the line under the banner.
+- Adding up a route's length and resets is only tested.
 - Advantages, pulleys, rope, edges and simplicity are proved against rules/by_hand.stet, which counts
   them by hand, apart from the code. That it describes real rigs is for a rigger to judge. No figure
   has been compared with a measurement.
