@@ -64,3 +64,52 @@ These look deliberate, or README.md names the gap, but each could hurt a user.
 
 README.md's own question is still open. The 4:1 on 4:1 as the usual rig is "1 pulley short here" and
 isn't recommended, which is what SPEC.md asks.
+
+## 2027-01-09, a second look at the same code (bf4fe33)
+
+I looked where the review above didn't, and found one small bug, on touch screens. I found none in the
+figures, the drawings or the advice. No code has changed, so that review's findings still stand.
+
+**Tried,** on the released page in headless Chromium:
+
+- 252 drawings, of every rig with and without the redirect. The labels balance at every pulley and rope
+  grab, the friction bar adds up, and the playback counts each reset at the right height.
+- The best order against every order, for 148 bags of seven to nine pulleys. None was better.
+- About 2,400 random keys and entries in two tabs. The fields always agreed with the saved plan. Also
+  moving pulleys by keys and by touch, Ctrl+Z, an input method, and double taps on the buttons.
+- Links and saved plans made by three older builds, and an old tab left open beside a new one.
+- Links with text added, Copy link over plain HTTP, a script that fails to load, blocked storage, 1,000
+  earlier plans, forced colors, PDFs from dark mode and from a phone, and a mock of browser translation.
+
+Touch was emulated, and no real phone or other browser was tried. Each case starts from the example.
+
+### Bug: a double tap on a split button changes the working space
+
+- **Input.** On a touch screen of 390 by 800, under "Split this pitch into", double-tap the 4, a little
+  above its middle. Anywhere from 4 to 16 pixels above does it, and at widths of 360 and 412 too.
+- **Right answer.** Every piece has the 8 m of working space that was entered, since a split copies it.
+  After a single tap, the summary gives 4 resets and 48 m of rope to carry.
+- **What it did.** The first tap split the pitch and moved the inputs, and the second landed on the
+  Working space slider. Pitch 1 was saved with 18 m, which the team doesn't have. The summary gave
+  3 resets and 98 m of rope, and the banner said "0 resets".
+- The only notice is "Split pitch 1 into 4." Its Undo does bring back the 8 m. Unlike the bug above,
+  this takes no swipe, and the finger was aimed at a button. A double click with a mouse did no harm.
+
+### For the owner to decide
+
+1. **A link that's opened in one tab replaces the plan in every tab,** and only that tab says so. Enter
+   300 kg, open a link for 90 kg in a second tab, and close it. The first tab now has 90 kg and
+   recommends the C-rig, with no notice. The old plan is under Earlier plans. Nor can two plans be
+   compared side by side.
+2. **A printed route doesn't say which other pitches use the redirect,** or give their working space.
+   Print the three pitches of the usual rig's ticket with pitch 1 selected. Pitch 3's effort depends on
+   its redirect, but nothing on the sheet says to rig one there.
+3. **Removing a pulley has no Undo,** and leaves nothing under Earlier plans, so its efficiency is lost.
+   Ctrl+Z then takes back the last typed number instead. Enter 250 kg, remove pulley A, press Ctrl+Z
+   and click elsewhere: A is still gone, and the load is 180 kg.
+4. **The address never holds the plan,** even just after a link is opened. A bookmark, or the browser's
+   own Share, gives a page that opens on the reader's last plan or the example.
+5. **The page may not open without a signal.** An open tab keeps working, but a reload gave the
+   browser's error page. That depends on the host's caching, and I served it with `no-cache`.
+6. **A browser that's killed can lose the latest changes,** with no notice. A pitch that was added 8
+   seconds before was gone. Stet's guide to storage says that this can reach back a minute.
