@@ -86,6 +86,15 @@ These must always hold:
 - With no usual rig, the advice is the simplest rig that works.
 - The usual rig changes no rig's tensions, effort, pulleys, rope or resets.
 
+## Touch
+
+- **By touch, a slider changes only when it's dragged sideways.** A tap on it changes nothing. A scroll
+  that starts anywhere on it, even the knob, just scrolls the page. That goes for the playback's too.
+
+This must always hold:
+
+- Scrolling never changes the plan.
+
 ## The rules that it keeps
 
 ### Proved

@@ -89,7 +89,7 @@ fn Stroke.path(self) -> List<(F64, F64)> {
     :down => [(0.0, 150.0)]
     :slanting => [(100.0, -150.0)]
     :up_after_a_wobble => [(7.0, 1.0), (7.0, -150.0)]
-    :up_and_then_across => [(0.0, -100.0), (150.0, -100.0)]
+    :up_and_then_across => [(0.0, -80.0), (100.0, -80.0)]
   }
 }
 
@@ -183,6 +183,16 @@ test "a number that's half typed is finished by dragging a slider, but not by sc
   tab.finger_up()
   expect tab.stored(:local, "plan")
     == if is_dragged { json.encode(Route.of(Plan { load: 25, slope: 0 })) } else { none }
+}
+
+test "a haul of a length that's just been typed can be dragged to its top" {
+  tab = open_phone()
+  tab.type("Haul length", "8")
+  box = bring_up(tab, "Progress of the haul")
+  tab.finger_down("Progress of the haul", box.width / 2.0, 10.0)
+  tab.finger_move("Progress of the haul", box.width, 10.0)
+  tab.finger_up()
+  expect tab.texts(css(".playback span")) == ["8.0 of 8 m, 2 of 2 resets"]
 }
 
 // Opens this route, and taps one spot of a button. `height` runs from 0 at its top to 1 at its

@@ -1,4 +1,5 @@
 import browser
+import ./slider { Slider }
 
 const refusal_time = 10s
 
@@ -26,10 +27,14 @@ pub view Dial(
     @refused_at = none
   }
 
+  fn accept(entered: Int) {
+    @refused_at = none
+    on.change(entered)
+  }
+
   fn enter(text: Str) {
     if read_number(text) is some(entered) and low <= entered <= high {
-      @refused_at = none
-      on.change(entered)
+      accept(entered)
     } else {
       refuse()
     }
@@ -46,14 +51,13 @@ pub view Dial(
         <span class="unit">{unit}</span>
       </span>
     </label>
-    <input
-      type="range"
+    <Slider
       aria-label="{label} slider"
       tabindex="-1"
       min={low}
       max={high}
-      value="{number}"
-      on.input={enter(value)}
+      number={number}
+      on.slide={accept(value)}
     />
     if not hint.is_empty() { <small>{hint}</small> }
     if @refused_at == number {
@@ -75,15 +79,17 @@ fn read_number(text: Str) -> Int? {
 // A browser finishes an entry in the middle of a press elsewhere. The page can then move or change
 // under the pointer, and the click is lost. So an entry is finished just before the control acts.
 task finish_entries_in_time {
-  // A slider acts as soon as it's pressed.
-  document.on_pointerdown(event => {
+  // A slider acts as soon as it's pressed. The others wait for the click, so the field keeps the
+  // focus until then. A tap comes here too, but a scroll doesn't.
+  document.on_mousedown(event => {
     (field, control) = leaving_for(event.target) else return
-    if control.matches("[type=range]") { field.blur() }
+    if control.matches("[type=range]") { field.blur() } else { event.prevent_default() }
   })
 
-  // The others wait for the click, so the field keeps the focus until then. A tap comes here too.
-  document.on_mousedown(event => if leaving_for(event.target) is not none {
-    event.prevent_default()
+  // A slider may keep a tap to itself, with no mousedown or click.
+  document.on_pointerup(event => {
+    (field, control) = leaving_for(event.target) else return
+    if control.matches("[type=range]") { field.blur() }
   })
 
   // By now the control is sure to get its click, wherever the entry moves it.

@@ -1,6 +1,7 @@
 // The controls that play the haul, and the count of its resets.
 import icons { Icon }
 import ../player
+import ./slider { Slider }
 
 pub view Playback() {
   // A typed length counts just before the click, and stops the haul. Pause mustn't then start it.
@@ -24,14 +25,13 @@ pub view Playback() {
         "Haul"
       }
     </button>
-    <input
-      type="range"
+    <Slider
       aria-label="Progress of the haul"
       aria-valuetext={@progress}
       min="0"
       max={player.timeline.duration()}
-      value={player.elapsed}
-      on.input={player.seek(value)}
+      number={player.elapsed}
+      on.slide={player.seek(value)}
       on.keydown={step(event)}
     />
     <p class.resetting={player.now.phase == :resetting}>
