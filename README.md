@@ -90,6 +90,8 @@ These must always hold:
 
 - **By touch, a slider changes only when it's dragged sideways.** A tap on it changes nothing. A scroll
   that starts anywhere on it, even the knob, just scrolls the page. That goes for the playback's too.
+- **A double tap on a split button does what one tap does.** That's a second tap within half a second
+  and 40 pixels.
 
 This must always hold:
 

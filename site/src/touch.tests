@@ -20,7 +20,7 @@ fn scrolled(tab: BrowserTab) -> F64 { -tab.bounding_box(css(".page")).y }
 
 // Scrolls a control toward the middle of the screen, clear of the pocket summary.
 fn bring_up(tab: BrowserTab, control: Str) -> BoundingBox {
-  tab.scroll_by(css(".pocket"), 0.0, tab.bounding_box(control).y - 400.0)
+  tab.scroll_by(css("html"), 0.0, tab.bounding_box(control).y - 400.0)
   tab.bounding_box(control)
 }
 

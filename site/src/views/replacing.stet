@@ -3,6 +3,7 @@ import widgets/toasts
 import ../planner
 import ../rules/route { Route }
 import ../rules/split { split }
+import ./touch
 
 const old_route = "The route as it was"
 
@@ -32,6 +33,7 @@ pub fn remove_pitch() {
 }
 
 pub fn split_pitch(count: Int) {
+  touch.ignore_second_tap()
   (route, index) = planner.latest()
   longer = split(route, index, count) else return
   notice = "Split pitch {index + 1} into {count}."
