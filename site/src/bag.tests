@@ -1,5 +1,5 @@
 import test_tabs { BrowserTab, css, open_tab }
-import ./helpers { effort, enter, figures }
+import ./helpers { effort, enter, figures, open_three_pitches, spares, totals }
 import ./reading { open_plan }
 import ./rules/bag { Bag }
 import ./rules/plan { Plan }
@@ -18,6 +18,25 @@ test "a worse pulley raises the effort, and a worse spare doesn't change it" {
 
   // The gain is 1.5 × 2.53.
   expect figures(tab)[..2] == ["3.79:1", "442 N"]
+}
+
+test "a pulley that one pitch needs is spare on no other, on the screen or on paper" {
+  tab = open_three_pitches()
+  expect totals(tab)[3] == "4"
+  for pitch in 1..=3 {
+    tab.click("Select pitch {pitch}")
+    for is_printing in [true, false] {
+      tab.set_printing(is_printing)
+      expect spares(tab) == ["E"]
+    }
+  }
+
+  tab.click("Redirect to pull downhill")
+  expect spares(tab) == ["D", "E"]
+  tab.click("Redirect to pull downhill")
+  tab.click("Show the 3:1 on 3:1")
+  tab.click("Select pitch 1")
+  expect spares(tab) == []
 }
 
 test "perfect pulleys show the whole-number advantage" {

@@ -86,3 +86,11 @@ pub fn totals(tab: BrowserTab) -> List<Text> { tab.texts(css(".totals dd")) }
 pub fn route_advice(tab: BrowserTab) -> List<Text> {
   tab.texts(css(".route-advice h3, .route-advice p"))
 }
+
+// The letters of the pulleys that are marked as spare.
+pub fn spares(tab: BrowserTab) -> List<Text> {
+  tab
+    .texts(css(".pulley label > span:first-child"))
+    .filter(name => name.ends_with(" spare"))
+    .map(name => name.replace("Pulley ", "").replace(" spare", ""))
+}
