@@ -22,7 +22,8 @@ var first_tap: Finger? = none
 pub live is_by_finger = @finger is not none
 pub live may_slide = @finger?.motion is not some(:resting | :scrolling)
 
-// If a finger made the latest press, a second tap on that spot does nothing, whatever is then there.
+// If a finger made the latest press, a second tap on that spot does nothing, whatever is then
+// there.
 pub action ignore_second_tap() {
   restart if running
 
@@ -44,8 +45,8 @@ task follow_finger {
 fn put_down(touches: [Touch]) {
   motion: Motion = if touches.size == 1 { :resting } else { :scrolling }
   (x, y) = (touches[0].client_x, touches[0].client_y)
-  is_second_tap = @first_tap is some(first)
-    and max((x - first.x).abs(), (y - first.y).abs()) <= double_tap_reach
+  is_second_tap =
+    @first_tap is some(first) and max((x - first.x).abs(), (y - first.y).abs()) <= double_tap_reach
   @finger = Finger { x, y, motion, is_second_tap }
 }
 
