@@ -89,8 +89,7 @@ pub fn route_advice(tab: BrowserTab) -> List<Text> {
 
 // The letters of the pulleys that are marked as spare.
 pub fn spares(tab: BrowserTab) -> List<Text> {
-  tab
-    .texts(css(".pulley label > span:first-child"))
+  tab.texts(css(".pulley label > span:first-child"))
     .filter(name => name.ends_with(" spare"))
     .map(name => name.replace("Pulley ", "").replace(" spare", ""))
 }

@@ -1,7 +1,7 @@
 // Reads the summary back, and compares it with the plain model. A route here is a plan for each
 // pitch. The efforts come from rules/, and reading.tests compares those with the model.
 import test_tabs { BrowserTab, css }
-import ./helpers { pitch_rows, route_advice, selected, totals }
+import ./helpers { pitch_rows, route_advice, selected, spares, totals }
 import ./model { ModelRig }
 import ./reading { Row, open_route, shortening, verdict }
 import ./rules/forces { forces }
@@ -34,6 +34,7 @@ fn usual_for(plans: [Plan]) -> ModelRig? {
 
 pub fn expect_summary_to_show(tab: BrowserTab, plans: [Plan], index: Int) {
   expect_offer(tab, plans[index], plans.size)
+  expect spares(tab) == unused_pulleys(plans)
   if plans.size == 1 {
     expect selected(tab) == "The haul" and tab.count(css("#route")) == 0
     return
@@ -53,6 +54,17 @@ pub fn expect_summary_to_show(tab: BrowserTab, plans: [Plan], index: Int) {
     "{most(plans.map(plan => rig.pulleys_on(plan)))}",
     "Pitch {(efforts.find(most(efforts)) else panic("no pitch")) + 1}",
   ]
+}
+
+fn unused_pulleys(plans: [Plan]) -> List<Text> {
+  var letters = List<Text>()
+  for place, pulley in plans[0].bag.pulleys {
+    if not plans.any(plan => place < model.chosen(plan).pulleys_on(plan)) {
+      letters.push(pulley.letter())
+    }
+  }
+
+  letters
 }
 
 fn most(numbers: [Int]) -> Int { numbers.sorted()[numbers.size - 1] }

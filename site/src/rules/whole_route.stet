@@ -2,7 +2,7 @@
 must not panic
 
 import ./advice { haulers_needed, is_workable, shortfall }
-import ./bag { is_no_better }
+import ./bag { Bag, Pulley, is_no_better }
 import ./by_hand
 import ./forces {
   a_rougher_edge_never_lowers_the_effort, forces, worse_pulleys_never_lower_the_effort,
@@ -28,6 +28,33 @@ pub fn pulleys_to_carry(rig: Rig, route: Route) -> Int {
   claim any pitch in route.pitches { by_hand.pulleys(rig, route.plan_on(pitch)) == result }
 
   route.pitches.map(pitch => pulleys_needed(rig, route.plan_on(pitch))).max() else panic("no pitch")
+}
+
+// The pulleys that the chosen rig uses on no pitch.
+pub fn spare_pulleys(route: Route, selected: Pitch) -> List<Pulley> {
+  // They're the last in the bag. The others are enough for every pitch, and one pitch uses them
+  // all.
+  spec used = route.bag.pulleys.size - result.size
+  claim used >= 0 and result == route.bag.pulleys[used..]
+  claim result.is_empty()
+    or every pitch in route.pitches { by_hand.pulleys(route.rig, route.plan_on(pitch)) <= used }
+
+  claim any pitch in route.pitches { by_hand.pulleys(route.rig, route.plan_on(pitch)) >= used }
+
+  route.bag.pulleys[
+    min(pulleys_needed(route.rig, route.plan_on(selected)), route.bag.pulleys.size)..
+  ]
+}
+
+// A team that leaves the spares behind has the same effort and the same verdict on every pitch.
+pub proof fn the_spares_can_stay_behind(route: Route, selected: Pitch, packed: Bag, pitch: Pitch) {
+  require route.pitches.has(pitch)
+  require packed.pulleys + spare_pulleys(route, selected) == route.bag.pulleys
+
+  spec planned = route.plan_on(pitch)
+  spec lighter = Route { ..route, bag: packed }.plan_on(pitch)
+  claim forces(route.rig, lighter).effort() == forces(route.rig, planned).effort()
+  claim shortfall(route.rig, lighter) == shortfall(route.rig, planned)
 }
 
 pub fn effort_on(rig: Rig, route: Route, pitch: Pitch) -> Int {

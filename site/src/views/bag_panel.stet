@@ -3,14 +3,14 @@ import icons { Icon }
 import extra/sortable { Sortable }
 import ../planner
 import ../rules/bag { Bag, Pulley, Tag, carabiner_efficiency }
-import ../rules/needs { pulleys_needed }
 import ../rules/order { best_order }
+import ../rules/whole_route { spare_pulleys }
 import ./dial { Dial, finish_entry }
 
 const new_pulley_efficiency = 90
 
 live carried = planner.plan.bag
-live rigged_count = pulleys_needed(planner.plan.rig, planner.plan)
+live spares = spare_pulleys(planner.route, planner.route.pitches[planner.selected])
 
 fn reorder(move: sortable.Move<Tag>) {
   finish_entry()
@@ -74,12 +74,10 @@ pub view BagPanel() {
 }
 
 view PulleyRow(pulley: Pulley) {
-  live is_spare = @carried.pulleys.find(pulley) is some(place) and place >= @rigged_count
-
   <div class="pulley">
     <Dial
       label="Pulley {pulley.letter()}"
-      badge={if @is_spare { "spare" } else { "" }}
+      badge={if @spares.has(pulley) { "spare" } else { "" }}
       unit="%"
       number={pulley.efficiency}
       low={10}
