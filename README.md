@@ -58,6 +58,7 @@ plans** until someone forgets it there.
 - **The browser, links and Earlier plans keep the whole route.** A link opens on pitch 1. A removal or
   a split can be undone, as Start over can. Older links and saved plans open as one pitch with no edge.
   A printed sheet has the summary and the selected pitch.
+- **A pulley is marked "spare"** only if the chosen rig uses it on no pitch, whichever is selected.
 - **On a phone,** both tables' verdicts show without scrolling sideways.
 
 These must always hold:
@@ -65,6 +66,7 @@ These must always hold:
 - The rig that's named for the route is never too heavy, or short of rope or pulleys, on any pitch.
 - A rougher edge or a less efficient pulley never lowers the effort shown.
 - Splitting or moving pitches never changes the route's length.
+- Leaving the spare pulleys behind never changes the chosen rig's effort or verdict on any pitch.
 
 ## The usual rig
 
@@ -153,6 +155,8 @@ are in the bag's order, unless a rule speaks of another. The rope only has to be
   simplest such rig. That rig has the gear for every pitch. Another order might need fewer haulers.
 - **The rope and pulleys to carry** are the most that the chosen rig needs on any pitch. The hardest
   pitch is the one where it takes the greatest effort, and the lowest in a tie.
+- **The spare pulleys are just those that the chosen rig uses on no pitch.** Leaving them behind changes
+  neither its effort nor its verdict on any pitch.
 - **Splitting or moving pitches never changes the route's length.** Adding, moving, removing or
   splitting a pitch changes no other pitch, and no shared entry.
 - **A split makes two or more pieces of at least 1 m,** within the 8 pitches. They differ by at most

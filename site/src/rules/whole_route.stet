@@ -31,7 +31,7 @@ pub fn pulleys_to_carry(rig: Rig, route: Route) -> Int {
 }
 
 // The pulleys that the chosen rig uses on no pitch.
-pub fn spare_pulleys(route: Route, selected: Pitch) -> List<Pulley> {
+pub fn spare_pulleys(route: Route) -> List<Pulley> {
   // They're the last in the bag. The others are enough for every pitch, and one pitch uses them
   // all.
   spec used = route.bag.pulleys.size - result.size
@@ -41,15 +41,13 @@ pub fn spare_pulleys(route: Route, selected: Pitch) -> List<Pulley> {
 
   claim any pitch in route.pitches { by_hand.pulleys(route.rig, route.plan_on(pitch)) >= used }
 
-  route.bag.pulleys[
-    min(pulleys_needed(route.rig, route.plan_on(selected)), route.bag.pulleys.size)..
-  ]
+  route.bag.pulleys[min(pulleys_to_carry(route.rig, route), route.bag.pulleys.size)..]
 }
 
 // A team that leaves the spares behind has the same effort and the same verdict on every pitch.
-pub proof fn the_spares_can_stay_behind(route: Route, selected: Pitch, packed: Bag, pitch: Pitch) {
+pub proof fn the_spares_can_stay_behind(route: Route, packed: Bag, pitch: Pitch) {
   require route.pitches.has(pitch)
-  require packed.pulleys + spare_pulleys(route, selected) == route.bag.pulleys
+  require packed.pulleys + spare_pulleys(route) == route.bag.pulleys
 
   spec planned = route.plan_on(pitch)
   spec lighter = Route { ..route, bag: packed }.plan_on(pitch)

@@ -10,7 +10,7 @@ import ./dial { Dial, finish_entry }
 const new_pulley_efficiency = 90
 
 live carried = planner.plan.bag
-live spares = spare_pulleys(planner.route, planner.route.pitches[planner.selected])
+live spares = spare_pulleys(planner.route)
 
 fn reorder(move: sortable.Move<Tag>) {
   finish_entry()
