@@ -47,3 +47,14 @@ test "a press anywhere on a row selects its pitch" {
   tab.pointer_up()
   expect selected(tab) == "Pitch 1 of 3"
 }
+
+test "on a phone and on paper, each row names the chosen rig at its figures" {
+  tab = open_three_pitches()
+  tab.click("Show the 3:1 on 3:1")
+  if each(false, true) { tab.set_printing(true) } else { tab.resize(390, 800) }
+  expect tab.texts(css("#route tbody tr")) == [
+    "Pitch 1 20 m 40° Grass or dirt No edge 2:1 on 2:1 With the 3:1 on 3:1 267 N 7 Works",
+    "Pitch 2 12 m 70° Rock or scree Padded edge 4:1 on 2:1 With the 3:1 on 3:1 460 N 8 Works",
+    "Pitch 3 45 m 20° Soft snow No edge 3:1 Z-rig With the 3:1 on 3:1 219 N 16 Works rigged over 8 m",
+  ]
+}
