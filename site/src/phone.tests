@@ -1,6 +1,7 @@
 // The tables fit a phone, upright or on its side.
 import test_tabs { BrowserTab, css }
 import ./helpers { enter, open_three_pitches, selected }
+import ./model
 
 with test_tabs
 
@@ -57,4 +58,31 @@ test "on a phone and on paper, each row names the chosen rig at its figures" {
     "Pitch 2 12 m 70° Rock or scree Padded edge 4:1 on 2:1 With the 3:1 on 3:1 460 N 8 Works",
     "Pitch 3 45 m 20° Soft snow No edge 3:1 Z-rig With the 3:1 on 3:1 219 N 16 Works rigged over 8 m",
   ]
+}
+
+// The rig that's named last in a text, which a reader takes the next figure to be for.
+fn last_rig_in(text: Str) -> Text? {
+  named = model.rigs.filter(rig => text.contains(rig.title))
+  named.min_by(rig => text.split_text(rig.title).list().last()?.size else 0)?.title
+}
+
+test "whichever rig is chosen, it's the one named nearest each effort, reset count and verdict" {
+  set_time_limit(2m)
+  tab = open_three_pitches()
+  (width, is_printing) = each((390, false), (1216, false), (1400, false), (1400, true))
+  tab.resize(width, 800)
+  for rig in model.rigs {
+    tab.click("Show the {rig.title}")
+    if is_printing { tab.set_printing(true) }
+    headings = tab.texts(css("#route th"))
+    for pitch in 1..=3 {
+      cells = tab.texts(css("#route tr:nth-child({pitch}) td"))
+      for column in cells.size - 3..cells.size {
+        lead = if headings.is_empty() { cells[..column].join(" ") } else { headings[column] }
+        expect last_rig_in(lead) == rig.title
+      }
+    }
+
+    if is_printing { tab.set_printing(false) }
+  }
 }
