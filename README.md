@@ -58,6 +58,8 @@ plans** until someone forgets it there.
 - **The browser, links and Earlier plans keep the whole route.** A link opens on pitch 1. A removal or
   a split can be undone, as Start over can. Older links and saved plans open as one pitch with no edge.
   A printed sheet has the summary and the selected pitch.
+- **A row's effort, resets and verdict are the chosen rig's,** which is named over each of those columns,
+  or in each row on a narrow screen and on paper. The recommended rig gets no effort.
 - **A pulley is marked "spare"** only if the chosen rig uses it on no pitch, whichever is selected.
 - **On a phone,** both tables' verdicts show without scrolling sideways.
 
@@ -249,7 +251,7 @@ The brief and the tickets left these open.
 - **Rigging again at the top of a pitch** isn't counted as a reset.
 - **The rig's drawing has the tensions above the edge.** Both sides are given under the choice of edge.
 - **The profile is to scale,** so a pitch that's drawn very short has no number on it.
-- **On a narrow screen, a table's row takes two or three lines,** so that its verdict is in sight.
+- **On a narrow screen, a table's row takes several lines,** so that its verdict is in sight.
 - **The playback hides the labels only in a reset.** One whose strand has become too short for it
   stays in line with that strand, by the anchor. A printed sheet always has the rig stretched out,
   with every label.

@@ -74,8 +74,9 @@ pub fn open_three_pitches() -> BrowserTab {
   tab
 }
 
+// The cells that a row has at every width.
 pub fn pitch_rows(tab: BrowserTab) -> List<Text> {
-  tab.texts(css("#route tbody td")).chunks(9).map(cells => cells.join(" | "))
+  tab.texts(css("#route tbody td:not(.chosen)")).chunks(9).map(cells => cells.join(" | "))
 }
 
 pub fn recommended(tab: BrowserTab) -> List<Text> { tab.texts(css("#route td:nth-child(6)")) }

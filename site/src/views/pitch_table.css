@@ -5,11 +5,16 @@
 
 .pitch-table :global(tr) { --row-background: var(--panel) }
 .pitch-table :global(tr:has([aria-current="true"])) { --row-background: var(--accent) }
-.pitch-table :global(th) { background: var(--panel) }
+.pitch-table :global(th) { background: var(--panel); vertical-align: bottom }
 .pitch-table :global(td) { min-width: 0; height: auto; padding-block: 0.375rem }
 .pitch-table :global(:is(th, td):first-child) { text-align: start }
 
-/* Without room for nine columns, a row takes three lines. The table's own cards would take nine. */
+/* The chosen rig is named over its figures, or in each row where there are no headings. */
+th small { display: block; color: var(--foreground); font-weight: 600 }
+th.numeric { text-align: end }
+.pitch-table :global(:is(th, td):nth-child(7)) { display: none }
+
+/* Without room for its columns, a row takes four lines. The table's own cards would take ten. */
 @media print, (max-width: 76rem) {
   .pitch-table :global(:is(table, tbody)) { display: block }
   .pitch-table :global(thead) { display: none }
@@ -30,6 +35,14 @@
   .pitch-table :global(td::before) { color: var(--muted-foreground) }
   .pitch-table :global(td:nth-child(6)) { flex-basis: 100%; max-width: none }
   .pitch-table :global(td:nth-child(6)::before) { content: "Recommended: " }
-  .pitch-table :global(td:nth-child(7)::before) { content: "Effort: " }
-  .pitch-table :global(td:nth-child(8)::before) { content: "Resets: " }
+  .pitch-table :global(td:nth-child(8)::before) { content: "Effort: " }
+  .pitch-table :global(td:nth-child(9)::before) { content: "Resets: " }
+
+  .pitch-table :global(td:nth-child(7)) {
+    display: block;
+    flex-basis: 100%;
+    max-width: none;
+    margin-top: 0.25rem;
+    font-weight: 600;
+  }
 }

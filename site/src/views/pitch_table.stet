@@ -15,6 +15,7 @@ data Row {
   ground: Text,
   edge: Text,
   recommended: Text,
+  chosen: Text,
   effort: Text,
   resets: Text,
   verdict: Text,
@@ -35,6 +36,7 @@ fn row_for(index: Size, route: Route) -> Row {
     ground: plan.ground.label,
     edge: plan.edge.label,
     recommended: recommend(plan).map(rig => "{rig.title()}{on_paper}") else "No rig will do",
+    chosen: "With the {plan.rig.title()}",
     effort: newtons(forces(plan.rig, plan).effort()),
     resets: resets(plan.rig, plan).with_commas(),
     verdict: verdict(short, plan),
@@ -51,6 +53,7 @@ live columns = [
   data_table.column("ground", "Ground", sortable: false, cell_class: "wrap"),
   data_table.column("edge", "Edge", sortable: false, cell_class: "wrap"),
   data_table.column("recommended", "Recommended", sortable: false, cell_class: "wrap"),
+  data_table.column("chosen", "Chosen", sortable: false, cell_class: "chosen"),
   data_table.column("effort", "Effort", sortable: false, numeric: true),
   data_table.column("resets", "Resets", sortable: false, numeric: true),
   data_table.column("verdict", "Verdict", sortable: false, cell_class: "wrap"),
@@ -62,6 +65,15 @@ pub view PitchTable(route: Route) {
 
   <div class="pitch-table">
     <data_table.Table table={@table} label="Pitches" cards={false}>
+      view header(index, column) {
+        if column.field is "effort" | "resets" | "verdict" {
+          <th scope="col" class.numeric={column.numeric}>
+            <small>{route.rig.title()}</small>" {column.label}"
+          </th>
+        } else {
+          <data_table.Header table={@table} index={index} column={column}/>
+        }
+      }
       view cell(row, field) {
         match field {
           "index" => <button
