@@ -13,12 +13,12 @@ pub fn open_plans(plans: [Plan]) -> BrowserTab {
   open_route(Route { ..Route.of(plans[0]), pitches: plans.map(plan => Pitch.of(plan)) })
 }
 
-fn effort(rig: ModelRig, plan: Plan) -> Int {
+pub fn effort(rig: ModelRig, plan: Plan) -> Int {
   (base, top) = rig.layers()
   forces(Rig { base, top }, plan).effort()
 }
 
-fn works(rig: ModelRig, plan: Plan, haulers: Int) -> Bool {
+pub fn works(rig: ModelRig, plan: Plan, haulers: Int) -> Bool {
   rig.can_be_built(plan) and effort(rig, plan) <= haulers * plan.pull_each
 }
 

@@ -1,6 +1,13 @@
 // A button that reorders the pulleys says first what that would spoil.
+import json
 import test_tabs { BrowserTab, css, open_tab }
 import ./helpers { advice_shown, enter, open_three_pitches, route_advice }
+import ./model { ModelRig }
+import ./reading_route { effort, open_plans, works }
+import ./rules/bag { Bag }
+import ./rules/plan { Plan }
+import ./rules/rig { Rig }
+import ./rules/route { Route }
 
 with test_tabs
 
@@ -66,4 +73,86 @@ test "the line under the banner warns too, but not of a pitch that's too heavy a
   tab.click(other_order)
   tab.click("Show the 2:1 on 3:1")
   expect efforts(tab)[0] == "402 N"
+}
+
+// A rig is only spoiled if it barely works, so these pitches and pulleys are much alike.
+type Slope = Int where 36 <= it <= 44
+type Pitches = List<(Slope, Bool)> where 1 <= it.size <= 4
+type Fair = Int where 60 <= it <= 95
+
+// The chosen rig, the usual one and the one that the page names for the route, each once.
+fn rigs_at_stake(tab: BrowserTab, plan: Plan) -> List<ModelRig> {
+  heading = route_advice(tab).first() else ""
+  named = model.rigs.first_where(rig => heading == "For the whole route: {rig.title}")
+  var rigs: List<ModelRig> = [model.chosen(plan)]
+  for other in [model.usual(plan), named] {
+    if other is some(rig) and not rigs.has(rig) { rigs.push(rig) }
+  }
+
+  rigs
+}
+
+fn harm_done(rigs: [ModelRig], plans: [Plan], bag: Bag) -> Text? {
+  var harms = List<Text>()
+  for rig in rigs {
+    var lost = List<Text>()
+    for i, plan in plans {
+      if works(rig, plan, plan.haulers) and not works(rig, Plan { ..plan, bag }, plan.haulers) {
+        lost.push("{i + 1}")
+      }
+    }
+
+    last = lost.pop() else continue
+    which = if lost.is_empty() { "pitch {last}" } else { "pitches {lost.join(", ")} and {last}" }
+    harms.push("the {rig.title} too heavy{if plans.size == 1 { "" } else { " on {which}" }}")
+  }
+
+  if harms.is_empty() { none } else { "That would make {harms.join(", and ")}." }
+}
+
+// Presses each button that's offered, and returns the warnings that they had.
+fn expect_warnings_to_come_true(plans: [Plan]) -> List<Text> {
+  var warnings = List<Text>()
+  for button in [best_order, other_order] {
+    tab = open_plans(plans)
+    if tab.is_visible(button) {
+      (warning, rigs) = (warning_at(tab, button), rigs_at_stake(tab, plans[0]))
+      tab.click(button)
+      saved = json.decode<Route>(tab.stored(:local, "plan") else panic("nothing is saved"))
+      expect saved.bag != plans[0].bag
+      expect warning == harm_done(rigs, plans, saved.bag)
+      if warning is some(text) { warnings.push(text) }
+    }
+
+    tab.close()
+  }
+
+  warnings
+}
+
+test "each button spoils just the rigs and pitches that it warned of" (
+  pitches: Pitches,
+  efficiencies: [Fair; 7],
+  rig: Rig,
+  usual_rig: Rig?,
+) {
+  bag = Bag.of(efficiencies.map(it => it))
+  var plans = pitches.map(((slope, is_redirected)) => Plan {
+    rig,
+    usual_rig,
+    bag,
+    slope,
+    is_redirected,
+    load: 300,
+  })
+
+  // The team can only just pull the usual rig, or else the chosen one.
+  drilled = model.usual(plans[0]) else model.chosen(plans[0])
+  hardest = plans.map(plan => effort(drilled, plan)).max() else panic("no pitch")
+  for edit plan in plans {
+    plan.haulers = hardest.ceil_div(600)
+    plan.pull_each = hardest.ceil_div(plan.haulers)
+  }
+
+  _ = expect_warnings_to_come_true(plans)
 }
