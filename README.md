@@ -90,6 +90,18 @@ These must always hold:
 - With no usual rig, the advice is the simplest rig that works.
 - The usual rig changes no rig's tensions, effort, pulleys, rope or resets.
 
+## Reordering the pulleys
+
+- **Use the best order** and **Reorder and show it** each have a warning beside them, if their order
+  would spoil the chosen rig, the usual rig or the one that's named "for the whole route", as those
+  stand before the press. A rig is spoiled on a pitch if it works there now, and would be too heavy.
+- **The warning names each such rig once,** with its pitches if the route has several, as in "That would
+  make the 2:1 on 3:1 too heavy on pitch 2." It gives no effort.
+
+This must always hold:
+
+- Neither button makes one of those three rigs too heavy on a pitch without having said so.
+
 ## Touch
 
 - **By touch, a slider changes only when it's dragged sideways.** A tap on it changes nothing. A scroll

@@ -75,6 +75,26 @@ test "the line under the banner warns too, but not of a pitch that's too heavy a
   expect efforts(tab)[0] == "402 N"
 }
 
+test "a rig that's chosen, usual and named for the route is named once, with all its pitches" {
+  plan = Plan { pull_each: 145, usual_rig: Rig(:three, top: :two) }
+  redirected = Plan { ..plan, is_redirected: true }
+
+  // On pitch 3 it's short of rope, so it doesn't work there now.
+  tab = open_plans([
+    plan,
+    redirected,
+    Plan { ..redirected, haul_length: 99 },
+    redirected,
+    redirected,
+  ])
+  expect warning_at(tab, best_order)
+    == "That would make the 2:1 on 3:1 too heavy on pitches 2, 4 and 5."
+  enter(tab, "Rope carried", "200")
+  expect route_advice(tab)[0] == "For the whole route: 2:1 on 3:1"
+  expect warning_at(tab, best_order)
+    == "That would make the 2:1 on 3:1 too heavy on pitches 2, 3, 4 and 5."
+}
+
 // A rig is only spoiled if it barely works, so these pitches and pulleys are much alike.
 type Slope = Int where 36 <= it <= 44
 type Pitches = List<(Slope, Bool)> where 1 <= it.size <= 4
@@ -110,9 +130,7 @@ fn harm_done(rigs: [ModelRig], plans: [Plan], bag: Bag) -> Text? {
   if harms.is_empty() { none } else { "That would make {harms.join(", and ")}." }
 }
 
-// Presses each button that's offered, and returns the warnings that they had.
-fn expect_warnings_to_come_true(plans: [Plan]) -> List<Text> {
-  var warnings = List<Text>()
+fn expect_warnings_to_come_true(plans: [Plan]) {
   for button in [best_order, other_order] {
     tab = open_plans(plans)
     if tab.is_visible(button) {
@@ -121,13 +139,10 @@ fn expect_warnings_to_come_true(plans: [Plan]) -> List<Text> {
       saved = json.decode<Route>(tab.stored(:local, "plan") else panic("nothing is saved"))
       expect saved.bag != plans[0].bag
       expect warning == harm_done(rigs, plans, saved.bag)
-      if warning is some(text) { warnings.push(text) }
     }
 
     tab.close()
   }
-
-  warnings
 }
 
 test "each button spoils just the rigs and pitches that it warned of" (
@@ -154,5 +169,5 @@ test "each button spoils just the rigs and pitches that it warned of" (
     plan.pull_each = hardest.ceil_div(plan.haulers)
   }
 
-  _ = expect_warnings_to_come_true(plans)
+  expect_warnings_to_come_true(plans)
 }

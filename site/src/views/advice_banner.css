@@ -33,6 +33,8 @@ button:disabled { background: none; color: #fff; opacity: 0.85 }
   color: #fff;
 }
 
+.other-order > div { display: grid; gap: 0.375rem }
+
 @media (max-width: 30rem) {
   .advice, .other-order, .split-offer { flex-wrap: wrap }
   button { width: 100% }

@@ -10,6 +10,8 @@ import ../rules/order {
 import ../rules/plan { Plan }
 import ../rules/rig { Rig }
 import ../rules/split { pieces_to_offer }
+import ../rules/spoiling { spoiled_by }
+import ./reordering { OrderWarning }
 import ./replacing { split_pitch }
 import ./words { missing_gear, rigged_over }
 
@@ -39,8 +41,12 @@ pub view AdviceBanner(plan: Plan) {
     }
   </section>
   if other_order(@best, plan) is some((rig, outcome)) {
+    spoiled = spoiled_by(best_order(rig, plan), planner.route)
     <div class="other-order" role="status">
-      <p>"But with the pulleys in another order, the {outcome}."</p>
+      <div>
+        <p>"But with the pulleys in another order, the {outcome}."</p>
+        <OrderWarning spoiled={spoiled}/>
+      </div>
       <button on.click={reorder_for(rig)}>"Reorder and show it"</button>
     </div>
   }
