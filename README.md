@@ -97,6 +97,8 @@ These must always hold:
   stand before the press. A rig is spoiled on a pitch if it works there now, and would be too heavy.
 - **The warning names each such rig once,** with its pitches if the route has several, as in "That would
   make the 2:1 on 3:1 too heavy on pitch 2." It gives no effort.
+- **A press that also finishes a typed number** moves no pulley if that number calls for a new warning.
+  A notice says so, and gives the warning. The next press does move them.
 
 This must always hold:
 

@@ -1,6 +1,6 @@
 // A button that reorders the pulleys says first what that would spoil.
 import json
-import test_tabs { BrowserTab, css, open_tab }
+import test_tabs { BrowserTab, css, open_tab, wait }
 import ./helpers { advice_shown, enter, open_three_pitches, route_advice }
 import ./model { ModelRig }
 import ./reading_route { effort, open_plans, works }
@@ -21,6 +21,10 @@ fn warning_at(tab: BrowserTab, button: Str) -> Text? {
 }
 
 fn efforts(tab: BrowserTab) -> List<Text> { tab.texts(css("#route td:nth-child(8)")) }
+
+fn saved_route(tab: BrowserTab) -> Route {
+  json.decode<Route>(tab.stored(:local, "plan") else panic("nothing is saved"))
+}
 
 fn open_with_a_redirect_above() -> BrowserTab {
   tab = open_tab("/")
@@ -95,6 +99,40 @@ test "a rig that's chosen, usual and named for the route is named once, with all
     == "That would make the 2:1 on 3:1 too heavy on pitches 2, 3, 4 and 5."
 }
 
+test "a press that finishes a number moves no pulley if that calls for a new warning" {
+  set_time_limit(2m)
+  (button, harmless, harmful) = each((best_order, "195", "145"), (other_order, "134", "133"))
+  tab = if button == best_order { open_with_a_redirect_above() } else { open_three_pitches() }
+  if button == other_order {
+    tab.click("Select pitch 2")
+    enter(tab, "Each can pull", "135")
+  }
+
+  // Asking for the layout moves this test to a real browser, which may redraw during a click.
+  _ = tab.bounding_box(button)
+  expect warning_at(tab, button) is none
+  (order, is_harmful) = (saved_route(tab).bag, each(false, true))
+  tab.type("Each can pull", if is_harmful { harmful } else { harmless })
+  if each(false, true) { tab.tap(button) } else { tab.click(button) }
+  if is_harmful {
+    expect saved_route(tab).bag == order
+    warning = warning_at(tab, button) else panic("there's no warning")
+    expect tab.is_visible("The pulleys weren't moved. {warning}")
+    wait(1s)
+    tab.press_in(button, "enter")
+  }
+
+  expect saved_route(tab).bag != order
+}
+
+test "an offer that the typed number takes away is still carried out, if it spoils nothing" {
+  tab = open_plans([Plan { haulers: 4, bag: Bag.of([50, 90, 90]) }])
+  _ = tab.bounding_box(other_order)
+  tab.type("Haulers", "12")
+  tab.click(other_order)
+  expect tab.texts(css("#rig h2, .wheel .letter")) == ["3:1 Z-rig", "C", "B"]
+}
+
 // A rig is only spoiled if it barely works, so these pitches and pulleys are much alike.
 type Slope = Int where 36 <= it <= 44
 type Pitches = List<(Slope, Bool)> where 1 <= it.size <= 4
@@ -136,7 +174,7 @@ fn expect_warnings_to_come_true(plans: [Plan]) {
     if tab.is_visible(button) {
       (warning, rigs) = (warning_at(tab, button), rigs_at_stake(tab, plans[0]))
       tab.click(button)
-      saved = json.decode<Route>(tab.stored(:local, "plan") else panic("nothing is saved"))
+      saved = saved_route(tab)
       expect saved.bag != plans[0].bag
       expect warning == harm_done(rigs, plans, saved.bag)
     }

@@ -18,7 +18,14 @@ small { color: inherit; font-weight: 600; opacity: 0.92 }
 h2 { margin: 0; color: inherit; font-size: 1.15rem }
 p { margin: 0; font-size: 0.875rem; line-height: 1.35; opacity: 0.92 }
 
-button { flex: none; border-color: #fff; background: #fff; color: #16345c; font-weight: 600 }
+button, .other-order :global(button) {
+  flex: none;
+  border-color: #fff;
+  background: #fff;
+  color: #16345c;
+  font-weight: 600;
+}
+
 button:disabled { background: none; color: #fff; opacity: 0.85 }
 
 .other-order, .split-offer {
@@ -37,7 +44,7 @@ button:disabled { background: none; color: #fff; opacity: 0.85 }
 
 @media (max-width: 30rem) {
   .advice, .other-order, .split-offer { flex-wrap: wrap }
-  button { width: 100% }
+  button, .other-order :global(button) { width: 100% }
 }
 
 @media print {

@@ -11,7 +11,7 @@ import ../rules/plan { Plan }
 import ../rules/rig { Rig }
 import ../rules/split { pieces_to_offer }
 import ../rules/spoiling { spoiled_by }
-import ./reordering { OrderWarning }
+import ./reordering { OrderWarning, ReorderButton }
 import ./replacing { split_pitch }
 import ./words { missing_gear, rigged_over }
 
@@ -47,7 +47,7 @@ pub view AdviceBanner(plan: Plan) {
         <p>"But with the pulleys in another order, the {outcome}."</p>
         <OrderWarning spoiled={spoiled}/>
       </div>
-      <button on.click={reorder_for(rig)}>"Reorder and show it"</button>
+      <ReorderButton rig={rig} spoiled={spoiled}>"Reorder and show it"</ReorderButton>
     </div>
   }
   if pieces_to_offer(planner.route, planner.selected) is some(count) {
@@ -71,13 +71,6 @@ fn other_order(best: Rig?, plan: Plan) -> (Rig, Text)? {
 
   fewest = try fewer_haulers_in_another_order(plan)
   (fewest, "{fewest.title()} would need {haulers_in_best_order(fewest, plan)} haulers")
-}
-
-fn reorder_for(rig: Rig) {
-  planner.change(it => {
-    it.bag = best_order(rig, it)
-    it.rig = rig
-  })
 }
 
 fn heading(best: Rig?, plan: Plan) -> Text {

@@ -7,7 +7,7 @@ import ../rules/order { best_order }
 import ../rules/spoiling { spoiled_by }
 import ../rules/whole_route { spare_pulleys }
 import ./dial { Dial, finish_entry }
-import ./reordering { OrderWarning }
+import ./reordering { OrderWarning, ReorderButton }
 
 const new_pulley_efficiency = 90
 
@@ -71,9 +71,9 @@ pub view BagPanel() {
       spoiled = spoiled_by(@easiest_order, planner.route)
       <p class="hint">"Another order would make the {planner.plan.rig.title()} easier to pull."</p>
       <OrderWarning spoiled={spoiled}/>
-      <button class="small" on.click={planner.change(it => it.bag = best_order(it.rig, it))}>
+      <ReorderButton class="small" rig={planner.plan.rig} spoiled={spoiled}>
         "Use the best order"
-      </button>
+      </ReorderButton>
     }
   </section>
 }

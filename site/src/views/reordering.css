@@ -8,3 +8,7 @@
   font-weight: 600;
   line-height: 1.35;
 }
+
+@media print {
+  button { display: none }
+}

@@ -1,6 +1,38 @@
 // What the buttons that reorder the pulleys have in common.
+import widgets/toasts
 import ../planner
-import ../rules/spoiling { Spoiled }
+import ../rules/order { best_order }
+import ../rules/rig { Rig }
+import ../rules/spoiling { Spoiled, spoiled_by }
+
+// A click finishes a typed number before it acts, and that can change the warning. So this keeps
+// what was said as the press began.
+var warned_at_press: List<Spoiled> = []
+
+// Shows this rig in its best order. `spoiled` is what the warning beside it says.
+pub view ReorderButton(rig: Rig, spoiled: List<Spoiled>, children: view(), ...button) {
+  <button
+    ...
+    on.mousedown={@warned_at_press = spoiled}
+    on.click={
+      is_by_key = event.click_count == 0
+      reorder_for(rig, if is_by_key { spoiled } else { @warned_at_press })
+    }
+  >
+    children()
+  </button>
+}
+
+fn reorder_for(rig: Rig, warned_of: [Spoiled]) {
+  (route, index) = planner.latest()
+  order = best_order(rig, route.plan_on(route.pitches[index]))
+  spoiled = spoiled_by(order, route)
+  if spoiled.all(one => warned_of.has(one)) {
+    planner.change(it => (it.bag, it.rig) = (order, rig))
+  } else {
+    toasts.show("The pulleys weren't moved. {warning(spoiled)}")
+  }
+}
 
 pub view OrderWarning(spoiled: List<Spoiled>) {
   if not spoiled.is_empty() { <strong class="spoils">{warning(spoiled)}</strong> }
