@@ -1,6 +1,10 @@
 import test_tabs { BrowserTab, css, open_tab }
 import ./helpers { enter, legible_labels }
 import ./model
+import ./reading { open_plan }
+import ./rules/bag { Bag }
+import ./rules/plan { Plan }
+import ./rules/rig { Rig }
 
 with test_tabs
 
@@ -15,6 +19,23 @@ test "every strand of the example is labeled with its tension" {
   expect tab.texts(css(".tension.held text")) == ["349 N"]
   expect tab.texts(css(".wheel text")) == ["C", "80%", "B", "85%", "A", "90%"]
   expect tab.texts(css(".head-count")) == ["×3"]
+}
+
+test "a tension that comes out exactly whole isn't rounded up" {
+  tab = open_plan(Plan {
+    rig: Rig(:two, top: :five),
+    load: 248,
+    slope: 65,
+    ground: :carried,
+    is_redirected: true,
+    bag: Bag.of([84, 91, 92, 82, 69, 80]),
+  })
+
+  // The 2:1's pulley passes on 80%, so its strands hold four and five ninths of the line.
+  expect strand_labels(tab)[..4] == ["2,205 N", "0 N", "980 N", "1,225 N"]
+  enter(tab, "Load", "155")
+  enter(tab, "Slope", "90")
+  expect strand_labels(tab)[..4] == ["1,521 N", "0 N", "676 N", "845 N"]
 }
 
 test "strands can be read in kilograms, or in multiples of the pull" {
