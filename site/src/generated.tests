@@ -71,7 +71,8 @@ test "without friction, the page shows whole advantages everywhere" (plan: Plan,
     == ["100% of the promised {promised}:1 survives", "No pulley takes any of it."]
   tab.click("× pull")
   expect tab.texts(css(".tension text"))
-    == rig.strands_on(Plan { ..plan, is_frictionless: true }).map(share => "{share.to_fixed(2)}×")
+    == rig.strands_on(Plan { ..plan, is_frictionless: true })
+      .map(share => "{share.to_float().to_fixed(2)}×")
 }
 
 type Margin = just_enough | a_meter_short | a_pulley_short
@@ -95,7 +96,7 @@ fn fitted(plan: Plan, efficiency: Efficiency, margin: Margin, is_shortest: Bool)
   fit.bag = Bag.of(List.filled(pulleys, efficiency))
 
   load = model.above_edge(model.line_load(fit).ceil().to_int_clamped(0), fit)
-  effort = (F64(load) / rig.gain_on(fit)).ceil().to_int_clamped(50, 12 * 600)
+  effort = (F64(load) / rig.gain_on(fit).to_float()).ceil().to_int_clamped(50, 12 * 600)
   fit.haulers = effort.ceil_div(600)
   fit.pull_each = effort.ceil_div(fit.haulers)
   fit

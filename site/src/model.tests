@@ -1,5 +1,5 @@
-// A plain model of a haul, written from README.md, for the page's tests to compare with. It works
-// in floats, takes a Plan only as data, and calls nothing in rules/. Keep it that way.
+// A plain model of a haul, written from README.md, for the page's tests to compare with. It takes
+// a Plan only as data, and calls nothing in rules/. Keep it that way.
 import ./rules/plan { Plan }
 import ./rules/rig { Arrangement }
 
@@ -84,12 +84,21 @@ pub fn efficiency_at(place: Int, plan: Plan) -> Int {
   if place < carried.size { carried[place] } else { carried.min() else 50 }
 }
 
-// Each drawn strand's tension as a multiple of the pull, from the stretcher's line to the haulers.
-pub fn ModelRig.strands_on(self, plan: Plan) -> List<F64> {
-  var strands: List<F64> = [1.0]
+// An exact multiple of the haulers' pull.
+pub data Fraction { over: i128, under: i128 }
+
+pub fn Fraction.to_float(self) -> F64 { F64(@over) / F64(@under) }
+
+fn Fraction.percent(self, percent: Int) -> Fraction {
+  Fraction { over: @over * percent, under: @under * 100 }
+}
+
+// Each drawn strand's tension, from the stretcher's line to the haulers.
+pub fn ModelRig.strands_on(self, plan: Plan) -> List<Fraction> {
+  var strands: List<Fraction> = [Fraction { over: 1, under: 1 }]
   var place = 0
   if plan.is_redirected {
-    strands.push(F64(efficiency_at(0, plan)) / 100.0)
+    strands.push(strands[0].percent(efficiency_at(0, plan)))
     place = 1
   }
 
@@ -98,21 +107,31 @@ pub fn ModelRig.strands_on(self, plan: Plan) -> List<F64> {
     var tension = strands[strands.size - 1]
     var on_grab = tension
     for _ in 1..count {
-      tension *= F64(efficiency_at(place, plan)) / 100.0
+      tension = tension.percent(efficiency_at(place, plan))
       strands.push(tension)
-      on_grab += tension
+      on_grab = Fraction { over: on_grab.over * 100 + tension.over, under: tension.under }
       place += 1
     }
 
     // A layer that's tied to the anchor leaves the line slack beyond its grab.
-    if count % 2 == 0 { strands.push(0.0) }
+    if count % 2 == 0 { strands.push(Fraction { over: 0, under: 1 }) }
     strands.push(on_grab)
   }
 
   strands.reversed()
 }
 
-pub fn ModelRig.gain_on(self, plan: Plan) -> F64 { @strands_on(plan)[0] }
+pub fn ModelRig.gain_on(self, plan: Plan) -> Fraction { @strands_on(plan)[0] }
+
+pub fn rounded_up(over: i128, under: i128) -> Int {
+  Int(over / under) + (if over % under == 0 { 0 } else { 1 })
+}
+
+// Each drawn strand's tension in newtons, if the stretcher's line holds this load.
+pub fn ModelRig.newtons_on(self, plan: Plan, load: Int) -> List<Int> {
+  line = @gain_on(plan)
+  @strands_on(plan).map(it => rounded_up(it.over * (line.under / it.under) * load, line.over))
+}
 
 pub fn line_load(plan: Plan) -> F64 {
   drag = match plan.ground {

@@ -45,14 +45,6 @@ pub fn rows(tab: BrowserTab) -> List<Row> {
   })
 }
 
-// The page rounds down to a billionth of the pull at each pulley, and the model doesn't. That moves
-// no force by more than this.
-const slack = 0.001
-
-fn is_rounded_up(shown: Int, exact: F64) -> Bool {
-  exact - slack <= F64(shown) < exact + 1.0 + slack
-}
-
 fn is_cut_to_hundredths(text: Str, unit: Str, exact: F64) -> Bool {
   text.strip_suffix(unit)?.to_float() is some(shown) and exact - 0.010001 < shown <= exact + 1e-9
 }
@@ -110,8 +102,8 @@ fn expect_table(table: [Row], plan: Plan, load: Int) {
   for row in table {
     rig = row.rig
     expect row.cells[1] == "{rig.base * rig.top}:1"
-    expect is_cut_to_hundredths(row.cells[2], ":1", rig.gain_on(plan))
-    expect is_rounded_up(row.effort, F64(load) / rig.gain_on(plan))
+    expect is_cut_to_hundredths(row.cells[2], ":1", rig.gain_on(plan).to_float())
+    expect row.effort == rig.newtons_on(plan, load).last()
     expect row.cells[4..] == [
       "{rig.pulleys_on(plan)}",
       "{rig.rope_on(plan)} m{shortening(rig, plan).map(words => " {words}") else ""}",
@@ -196,8 +188,8 @@ fn expect_figures(tab: BrowserTab, row: Row, plan: Plan, load: Int, pitch: Int?)
     "{(load + (if plan.is_redirected { row.effort } else { 0 })).with_commas()} N",
   ]
   team_pull = plan.haulers * plan.pull_each
-  in_a_snag = max(F64(load), F64(team_pull) * rig.gain_on(plan))
-  expect is_rounded_up(number_in(amounts[7], " N"), in_a_snag)
+  delivered = model.rounded_up(rig.gain_on(plan).over * team_pull, rig.gain_on(plan).under)
+  expect number_in(amounts[7], " N") == max(load, delivered)
 
   only = if rig.rope_on(plan) > plan.rope { "Only " } else { "" }
   so = shortening(rig, plan).map(words => ", so it's {words}") else ""
@@ -218,13 +210,8 @@ fn expect_figures(tab: BrowserTab, row: Row, plan: Plan, load: Int, pitch: Int?)
 }
 
 fn expect_drawing(tab: BrowserTab, row: Row, plan: Plan, load: Int) {
-  strands = row.rig.strands_on(plan)
   labels = tab.texts(css(".tension text"))
-  expect labels.size == strands.size
-  for i, label in labels {
-    expect is_rounded_up(number_in(label, " N"), F64(load) * strands[i] / strands[0])
-  }
-
+  expect labels.map(label => number_in(label, " N")) == row.rig.newtons_on(plan, load)
   expect tab.texts(css(".tension.held text")) == [row.cells[3]]
 
   var wheels = List<Text>()

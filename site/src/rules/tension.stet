@@ -34,17 +34,17 @@ pub fn tensions(rig: Rig, is_redirected: Bool, lineup: Lineup) -> Tensions {
   claim result.top.size == rig.top.strands and result.base.size == rig.base.strands
   claim result.base.sum() == delivered(rig, is_redirected, lineup)
 
-  // From the haulers on, each strand has what its pulley passes on of the strand before. The base
-  // is pulled by all the strands of the top.
+  // From the haulers on, each strand has exactly what its pulley passes on of the strand before,
+  // with no rounding. The base is pulled by all the strands of the top.
   spec first = if is_redirected { 1 } else { 0 }
   claim result.top[0] * 100 == whole_pull * (if is_redirected { lineup[0] } else { 100 })
   claim every i in 1..result.top.size {
-    result.top[i] == result.top[i - 1] * lineup[first + i - 1] / 100
+    result.top[i] * 100 == result.top[i - 1] * lineup[first + i - 1]
   }
 
   claim result.base[0] == result.top.sum()
   claim every i in 1..result.base.size {
-    result.base[i] == result.base[i - 1] * lineup[first + result.top.size + i - 2] / 100
+    result.base[i] * 100 == result.base[i - 1] * lineup[first + result.top.size + i - 2]
   }
 
   // Friction never adds to a pull, and it never takes all of one.
