@@ -133,8 +133,9 @@ are in the bag's order, unless a rule speaks of another. The rope only has to be
 - **A less efficient pulley or a rougher edge never lowers a rig's effort** on any pitch, for the team
   or for each hauler. Nor does it lower the number of haulers that the banner or the summary asks for.
   A worse pulley can lower the tension in a strand further from the haulers, and the load in a snag.
-- **Each strand has the tension that its pulley passes on** from the strand before it. Friction never
-  adds to an advantage. The effort is the fewest whole newtons that move the load at that advantage.
+- **Each strand has exactly the tension that its pulley passes on** from the strand before it. Its share
+  of the line's whole newtons is rounded up once, and not at all if it's whole. Friction never adds to
+  an advantage. The effort is the fewest whole newtons that move the load at that advantage.
 - **The tension above an edge** is the fewest whole newtons that still move the load after the edge's
   loss. The forces and the advice go by it. No edge changes a real advantage, the rope or the pulleys.
 - **The load in a snag** is what the team's full pull delivers, and never less than the line holds
@@ -273,7 +274,8 @@ The brief and the tickets left these open.
   control does both: the number counts first, and then the click. If the number takes that button's
   offer away, the button still does what it said when it was pressed.
 - **Entries are whole numbers,** in 0 to 9, Devanagari digits or a mix, and are shown in 0 to 9.
-  Forces in newtons are rounded up, and advantages down.
+  A force that comes out exactly whole is shown as that number. Any other is rounded up to a newton,
+  and advantages are rounded down.
 - **Left out** are complex rigs, stacks of three, rope stretch and weight, angles between
   strands, the progress capture, shock loads and the belay. The figures for drag are rough. So this
   is for planning practice, and not for approving a live rescue.

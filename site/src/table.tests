@@ -74,3 +74,11 @@ test "a row counts the redirect, and a pull that's just enough is enough" {
   expect row(tab, 1) == "2:1 C-rig | 2:1 | 1.66:1 | 1,008 N | 2 | 55 m | 2 | Recommended"
   expect tab.count(css(".fill.over")) == 1
 }
+
+test "real advantages are sorted as numbers, however many digits they have" {
+  tab = open_tab("/")
+  tab.click("Zero friction")
+  tab.click(css("#rigs th button", text: "Real"))
+  gains = tab.texts(css("#rigs td:nth-child(3)")).filter_map(it => it.replace(":1", "").to_int())
+  expect gains == [1, 2, 3, 4, 4, 5, 6, 6, 8, 8, 9, 10, 10, 12, 12, 15, 15, 16, 20, 20, 25]
+}

@@ -1,7 +1,7 @@
 // Lays a rig out for drawing. The stretcher is on the left and the anchor on the right, and each
 // strand has a lane of its own, counted up from the stretcher's line.
 import ../rules/rig { Arrangement, Rig }
-import ../rules/tension { Tensions, whole_pull }
+import ../rules/tension { Share, Tensions, whole_pull }
 
 pub const sheet_length = 700.0
 pub const wheel_radius = 25.0
@@ -23,11 +23,11 @@ const label_room = 84.0
 pub type Rope = line | base | top
 
 // `share` is the strand's tension, as a share of the haulers' pull.
-pub data Strand { lane: Int, from: F64, to: F64, share: Int, rope: Rope }
+pub data Strand { lane: Int, from: F64, to: F64, share: Share, rope: Rope }
 
 // A pulley between `lane` and the one above. `place` counts from the haulers, as a Lineup does.
 // `grab` is what it travels with, or none if it's on the anchor.
-pub data Wheel { place: Int, lane: Int, x: F64, share: Int, rope: Rope, grab: Grab? }
+pub data Wheel { place: Int, lane: Int, x: F64, share: Share, rope: Rope, grab: Grab? }
 
 pub data Grab { lane: Int, x: F64 }
 
@@ -79,7 +79,7 @@ fn Layout.add_layer(
   arrangement: Arrangement,
   rope: Rope,
   grab_x: F64,
-  shares: [Int],
+  shares: [Share],
   first_place: Int,
 ) {
   if arrangement == :direct { return }

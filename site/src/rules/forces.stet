@@ -28,7 +28,14 @@ pub fn forces(rig: Rig, plan: Plan) -> Forces {
 pub fn Forces.newtons(self, share: Share) -> Int {
   claim (result - 1) * @gain < @load * share <= result * @gain
 
-  (@load * share).ceil_div(@gain)
+  scaled(@load, share, @gain)
+}
+
+// `force` × `share` ÷ `whole`, rounded up unless it's exactly whole.
+fn scaled(force: RigLoad, share: Share, whole: Share) -> Int {
+  require whole >= whole_pull / 10
+
+  Int((force * share + whole - 1) / whole)
 }
 
 // What the haulers have to pull between them.
@@ -57,22 +64,22 @@ pub fn Forces.on_snag(self, pull: TeamPull) -> Int {
   claim result >= @load and result * whole_pull >= pull * @gain
   claim result == @load or (result - 1) * whole_pull < pull * @gain
 
-  max(@load, (pull * @gain).ceil_div(whole_pull))
+  max(@load, scaled(pull, @gain, whole_pull))
 }
 
 // A gain such as "2.71:1". Only one that's exactly whole is shown as whole.
-pub fn gain_text(gain: Int) -> Text {
+pub fn gain_text(gain: Share) -> Text {
   if gain % whole_pull == 0 { "{gain / whole_pull}:1" } else { "{hundredths_text(gain)}:1" }
 }
 
 // A share such as "0.90", rounded down.
-pub fn hundredths_text(share: Int) -> Text {
-  "{share / whole_pull}.{(share % whole_pull * 100 / whole_pull).zero_pad(2)}"
+pub fn hundredths_text(share: Share) -> Text {
+  "{share / whole_pull}.{Int(share % whole_pull * 100 / whole_pull).zero_pad(2)}"
 }
 
 // The percentage of the promised advantage that survives, rounded down.
 pub fn Forces.surviving_percent(self, rig: Rig) -> Int {
-  @gain * 100 / (rig.promised() * whole_pull)
+  Int(@gain * 100 / (rig.promised() * whole_pull))
 }
 
 // Friction is zero if it's switched off, or if the bag holds only perfect pulleys.

@@ -2,7 +2,8 @@ import ./bag { Bag }
 import ./forces { forces }
 
 test "a Z-rig's first pulley costs two strands, and its second only one" {
-  expect losses(Rig(:three), Plan { bag: Bag.of([90, 90]) }) == [200_000_000, 90_000_000]
+  expect losses(Rig(:three), Plan { bag: Bag.of([90, 90]) })
+    == [whole_pull * 20 / 100, whole_pull * 9 / 100]
 }
 
 test "what's lost and what survives add up to the promise" (plan: Plan) {

@@ -1,16 +1,16 @@
 // Carries the haulers' pull through a rig, one imperfect pulley at a time.
 //
-// Tensions here are shares of that pull, counted in billionths. Whole numbers keep a rig without
-// friction exact, and they're rounded down at each pulley, so no rig is flattered.
+// Tensions here are shares of that pull, counted so finely that they're all exact.
 import ./rig { Rig }
 
 part proofs/tension
 
-// The share of the strand that the haulers hold.
-pub const whole_pull = 1_000_000_000
+// The share of the strand that the haulers hold. It has a factor of 100 for each of the nine places
+// in a rig, so no pulley's percentage leaves a remainder.
+pub const whole_pull: i128 = 1_000_000_000_000_000_000
 
 // No rig promises more than 25:1, and friction only takes away.
-pub type Share = Int where 0 <= it <= 25 * whole_pull
+pub type Share = i128 where 0 <= it <= 25 * whole_pull
 
 // The percentage of a strand's tension that a pulley passes on to the next strand.
 pub type Efficiency = Int where 10 <= it <= 100
@@ -55,6 +55,13 @@ pub fn tensions(rig: Rig, is_redirected: Bool, lineup: Lineup) -> Tensions {
   pull = if is_redirected { whole_pull * lineup[0] / 100 } else { whole_pull }
   top = weave(pull, lineup[top_start..base_start])
   base = weave(top.sum(), lineup[base_start..base_start + rig.base.pulleys()])
+  proof nothing_is_rounded(whole_pull, lineup[..top_start], most_places)
+  proof nothing_is_rounded(pull, lineup[top_start..base_start], most_places - top_start)
+  proof nothing_is_rounded(
+    top.sum(),
+    lineup[base_start..base_start + rig.base.pulleys()],
+    most_places - base_start,
+  )
   Tensions { top, base }
 }
 
@@ -62,6 +69,7 @@ pub fn tensions(rig: Rig, is_redirected: Bool, lineup: Lineup) -> Tensions {
 fn weave(pull: Share, pulleys: [Efficiency]) -> List<Share> {
   claim result.size == pulleys.size + 1 and result[0] == pull
   claim every i in 0..pulleys.size { result[i + 1] == result[i] * pulleys[i] / 100 }
+  claim every i in 0..result.size { result[i] == last_strand(pull, pulleys[..i]) }
   claim result.sum() == all_strands(pull, pulleys)
 
   var strands: List<Share> = [pull]

@@ -5,6 +5,7 @@ import ../drawing/layout {
 import ../drawing/timeline { Instant }
 import ../rules/forces { Forces, forces }
 import ../rules/plan { Plan }
+import ../rules/tension { Share }
 import ./glyphs { Hauler, Stretcher }
 import ./words { Unit }
 
@@ -78,7 +79,7 @@ fn frame(sheet: Layout, is_upright: Bool) -> Text {
 }
 
 // A tighter strand is drawn thicker.
-fn thickness(share: Int, found: Forces) -> F64 {
+fn thickness(share: Share, found: Forces) -> F64 {
   2.5 + 5.5 * min(1.0, F64(share) / F64(found.gain))
 }
 

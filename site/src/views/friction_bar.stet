@@ -23,11 +23,11 @@ pub view FrictionBar(plan: Plan) {
   </div>
 }
 
-fn percent(share: Int, whole: Int) -> F64 { (F64(share) * 100.0 / F64(whole)).round_to(2) }
+fn percent(share: i128, whole: i128) -> F64 { (F64(share) * 100.0 / F64(whole)).round_to(2) }
 
 fn letter_at(place: Int, plan: Plan) -> Text { plan.bag.pulleys.get(place)?.letter() else "?" }
 
-fn describe(lost: [Int], plan: Plan) -> Text {
+fn describe(lost: [i128], plan: Plan) -> Text {
   var parts = List<Text>()
   for place, loss in lost {
     if loss > 0 {

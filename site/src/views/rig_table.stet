@@ -13,7 +13,9 @@ import ./words { newtons, rigged_over, verdict }
 data Row {
   number: Int,
   promised: Int,
-  gain: Int,
+  // The table's numbers don't include i128, so it sorts by a float.
+  gain: F64,
+  gain_shown: Text,
   effort: Int,
   pulleys: Int,
   rope: Int,
@@ -29,7 +31,8 @@ fn row_for(number: Int, plan: Plan) -> Row {
   Row {
     number,
     promised: rig.promised(),
-    gain: found.gain,
+    gain: F64(found.gain),
+    gain_shown: gain_text(found.gain),
     effort: found.effort(),
     pulleys: pulleys_needed(rig, plan),
     rope: rope_needed(rig, plan),
@@ -83,7 +86,7 @@ view Cell(row: Row, field: Str, plan: Plan, best: Rig?) {
       {rig.title()}
     </button>
     "promised" => "{row.promised}:1"
-    "gain" => "{gain_text(row.gain)}"
+    "gain" => "{row.gain_shown}"
     "effort" => <EffortBar effort={row.effort} limit={plan.team_pull()}/>
     "pulleys" => "{row.pulleys}"
     "rope" => {

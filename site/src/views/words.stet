@@ -2,6 +2,7 @@
 import ../rules/advice { Shortfall }
 import ../rules/forces { Forces, hundredths_text }
 import ../rules/plan { Plan, gravity_in_hundredths }
+import ../rules/tension { Share }
 
 pub fn newtons(force: Int) -> Text { "{force.with_commas()} N" }
 
@@ -19,7 +20,7 @@ pub table Unit | label: Str {
   pulls        | "× pull"
 }
 
-pub fn Unit.tension(self, share: Int, found: Forces) -> Text {
+pub fn Unit.tension(self, share: Share, found: Forces) -> Text {
   match self {
     :newtons => newtons(found.newtons(share))
     :kilograms => kilograms(found.newtons(share))
