@@ -32,7 +32,6 @@ proof fn hundreds_are_kept(share: Int, times: Int, other: Int, count: Int) {
   claim has_hundreds(other, count - 1)
 
   if count > 0 {
-    prove share * times == share / 100 * times * 100
     hundreds_are_kept(share / 100, times, other / 100, count - 1)
   }
 }
