@@ -43,6 +43,16 @@ test "a scroll that starts on the Load slider leaves the load alone" {
   expect (tab.value("Load"), advice_shown(tab)[0]) == ("180", "Recommended: 2:1 on 2:1")
 }
 
+test "a tap that slips a little sideways isn't a drag" {
+  tab = open_phone()
+  _ = bring_up(tab, "Load slider")
+  tab.finger_down("Load slider", 40.0, 10.0)
+  tab.finger_move("Load slider", 54.0, 10.0)
+  tab.finger_move("Load slider", 54.0, 2.0)
+  tab.finger_up()
+  expect tab.value("Load") == "180"
+}
+
 test "a double tap near the top of a split button leaves the working space alone" {
   tab = open_phone()
   button = bring_up(tab, "Split into 4 pieces")

@@ -2,7 +2,7 @@
 import browser
 
 // A finger that taps, or that's about to scroll, can wander this many pixels.
-const wander = 12.0
+const wander = 16.0
 
 // The second half of a double tap comes down within this time, and this many pixels of the first.
 const double_tap_time = 500ms
@@ -37,6 +37,7 @@ task follow_finger {
   document.on_pointerdown(_ => @finger = none, capture: true)
   document.on_touchstart(event => put_down(event.touches), capture: true)
   document.on_touchmove(event => follow(event.touches[0]), capture: true)
+  document.on_pointercancel(_ => give_way(), capture: true)
   document.on_touchend(event => lift(event), capture: true)
   document.on_touchcancel(event => lift(event), capture: true)
 }
@@ -57,6 +58,11 @@ fn follow(touch: Touch) {
       finger.motion = if across > along { :sideways } else { :scrolling }
     }
   }
+}
+
+// The browser has taken the finger for a scroll, which it may do sooner than `follow` would.
+fn give_way() {
+  if edit @finger is some(finger) and finger.motion != :lifted { finger.motion = :scrolling }
 }
 
 fn lift(event: TouchEvent) {
