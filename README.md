@@ -8,10 +8,12 @@ in Chromium.
 **No rigger has checked the figures.** The count of rope, the ground's drag and the loss at an edge have
 never been compared with a real haul.
 
-**A question for the owner.** The usual rig's ticket recommends it wherever it "isn't too heavy". But
-SPEC.md says that a rig that needs more rope or pulleys than the team carries is never recommended, and
-the same must hold for the route. Those rules were kept, so a usual rig that's light enough but short
-of gear isn't recommended or named for the route. Is that what you meant?
+**Two questions for the owner.**
+
+- With one pitch there's no summary, so no rig is named "for the whole route", and a reordering button
+  warns only of the chosen rig and the usual one. Should it warn of the recommended rig there too?
+- A finger that starts on a pulley's handle drags that pulley, and the page doesn't scroll. So a swipe
+  that was meant as a scroll can still move a pulley. Should a finger have to rest on the handle first?
 
 ## Using it
 
@@ -163,6 +165,8 @@ are in the bag's order, unless a rule speaks of another. The rope only has to be
   the gear for it, and can pull it in that order, or could with the haulers that are named. Of the rigs
   and orders that the page tries, it's the simplest that works, or else the simplest of those that need
   the fewest haulers.
+- **The list behind a reordering's warning has just the rigs and pitches that its order would spoil,**
+  of the chosen rig, the usual one and the route's. Wherever else those work now, they still would.
 
 **Routes**
 
@@ -184,7 +188,8 @@ are in the bag's order, unless a rule speaks of another. The rope only has to be
 ### Where the proofs stop
 
 - They end at the numbers. What the page shows and says is only tested, as is which plan or pitch it
-  works from, and when the line under the banner appears.
+  works from, and when the line under the banner appears. So are a warning's words, and that it's for
+  the order that its button makes.
 - They take the load on the line below the edge as given. Working it out from the slope and the ground
   is only tested. Its sines have six places, so about one load in 1,300 is rounded to a newton more or
   less than it should be.
@@ -198,15 +203,24 @@ are in the bag's order, unless a rule speaks of another. The rope only has to be
 ### Only tested
 
 The page's tests read back the banner, the table, the figures, the phone's summary and the strand
-labels, and compare them with a plain model. They do that for every rig, for generated plans, for gear
-that's just enough or just short, and after each of a generated run of changes. They also check the
-brief's three rules on what's shown. That includes that a worse pulley never changes the chosen rig and that
-the recommendation gives no effort, so a change of advice can't lower one.
+labels, and compare them with a plain model, which carries tension in exact fractions. They do that
+for every rig, for generated plans, for gear that's just enough or just short, and after each of a
+generated run of changes. They also check the brief's three rules on what's shown. That includes that
+a worse pulley never changes the chosen rig and that the recommendation gives no effort, so a change
+of advice can't lower one.
 
 The summary and the offer to split are compared with the model on generated routes, and after each of
 a generated run of changes to a route. Which pitch is selected, rewinding, undoing a removal or a
 split, and opening older links and saved plans are tested by examples. Both tables' verdicts are checked
-to be in sight at 13 widths, from 320 to 1,220 pixels.
+to be in sight at 13 widths, from 320 to 1,220 pixels. Each rig is checked to be named at its figures
+when it's chosen, in both layouts and on paper.
+
+Both reordering buttons are pressed on generated routes where a rig barely works, and have to spoil just
+what they warned of. Pressing them straight after typing is tested by examples.
+
+Touch is only tested in Chromium's emulation, and not on a real phone. Every slider is dragged, and is
+tapped and scrolled from at its knob and on its track. Scrolls from the other kinds of control have to
+change nothing, and double taps on split buttons have to do what one tap does.
 
 The generated plans and changes include a usual rig. Each of the 21 is also tried as the usual one with
 just enough gear, a meter short and a pulley short. Keeping it, printing it, and that setting it leaves
@@ -217,8 +231,9 @@ fewest haulers are compared with every rig in every order of bags of up to five.
 
 Generated runs of edits, links, Start over, Undo and reloads, in two tabs, check that no plan is lost.
 Each kind of control is clicked and tapped straight after typing, and has to do what it does after
-Enter. Every field is given every Devanagari digit. Every rig's labels are checked to be in sight and
-clear of each other, in a stroke and at the top, on a wide screen and on a phone.
+Enter, apart from a reordering that's held back. Every field is given every Devanagari digit. Every
+rig's labels are checked to be in sight and clear of each other, in a stroke and at the top, on a wide
+screen and on a phone.
 
 Each pulley's loss, the load on the anchor, kilograms, the drawings, the profile, the playback's motion,
 printing, saving and links are tested too, by answers worked out by hand or on generated plans.
@@ -272,7 +287,8 @@ The brief and the tickets left these open.
   with every label.
 - **A typed number counts when it's finished,** by Enter or by leaving its field. A click on another
   control does both: the number counts first, and then the click. If the number takes that button's
-  offer away, the button still does what it said when it was pressed.
+  offer away, the button still does what it said when it was pressed, unless it would spoil a rig
+  without having warned of it.
 - **Entries are whole numbers,** in 0 to 9, Devanagari digits or a mix, and are shown in 0 to 9.
   A force that comes out exactly whole is shown as that number. Any other is rounded up to a newton,
   and advantages are rounded down.
@@ -291,7 +307,7 @@ All of it is in site/src.
 | rules/by_hand.stet | What each rig gives and takes, for the claims alone. Don't merge it with the code |
 | drawing/ | The geometry of a rig and of the profile, and the timeline of a haul, as plain functions |
 | planner.stet, player.stet | The page's state: the route, the selected pitch, the earlier plans, and how far it's been played |
-| app.stet, views/ | The page, with each view's styles beside it |
+| app.stet, views/ | The page, with each view's styles beside it. Draw any slider with views/slider.stet |
 | model.tests, reading.tests, reading_route.tests | The plain model, and its comparison with the page. A new rig needs a row in the model |
 
 It uses Stet's look, data table, sortable list, tabs, toasts and icons. It leaves out extra/zoomable,
