@@ -8,13 +8,6 @@ in Chromium.
 **No rigger has checked the figures.** The count of rope, the ground's drag and the loss at an edge have
 never been compared with a real haul.
 
-**Two questions for the owner.**
-
-- With one pitch there's no summary, so no rig is named "for the whole route", and a reordering button
-  warns only of the chosen rig and the usual one. Should it warn of the recommended rig there too?
-- A finger that starts on a pulley's handle drags that pulley, and the page doesn't scroll. So a swipe
-  that was meant as a scroll can still move a pulley. Should a finger have to rest on the handle first?
-
 ## Using it
 
 1. Enter the haul, the team, and the efficiency of each pulley in the bag.
@@ -97,6 +90,7 @@ These must always hold:
 - **Use the best order** and **Reorder and show it** each have a warning beside them, if their order
   would spoil the chosen rig, the usual rig or the one that's named "for the whole route", as those
   stand before the press. A rig is spoiled on a pitch if it works there now, and would be too heavy.
+  With one pitch, only the chosen and usual rigs are warned of.
 - **The warning names each such rig once,** with its pitches if the route has several, as in "That would
   make the 2:1 on 3:1 too heavy on pitch 2." It gives no effort.
 - **A press that also finishes a typed number** moves no pulley if that number calls for a new warning.
@@ -110,6 +104,7 @@ This must always hold:
 
 - **By touch, a slider changes only when it's dragged sideways.** A tap on it changes nothing. A scroll
   that starts anywhere on it, even the knob, just scrolls the page. That goes for the playback's too.
+- **A finger on a pulley's handle** drags that pulley at once, and isn't a scroll.
 - **A double tap on a split button does what one tap does.** That's a second tap within half a second
   and 40 pixels.
 
