@@ -115,6 +115,18 @@ test "the bar shows where the promised advantage goes" {
     == ["100% of the promised 6:1 survives", "No pulley takes any of it."]
 }
 
+test "the bar gives a missing pulley its part of the loss" {
+  tab = open_tab("/")
+  for letter in ["C", "D", "E"] { tab.click("Remove pulley {letter}") }
+
+  // The missing pulley counts as 85%, so the gain is 1.9 × (1 + 0.85 + 0.7225).
+  expect tab.texts(css(".verdict")) == ["1 pulley short"]
+  expect figures(tab)[..2] == ["4.88:1", "344 N"]
+  expect tab.texts(css(".friction h2, .friction p"))
+    == ["81% of the promised 6:1 survives", "Pulley A takes 0.30, B takes 0.57, ? takes 0.24."]
+  expect tab.texts(css(".lost")) == ["A", "B", "?"]
+}
+
 test "the page says what the anchor holds, and what a snag would put on the line" {
   tab = open_tab("/")
 

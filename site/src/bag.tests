@@ -71,6 +71,18 @@ test "the bag can be emptied and filled" {
   expect tab.is_disabled("Add a pulley") and tab.is_disabled("Add a carabiner")
 }
 
+test "a full bag has spares and a better order, which is no better without friction" {
+  tab = open_tab("/")
+  for _ in 0..4 { tab.click("Add a pulley") }
+  expect spares(tab) == ["D", "E", "F", "G", "H", "I"]
+  expect tab.is_visible("No rig here can use more than these.")
+  expect tab.is_visible("Another order would make the 2:1 on 3:1 easier to pull.")
+  expect tab.is_visible("Use the best order")
+  tab.click("Zero friction")
+  expect tab.is_visible("With zero friction on, every pulley counts as 100%.")
+  expect not tab.is_visible("Use the best order")
+}
+
 test "two tabs that change the plan keep each other's changes" {
   (first, second) = (open_tab("/"), open_tab("/"))
   first.click("Remove pulley A")

@@ -43,6 +43,18 @@ test "the slider and its keys stop the haul, and move the pulleys" {
   expect tab.attribute(css(".on-screen .grab"), "transform") == "translate(321.5 0)"
 }
 
+test "the arrow keys step into a reset, back out of it, and no further than the start" {
+  tab = open_tab("/")
+  for (key, presses, shown) in [
+    ("up", 11, "Pulleys meet, so reset. 2.7 of 20 m, 1 of 7 resets"),
+    ("left", 1, "Hauling. 2.4 of 20 m, 0 of 7 resets"),
+    ("down", 12, "Ready to haul. 0.0 of 20 m, 0 of 7 resets"),
+  ] {
+    for _ in 0..presses { tab.press_in("Progress of the haul", key) }
+    expect status(tab) == shown
+  }
+}
+
 test "another rig starts the haul over, and another load doesn't" {
   tab = open_tab("/")
   tab.type("Progress of the haul", "1100")

@@ -29,6 +29,19 @@ test "the plan that a link replaced can be brought back" {
   expect effort(tab) == "175 N"
 }
 
+test "copying a link, opening it and forgetting the plan that it replaced each give a notice" {
+  tab = open_tab("/")
+  address = copied_address(tab)
+  expect tab.is_visible("A link to this plan has been copied.")
+  enter(tab, "Load", "90")
+  enter(tab, "Haulers", "1")
+  tab.visit(address)
+  expect tab.is_visible("Opened the plan from the link. Yours is under Earlier plans.")
+  expect tab.texts(css(".bring-back > *")) == ["90 kg, 20 m at 40°", "2:1 on 3:1, 1 hauler"]
+  tab.click("Forget 90 kg, 20 m at 40°")
+  expect tab.is_visible("Forgot that plan.") and tab.count(css(".earlier")) == 0
+}
+
 test "a link that's been cut short changes nothing" {
   tab = open_tab("/")
   address = copied_address(tab)

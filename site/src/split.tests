@@ -1,6 +1,6 @@
 // A pitch is split into shorter ones, but only when the instructor asks.
 import test_tabs { BrowserTab, css, open_tab }
-import ./helpers { add_pitches, enter, lengths, open_long_pitch, selected }
+import ./helpers { add_pitches, enter, lengths, open_long_pitch, selected, totals }
 
 with test_tabs
 
@@ -68,6 +68,17 @@ test "a pitch in the middle is split where it is, and its lowest piece is select
   tab.click("Split into 5 pieces")
   expect selected(tab) == "Pitch 2 of 7" and lengths(tab) == ["20", "5", "5", "5", "4", "4", "40"]
   expect tab.texts(css(".earlier b")) == ["180 kg, 83 m in 3 pitches"]
+}
+
+test "splitting the example keeps no earlier plan, and marks the load as every pitch's" {
+  tab = open_tab("/")
+  load_badge = css("label:has([aria-label=Load]) .badge")
+  expect tab.texts(load_badge) == []
+  tab.click("Split into 3 pieces")
+  expect tab.is_visible("Split pitch 1 into 3.") and tab.is_visible("Undo")
+  expect tab.count(css(".earlier")) == 0
+  expect tab.texts(load_badge) == ["every pitch"]
+  expect lengths(tab) == ["7", "7", "6"] and totals(tab)[1..3] == ["6", "50 m"]
 }
 
 test "the focus stays with the pitch when a split takes its button away" {

@@ -1,8 +1,8 @@
 // The summary of a route, with answers that were worked out by hand.
 import test_tabs { BrowserTab, css, open_tab }
 import ./helpers {
-  copied_address, effort, enter, figures, open_long_pitch, open_three_pitches, pitch_rows,
-  recommended, route_advice, selected, totals,
+  add_pitches, copied_address, effort, enter, figures, open_long_pitch, open_three_pitches,
+  pitch_rows, recommended, route_advice, selected, spares, totals,
 }
 
 with test_tabs
@@ -48,6 +48,14 @@ test "one press chooses the rig for the route" {
   expect tab.texts(css("#rig h2, .totals h3")) == ["With the 4:1 on 2:1", "4:1 on 2:1"]
   expect tab.texts(css("#route .status")) == ["Works", "Works", "Works"]
   expect tab.is_disabled("Chosen")
+}
+
+test "a rig that's a pulley short on one pitch has that total marked, and no pulley to spare" {
+  tab = open_three_pitches()
+  tab.click("Show the 4:1 on 3:1")
+  expect tab.texts(css("#route .status")) == ["Works", "Works", "1 pulley short"]
+  expect tab.texts(css(".totals .short > *")) == ["Pulleys to carry", "6"]
+  expect spares(tab) == []
 }
 
 test "a team that's too small for one pitch is told how many would do" {
@@ -118,4 +126,12 @@ test "the profile draws each pitch, and picks out the selected one" {
   [low, steep, high] = tab.bounding_boxes(css(".leg")) else panic("there aren't three legs")
   expect low.y > steep.y > high.y and high.width > low.width > steep.width
   expect tab.attribute(css(".highlight"), "d") == tab.attribute(css(".hillside + .leg + .leg"), "d")
+}
+
+test "a pitch that's drawn very short is picked out, but has no number" {
+  tab = open_tab("/")
+  enter(tab, "Haul length", "200")
+  add_pitches(tab, [1])
+  expect tab.count(css(".leg")) == 2 and tab.texts(css("#route text")) == ["1"]
+  expect tab.attribute(css(".highlight"), "d") == tab.attribute(css(".leg + .leg"), "d")
 }

@@ -64,6 +64,18 @@ test "the best order warns of the usual rig, unless the team could still just pu
   expect warning_at(tab, best_order) is none
 }
 
+test "the best order warns of a usual rig that only this pitch recommends, and then spoils it" {
+  tab = open_with_a_redirect_above()
+  enter(tab, "Each can pull", "151")
+  tab.type("Usual rig", "5:1 Tackle")
+  expect advice_shown(tab)[0] == "Recommended: 5:1 Tackle"
+  expect route_advice(tab)[0] == "For the whole route: 3:1 on 2:1"
+  expect warning_at(tab, best_order) == "That would make the 5:1 Tackle too heavy on pitch 1."
+  tab.click(best_order)
+  expect advice_shown(tab)[0] == "Recommended: 3:1 on 2:1"
+  expect advice_shown(tab)[2] == "Your usual rig, the 5:1 Tackle, is too heavy here."
+}
+
 test "the line under the banner warns too, but not of a pitch that's too heavy already" {
   tab = open_three_pitches()
   enter(tab, "Each can pull", "133")
