@@ -1,10 +1,10 @@
 // A finger changes only what it was meant to.
 import json
 import test_tabs { BoundingBox, BrowserTab, css, open_blank_tab, wait }
-import ./helpers { advice_shown, lengths, totals }
-import ./rules/plan { Plan }
-import ./rules/route { Route, example }
-import ./rules/setting { Setting }
+import ./helpers/reading { advice_shown, lengths, totals }
+import ../rules/plan { Plan }
+import ../rules/route { Route, example }
+import ../rules/setting { Setting }
 
 with test_tabs
 

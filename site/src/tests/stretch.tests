@@ -1,7 +1,7 @@
 // A rig is stretched over as much of the working space as the rope allows.
 import test_tabs { BrowserTab, css, open_tab }
-import ./helpers { enter, figures }
-import ./reading { rows }
+import ./helpers/reading { enter, figures }
+import ./helpers/comparing { rows }
 
 with test_tabs
 

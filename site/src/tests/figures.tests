@@ -1,6 +1,6 @@
 import test_tabs { css, open_tab, role, wait }
-import ./helpers { effort, enter, figures }
-import ./rules/setting { Setting }
+import ./helpers/reading { effort, enter, figures }
+import ../rules/setting { Setting }
 
 with test_tabs
 

@@ -1,6 +1,6 @@
 // The line crosses an edge between the stretcher and the rig.
 import test_tabs { BrowserTab, css, open_tab }
-import ./helpers { effort, enter, figures }
+import ./helpers/reading { effort, enter, figures }
 
 with test_tabs
 

@@ -1,14 +1,14 @@
 // The advice shouldn't depend on the order in which the pulleys happened to be entered.
 import test_tabs { css }
-import ./helpers { effort }
-import ./model
-import ./reading { haulers_asked_for, open_plan }
-import ./rules/advice { recommend }
-import ./rules/bag { Bag }
-import ./rules/forces { forces }
-import ./rules/plan { Plan }
-import ./rules/rig { Rig }
-import ./rules/tension { Efficiency }
+import ./helpers/reading { effort }
+import ./helpers/model
+import ./helpers/comparing { haulers_asked_for, open_plan }
+import ../rules/advice { recommend }
+import ../rules/bag { Bag }
+import ../rules/forces { forces }
+import ../rules/plan { Plan }
+import ../rules/rig { Rig }
+import ../rules/tension { Efficiency }
 
 with test_tabs
 
@@ -120,6 +120,6 @@ test "the page asks for the fewest haulers that any rig needs in any order" (
     == ["But with the pulleys in another order, the {title} would need {fewest} haulers."]
   tab.click("Reorder and show it")
   expect tab.texts(css("#rig h2, .other-order p")) == [title]
-  expect reading.number_in(effort(tab), " N") <= fewest * pull_each
+  expect comparing.number_in(effort(tab), " N") <= fewest * pull_each
   expect haulers_asked_for(tab, plan) == (fewest, fewest)
 }

@@ -1,13 +1,13 @@
 // Reads the summary back, and compares it with the plain model. A route here is a plan for each
-// pitch. The efforts come from rules/, and reading.tests compares those with the model.
+// pitch. The efforts come from rules/, and comparing.tests compares those with the model.
 import test_tabs { BrowserTab, css }
-import ./helpers { pitch_rows, route_advice, selected, spares, totals }
+import ./reading { pitch_rows, route_advice, selected, spares, totals }
 import ./model { ModelRig }
-import ./reading { Row, open_route, shortening, verdict }
-import ./rules/forces { forces }
-import ./rules/plan { Plan }
-import ./rules/rig { Rig }
-import ./rules/route { Pitch, Route }
+import ./comparing { Row, open_route, shortening, verdict }
+import ../../rules/forces { forces }
+import ../../rules/plan { Plan }
+import ../../rules/rig { Rig }
+import ../../rules/route { Pitch, Route }
 
 pub fn open_plans(plans: [Plan]) -> BrowserTab {
   open_route(Route { ..Route.of(plans[0]), pitches: plans.map(plan => Pitch.of(plan)) })

@@ -1,9 +1,9 @@
 import test_tabs { css, open_tab }
-import ./helpers {
+import ./helpers/reading {
   effort, enter, legible_labels, open_three_pitches, pitch_rows, route_advice, selected, totals,
 }
-import ./model
-import ./rules/plan { Plan }
+import ./helpers/model
+import ../rules/plan { Plan }
 
 with test_tabs
 

@@ -1,6 +1,6 @@
 // A pitch is split into shorter ones, but only when the instructor asks.
 import test_tabs { BrowserTab, css, open_tab }
-import ./helpers { add_pitches, enter, lengths, open_long_pitch, selected, totals }
+import ./helpers/reading { add_pitches, enter, lengths, open_long_pitch, selected, totals }
 
 with test_tabs
 

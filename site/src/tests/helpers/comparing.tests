@@ -2,8 +2,8 @@
 import json
 import test_tabs { BrowserTab, css, open_blank_tab }
 import ./model { ModelRig }
-import ./rules/plan { Plan }
-import ./rules/route { Route }
+import ../../rules/plan { Plan }
+import ../../rules/route { Route }
 
 pub fn open_plan(plan: Plan) -> BrowserTab { open_route(Route.of(plan)) }
 

@@ -1,7 +1,7 @@
 // The tables fit a phone, upright or on its side.
 import test_tabs { BrowserTab, css }
-import ./helpers { enter, open_three_pitches, selected }
-import ./model
+import ./helpers/reading { enter, open_three_pitches, selected }
+import ./helpers/model
 
 with test_tabs
 

@@ -1,9 +1,9 @@
 // Nothing that's entered is lost, however links, Start over and Undo are mixed in two tabs.
 import test_tabs { BrowserTab, css, open_tab }
-import ./helpers { enter }
-import ./rules/link
-import ./rules/plan { Plan }
-import ./rules/route { Route }
+import ./helpers/reading { enter }
+import ../rules/link
+import ../rules/plan { Plan }
+import ../rules/route { Route }
 
 with test_tabs
 

@@ -1,11 +1,11 @@
 // A number can be finished by clicking something else, and then both have to count.
 import json
 import test_tabs { BrowserTab, css, open_blank_tab, open_tab }
-import ./helpers { effort, selected }
-import ./rules/bag { Bag }
-import ./rules/plan { Plan }
-import ./rules/route { Pitch, Route }
-import ./rules/shelf { Shelf }
+import ./helpers/reading { effort, selected }
+import ../rules/bag { Bag }
+import ../rules/plan { Plan }
+import ../rules/route { Pitch, Route }
+import ../rules/shelf { Shelf }
 
 with test_tabs
 

@@ -1,5 +1,5 @@
 import test_tabs { css, open_tab }
-import ./helpers { advice_shown, effort, enter, figures }
+import ./helpers/reading { advice_shown, effort, enter, figures }
 
 with test_tabs
 

@@ -2,8 +2,8 @@
 import codec
 import json
 import test_tabs { BrowserTab, css, open_tab, wait }
-import ./helpers { add_pitches, copied_address, effort, enter, lengths, selected }
-import ./rules/route { example }
+import ./helpers/reading { add_pitches, copied_address, effort, enter, lengths, selected }
+import ../rules/route { example }
 
 with test_tabs
 

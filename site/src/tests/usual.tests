@@ -1,8 +1,10 @@
 // The team's usual rig, with answers that were worked out by hand.
 import test_tabs { BrowserTab, css, open_tab }
-import ./helpers { advice_shown, effort, enter, open_three_pitches, recommended, route_advice }
-import ./model
-import ./reading { rows }
+import ./helpers/reading {
+  advice_shown, effort, enter, open_three_pitches, recommended, route_advice,
+}
+import ./helpers/model
+import ./helpers/comparing { rows }
 
 with test_tabs
 

@@ -1,10 +1,10 @@
 import test_tabs { BrowserTab, css, open_tab }
-import ./helpers { enter, legible_labels }
-import ./model
-import ./reading { open_plan }
-import ./rules/bag { Bag }
-import ./rules/plan { Plan }
-import ./rules/rig { Rig }
+import ./helpers/reading { enter, legible_labels }
+import ./helpers/model
+import ./helpers/comparing { open_plan }
+import ../rules/bag { Bag }
+import ../rules/plan { Plan }
+import ../rules/rig { Rig }
 
 with test_tabs
 

@@ -1,17 +1,17 @@
 // Generated changes, made with the page's own controls. A figure that lagged behind one, or a
 // change that went to the wrong place, would break the rules with every calculation right.
 import test_tabs { BrowserTab, css }
-import ./helpers { enter }
-import ./model
-import ./reading { expect_page_to_show, open_plan, rig_to_recommend, rows }
-import ./reading_route { expect_summary_to_show, open_plans }
-import ./rules/bag { Bag, Pulley }
-import ./rules/order { best_order }
-import ./rules/plan {
+import ./helpers/reading { enter }
+import ./helpers/model
+import ./helpers/comparing { expect_page_to_show, open_plan, rig_to_recommend, rows }
+import ./helpers/comparing_route { expect_summary_to_show, open_plans }
+import ../rules/bag { Bag, Pulley }
+import ../rules/order { best_order }
+import ../rules/plan {
   Degrees, Edge, Ground, HaulLength, HaulerPull, Haulers, Kilograms, Plan, RopeLength, WorkingSpace,
 }
-import ./rules/rig { Rig }
-import ./rules/tension { Efficiency }
+import ../rules/rig { Rig }
+import ../rules/tension { Efficiency }
 
 with test_tabs
 

@@ -1,13 +1,13 @@
 // The three rules, as the page shows them on generated plans.
 import test_tabs { BrowserTab, css }
-import ./helpers { enter, figures }
-import ./model
-import ./reading { expect_page_to_show, haulers_asked_for, number_in, open_plan, rows }
-import ./reading_route { expect_summary_to_show, open_plans }
-import ./rules/bag { Bag }
-import ./rules/plan { Edge, Plan }
-import ./rules/rig { Rig }
-import ./rules/tension { Efficiency }
+import ./helpers/reading { enter, figures }
+import ./helpers/model
+import ./helpers/comparing { expect_page_to_show, haulers_asked_for, number_in, open_plan, rows }
+import ./helpers/comparing_route { expect_summary_to_show, open_plans }
+import ../rules/bag { Bag }
+import ../rules/plan { Edge, Plan }
+import ../rules/rig { Rig }
+import ../rules/tension { Efficiency }
 
 with test_tabs
 

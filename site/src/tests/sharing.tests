@@ -1,10 +1,10 @@
 import codec
 import test_tabs { css, open_blank_tab, open_tab, wait }
-import ./helpers { copied_address, effort, enter, open_three_pitches, route_advice }
-import ./reading { expect_page_to_show }
-import ./rules/bag { Bag }
-import ./rules/plan { Plan }
-import ./rules/rig { Rig }
+import ./helpers/reading { copied_address, effort, enter, open_three_pitches, route_advice }
+import ./helpers/comparing { expect_page_to_show }
+import ../rules/bag { Bag }
+import ../rules/plan { Plan }
+import ../rules/rig { Rig }
 
 with test_tabs
 

@@ -1,13 +1,13 @@
 // A button that reorders the pulleys says first what that would spoil.
 import json
 import test_tabs { BrowserTab, css, open_tab, wait }
-import ./helpers { advice_shown, enter, open_three_pitches, route_advice }
-import ./model { ModelRig }
-import ./reading_route { effort, open_plans, works }
-import ./rules/bag { Bag }
-import ./rules/plan { Plan }
-import ./rules/rig { Rig }
-import ./rules/route { Route }
+import ./helpers/reading { advice_shown, enter, open_three_pitches, route_advice }
+import ./helpers/model { ModelRig }
+import ./helpers/comparing_route { effort, open_plans, works }
+import ../rules/bag { Bag }
+import ../rules/plan { Plan }
+import ../rules/rig { Rig }
+import ../rules/route { Route }
 
 with test_tabs
 

@@ -1,9 +1,9 @@
 import test_tabs { BrowserTab, css, open_tab }
-import ./helpers { effort, enter, figures, open_three_pitches, spares, totals }
-import ./reading { open_plan }
-import ./rules/bag { Bag }
-import ./rules/plan { Plan }
-import ./rules/rig { Rig }
+import ./helpers/reading { effort, enter, figures, open_three_pitches, spares, totals }
+import ./helpers/comparing { open_plan }
+import ../rules/bag { Bag }
+import ../rules/plan { Plan }
+import ../rules/rig { Rig }
 
 with test_tabs
 

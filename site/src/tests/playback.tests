@@ -1,5 +1,5 @@
 import test_tabs { BrowserTab, css, open_tab, wait }
-import ./helpers { enter, legible_labels }
+import ./helpers/reading { enter, legible_labels }
 
 with test_tabs
 

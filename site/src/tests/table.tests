@@ -1,5 +1,5 @@
 import test_tabs { BrowserTab, css, open_tab }
-import ./helpers { enter, figures }
+import ./helpers/reading { enter, figures }
 
 with test_tabs
 

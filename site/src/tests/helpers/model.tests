@@ -1,7 +1,7 @@
 // A plain model of a haul, written from README.md, for the page's tests to compare with. It takes
 // a Plan only as data, and calls nothing in rules/. Keep it that way.
-import ./rules/plan { Plan }
-import ./rules/rig { Arrangement }
+import ../../rules/plan { Plan }
+import ../../rules/rig { Arrangement }
 
 // `base` and `top` count strands, and `crossings` is of the working space, without a redirect.
 pub data ModelRig { title: Text, base: Int, top: Int, pulleys: Int, crossings: Int }
