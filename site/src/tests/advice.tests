@@ -1,5 +1,6 @@
 import test_tabs { css, open_tab }
-import ./helpers/reading { advice_shown, effort, enter, figures }
+import ./helpers/reading { advice_shown, effort, figures }
+import ./helpers/steps { enter }
 
 with test_tabs
 

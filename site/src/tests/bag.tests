@@ -1,6 +1,7 @@
 import test_tabs { BrowserTab, css, open_tab }
-import ./helpers/reading { effort, enter, figures, open_three_pitches, spares, totals }
-import ./helpers/comparing { open_plan }
+import ./helpers/opening { open_plan, open_three_pitches }
+import ./helpers/reading { effort, figures, spares, totals }
+import ./helpers/steps { enter }
 import ../rules/bag { Bag }
 import ../rules/plan { Plan }
 import ../rules/rig { Rig }

@@ -1,6 +1,7 @@
 // A number can be finished by clicking something else, and then both have to count.
 import json
-import test_tabs { BrowserTab, css, open_blank_tab, open_tab }
+import test_tabs { BrowserTab, css, open_tab }
+import ./helpers/opening { open_page, use_a_real_browser }
 import ./helpers/reading { effort, selected }
 import ../rules/bag { Bag }
 import ../rules/plan { Plan }
@@ -85,11 +86,9 @@ fn type_and_click(
 }
 
 fn open_on(device: Device) -> BrowserTab {
-  tab = open_blank_tab()
-  if device == :phone { tab.add_touch_screen() }
-  tab.resize(if device == :wide_window { 1300 } else { 390 }, 3000)
-  tab.visit("/")
-  _ = tab.bounding_box("Haul")
+  width = if device == :wide_window { 1300 } else { 390 }
+  tab = open_page(width, 3000, has_touch: device == :phone)
+  use_a_real_browser(tab)
   tab
 }
 
@@ -130,7 +129,7 @@ test "a split that the typed length rules out isn't made" {
 
 test "a haul of a length that's just been typed can be played, or slid along" {
   tab = open_tab("/")
-  _ = tab.bounding_box("Haul")
+  use_a_real_browser(tab)
   tab.type("Haul length", "8")
   tab.click("Haul")
   expect tab.is_visible("Pause")
@@ -141,7 +140,7 @@ test "a haul of a length that's just been typed can be played, or slid along" {
 
 test "a button whose offer the entry takes away still does what it said" {
   tab = open_tab("/")
-  _ = tab.bounding_box("Show this rig")
+  use_a_real_browser(tab)
   tab.type("Haulers", "1")
   tab.click("Show this rig")
   expect tab.texts(css(".advice h2, #rig h2")) == ["No rig will do", "2:1 on 2:1"]
@@ -149,7 +148,7 @@ test "a button whose offer the entry takes away still does what it said" {
 
 test "Pause doesn't start the haul that a typed length has just stopped" {
   tab = open_tab("/")
-  _ = tab.bounding_box("Haul")
+  use_a_real_browser(tab)
   tab.click("Haul")
   tab.type("Haul length", "16")
   tab.click("Pause")
@@ -162,7 +161,7 @@ test "Pause doesn't start the haul that a typed length has just stopped" {
 test "dragging a pulley finishes the number that was being typed" {
   tab = open_tab("/")
   tab.resize(each(1300, 390), 3000)
-  _ = tab.bounding_box("Move pulley B")
+  use_a_real_browser(tab)
   tab.type("Pulley A", "50")
   (dragged, other) = each(("A", "B"), ("B", "A"))
   tab.drag("Move pulley {dragged}", "Move pulley {other}")

@@ -1,7 +1,8 @@
 import test_tabs { BrowserTab, css, open_tab }
-import ./helpers/reading { enter, legible_labels }
 import ./helpers/model
-import ./helpers/comparing { open_plan }
+import ./helpers/opening { open_plan }
+import ./helpers/reading { legible_labels }
+import ./helpers/steps { enter }
 import ../rules/bag { Bag }
 import ../rules/plan { Plan }
 import ../rules/rig { Rig }

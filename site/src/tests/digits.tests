@@ -1,6 +1,7 @@
 // A number can be typed in Devanagari digits, alone or mixed with 0 to 9.
 import test_tabs { css, open_tab }
-import ./helpers/reading { effort, enter }
+import ./helpers/reading { effort }
+import ./helpers/steps { enter }
 import ../rules/setting { Setting }
 
 with test_tabs

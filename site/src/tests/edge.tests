@@ -1,6 +1,7 @@
 // The line crosses an edge between the stretcher and the rig.
 import test_tabs { BrowserTab, css, open_tab }
-import ./helpers/reading { effort, enter, figures }
+import ./helpers/reading { effort, figures }
+import ./helpers/steps { enter }
 
 with test_tabs
 

@@ -1,5 +1,6 @@
-import test_tabs { css, open_tab, role, wait }
-import ./helpers/reading { effort, enter, figures }
+import test_tabs { css, open_tab, wait }
+import ./helpers/reading { effort, figures }
+import ./helpers/steps { enter }
 import ../rules/setting { Setting }
 
 with test_tabs

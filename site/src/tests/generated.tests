@@ -1,9 +1,11 @@
 // The three rules, as the page shows them on generated plans.
 import test_tabs { BrowserTab, css }
-import ./helpers/reading { enter, figures }
+import ./helpers/comparing { expect_page_to_show, haulers_asked_for, number_in, rows }
+import ./helpers/comparing_route { expect_summary_to_show }
 import ./helpers/model
-import ./helpers/comparing { expect_page_to_show, haulers_asked_for, number_in, open_plan, rows }
-import ./helpers/comparing_route { expect_summary_to_show, open_plans }
+import ./helpers/opening { open_plan, open_plans }
+import ./helpers/reading { figures }
+import ./helpers/steps { enter }
 import ../rules/bag { Bag }
 import ../rules/plan { Edge, Plan }
 import ../rules/rig { Rig }

@@ -1,6 +1,6 @@
 // Nothing that's entered is lost, however links, Start over and Undo are mixed in two tabs.
 import test_tabs { BrowserTab, css, open_tab }
-import ./helpers/reading { enter }
+import ./helpers/steps { enter }
 import ../rules/link
 import ../rules/plan { Plan }
 import ../rules/route { Route }

@@ -1,8 +1,9 @@
 // The advice shouldn't depend on the order in which the pulleys happened to be entered.
 import test_tabs { css }
-import ./helpers/reading { effort }
+import ./helpers/comparing { haulers_asked_for }
 import ./helpers/model
-import ./helpers/comparing { haulers_asked_for, open_plan }
+import ./helpers/opening { open_plan }
+import ./helpers/reading { effort }
 import ../rules/advice { recommend }
 import ../rules/bag { Bag }
 import ../rules/forces { forces }

@@ -1,7 +1,9 @@
 // The tables fit a phone, upright or on its side.
 import test_tabs { BrowserTab, css }
-import ./helpers/reading { enter, open_three_pitches, selected }
 import ./helpers/model
+import ./helpers/opening { open_three_pitches }
+import ./helpers/reading { selected }
+import ./helpers/steps { enter }
 
 with test_tabs
 

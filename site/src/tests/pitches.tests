@@ -2,7 +2,8 @@
 import codec
 import json
 import test_tabs { BrowserTab, css, open_tab, wait }
-import ./helpers/reading { add_pitches, copied_address, effort, enter, lengths, selected }
+import ./helpers/reading { effort, lengths, selected }
+import ./helpers/steps { add_pitches, copied_address, enter }
 import ../rules/route { example }
 
 with test_tabs

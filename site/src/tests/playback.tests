@@ -1,5 +1,6 @@
 import test_tabs { BrowserTab, css, open_tab, wait }
-import ./helpers/reading { enter, legible_labels }
+import ./helpers/reading { legible_labels }
+import ./helpers/steps { enter }
 
 with test_tabs
 

@@ -1,8 +1,8 @@
 import test_tabs { css, open_tab }
-import ./helpers/reading {
-  effort, enter, legible_labels, open_three_pitches, pitch_rows, route_advice, selected, totals,
-}
 import ./helpers/model
+import ./helpers/opening { open_three_pitches }
+import ./helpers/reading { effort, legible_labels, pitch_rows, route_advice, selected, totals }
+import ./helpers/steps { enter }
 import ../rules/plan { Plan }
 
 with test_tabs

@@ -1,10 +1,11 @@
 // Generated changes, made with the page's own controls. A figure that lagged behind one, or a
 // change that went to the wrong place, would break the rules with every calculation right.
 import test_tabs { BrowserTab, css }
-import ./helpers/reading { enter }
+import ./helpers/comparing { expect_page_to_show, rig_to_recommend, rows }
+import ./helpers/comparing_route { expect_summary_to_show }
 import ./helpers/model
-import ./helpers/comparing { expect_page_to_show, open_plan, rig_to_recommend, rows }
-import ./helpers/comparing_route { expect_summary_to_show, open_plans }
+import ./helpers/opening { open_plan, open_plans }
+import ./helpers/steps { enter }
 import ../rules/bag { Bag, Pulley }
 import ../rules/order { best_order }
 import ../rules/plan {

@@ -1,7 +1,9 @@
 import codec
 import test_tabs { css, open_blank_tab, open_tab, wait }
-import ./helpers/reading { copied_address, effort, enter, open_three_pitches, route_advice }
 import ./helpers/comparing { expect_page_to_show }
+import ./helpers/opening { open_three_pitches }
+import ./helpers/reading { effort, route_advice }
+import ./helpers/steps { copied_address, enter }
 import ../rules/bag { Bag }
 import ../rules/plan { Plan }
 import ../rules/rig { Rig }

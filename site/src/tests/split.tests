@@ -1,6 +1,8 @@
 // A pitch is split into shorter ones, but only when the instructor asks.
 import test_tabs { BrowserTab, css, open_tab }
-import ./helpers/reading { add_pitches, enter, lengths, open_long_pitch, selected, totals }
+import ./helpers/opening { open_long_pitch }
+import ./helpers/reading { lengths, selected, totals }
+import ./helpers/steps { add_pitches, enter }
 
 with test_tabs
 

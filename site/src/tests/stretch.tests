@@ -1,7 +1,8 @@
 // A rig is stretched over as much of the working space as the rope allows.
 import test_tabs { BrowserTab, css, open_tab }
-import ./helpers/reading { enter, figures }
 import ./helpers/comparing { rows }
+import ./helpers/reading { figures }
+import ./helpers/steps { enter }
 
 with test_tabs
 

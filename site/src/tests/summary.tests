@@ -1,9 +1,10 @@
 // The summary of a route, with answers that were worked out by hand.
 import test_tabs { BrowserTab, css, open_tab }
+import ./helpers/opening { open_long_pitch, open_three_pitches }
 import ./helpers/reading {
-  add_pitches, copied_address, effort, enter, figures, open_long_pitch, open_three_pitches,
-  pitch_rows, recommended, route_advice, selected, spares, totals,
+  effort, figures, pitch_rows, recommended, route_advice, selected, spares, totals,
 }
+import ./helpers/steps { add_pitches, copied_address, enter }
 
 with test_tabs
 

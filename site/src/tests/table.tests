@@ -1,5 +1,6 @@
 import test_tabs { BrowserTab, css, open_tab }
-import ./helpers/reading { enter, figures }
+import ./helpers/reading { figures }
+import ./helpers/steps { enter }
 
 with test_tabs
 

@@ -1,6 +1,7 @@
 // A finger changes only what it was meant to.
 import json
-import test_tabs { BoundingBox, BrowserTab, css, open_blank_tab, wait }
+import test_tabs { BoundingBox, BrowserTab, css, wait }
+import ./helpers/opening { open_page }
 import ./helpers/reading { advice_shown, lengths, totals }
 import ../rules/plan { Plan }
 import ../rules/route { Route, example }
@@ -8,13 +9,7 @@ import ../rules/setting { Setting }
 
 with test_tabs
 
-fn open_phone() -> BrowserTab {
-  tab = open_blank_tab()
-  tab.add_touch_screen()
-  tab.resize(390, 800)
-  tab.visit("/")
-  tab
-}
+fn open_phone() -> BrowserTab { open_page(390, 800, has_touch: true) }
 
 fn scrolled(tab: BrowserTab) -> F64 { -tab.bounding_box(css(".page")).y }
 

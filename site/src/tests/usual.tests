@@ -1,10 +1,10 @@
 // The team's usual rig, with answers that were worked out by hand.
 import test_tabs { BrowserTab, css, open_tab }
-import ./helpers/reading {
-  advice_shown, effort, enter, open_three_pitches, recommended, route_advice,
-}
-import ./helpers/model
 import ./helpers/comparing { rows }
+import ./helpers/model
+import ./helpers/opening { open_three_pitches }
+import ./helpers/reading { advice_shown, effort, recommended, route_advice }
+import ./helpers/steps { enter }
 
 with test_tabs
 

@@ -1,9 +1,11 @@
 // A button that reorders the pulleys says first what that would spoil.
 import json
 import test_tabs { BrowserTab, css, open_tab, wait }
-import ./helpers/reading { advice_shown, enter, open_three_pitches, route_advice }
+import ./helpers/comparing_route { calculated_effort, works }
 import ./helpers/model { ModelRig }
-import ./helpers/comparing_route { effort, open_plans, works }
+import ./helpers/opening { open_plans, open_three_pitches, use_a_real_browser }
+import ./helpers/reading { advice_shown, route_advice }
+import ./helpers/steps { enter }
 import ../rules/bag { Bag }
 import ../rules/plan { Plan }
 import ../rules/rig { Rig }
@@ -120,8 +122,7 @@ test "a press that finishes a number moves no pulley if that calls for a new war
     enter(tab, "Each can pull", "135")
   }
 
-  // Asking for the layout moves this test to a real browser, which may redraw during a click.
-  _ = tab.bounding_box(button)
+  use_a_real_browser(tab)
   expect warning_at(tab, button) is none
   (order, is_harmful) = (saved_route(tab).bag, each(false, true))
   tab.type("Each can pull", if is_harmful { harmful } else { harmless })
@@ -139,7 +140,7 @@ test "a press that finishes a number moves no pulley if that calls for a new war
 
 test "an offer that the typed number takes away is still carried out, if it spoils nothing" {
   tab = open_plans([Plan { haulers: 4, bag: Bag.of([50, 90, 90]) }])
-  _ = tab.bounding_box(other_order)
+  use_a_real_browser(tab)
   tab.type("Haulers", "12")
   tab.click(other_order)
   expect tab.texts(css("#rig h2, .wheel .letter")) == ["3:1 Z-rig", "C", "B"]
@@ -213,7 +214,7 @@ test "each button spoils just the rigs and pitches that it warned of" (
 
   // The team can only just pull the usual rig, or else the chosen one.
   drilled = model.usual(plans[0]) else model.chosen(plans[0])
-  hardest = plans.map(plan => effort(drilled, plan)).max() else panic("no pitch")
+  hardest = plans.map(plan => calculated_effort(drilled, plan)).max() else panic("no pitch")
   for edit plan in plans {
     plan.haulers = hardest.ceil_div(600)
     plan.pull_each = hardest.ceil_div(plan.haulers)

@@ -1,20 +1,7 @@
 // Reads the page back, and compares all of its figures with the plain model.
-import json
-import test_tabs { BrowserTab, css, open_blank_tab }
+import test_tabs { BrowserTab, css }
 import ./model { ModelRig }
 import ../../rules/plan { Plan }
-import ../../rules/route { Route }
-
-pub fn open_plan(plan: Plan) -> BrowserTab { open_route(Route.of(plan)) }
-
-// At a tablet's width, the pocket summary and every column of the table show together.
-pub fn open_route(route: Route) -> BrowserTab {
-  tab = open_blank_tab()
-  tab.resize(800, 1000)
-  tab.store(:local, "plan", json.encode(route))
-  tab.visit("/")
-  tab
-}
 
 // The number in a text such as "1,677 N", which has to end with this unit.
 pub fn number_in(text: Str, unit: Str) -> Int {

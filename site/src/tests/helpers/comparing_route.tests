@@ -1,25 +1,20 @@
 // Reads the summary back, and compares it with the plain model. A route here is a plan for each
 // pitch. The efforts come from rules/, and comparing.tests compares those with the model.
 import test_tabs { BrowserTab, css }
-import ./reading { pitch_rows, route_advice, selected, spares, totals }
+import ./comparing { Row, shortening, verdict }
 import ./model { ModelRig }
-import ./comparing { Row, open_route, shortening, verdict }
+import ./reading { pitch_rows, route_advice, selected, spares, totals }
 import ../../rules/forces { forces }
 import ../../rules/plan { Plan }
 import ../../rules/rig { Rig }
-import ../../rules/route { Pitch, Route }
 
-pub fn open_plans(plans: [Plan]) -> BrowserTab {
-  open_route(Route { ..Route.of(plans[0]), pitches: plans.map(plan => Pitch.of(plan)) })
-}
-
-pub fn effort(rig: ModelRig, plan: Plan) -> Int {
+pub fn calculated_effort(rig: ModelRig, plan: Plan) -> Int {
   (base, top) = rig.layers()
   forces(Rig { base, top }, plan).effort()
 }
 
 pub fn works(rig: ModelRig, plan: Plan, haulers: Int) -> Bool {
-  rig.can_be_built(plan) and effort(rig, plan) <= haulers * plan.pull_each
+  rig.can_be_built(plan) and calculated_effort(rig, plan) <= haulers * plan.pull_each
 }
 
 fn simplest_for(plans: [Plan], haulers: Int) -> ModelRig? {
@@ -46,7 +41,7 @@ pub fn expect_summary_to_show(tab: BrowserTab, plans: [Plan], index: Int) {
   expect route_advice(tab) == advice(plans)
 
   rig = model.chosen(plans[0])
-  efforts = plans.map(plan => effort(rig, plan))
+  efforts = plans.map(plan => calculated_effort(rig, plan))
   expect totals(tab) == [
     "{plans.sum(plan => Int(plan.haul_length)).with_commas()} m",
     plans.sum(plan => rig.resets_on(plan)).with_commas(),
@@ -79,9 +74,9 @@ fn row(plan: Plan) -> Text {
     Text(plan.ground.label),
     Text(plan.edge.label),
     advised.map(best => "{best.title}{on_paper}") else "No rig will do",
-    "{effort(rig, plan).with_commas()} N",
+    "{calculated_effort(rig, plan).with_commas()} N",
     "{rig.resets_on(plan)}",
-    verdict(Row { rig, cells: [], effort: effort(rig, plan) }, plan)
+    verdict(Row { rig, cells: [], effort: calculated_effort(rig, plan) }, plan)
       + (shortening(rig, plan).map(words => " {words}") else ""),
   ].join(" | ")
 }

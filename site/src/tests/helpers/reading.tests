@@ -1,10 +1,5 @@
-import test_tabs { BrowserTab, css, open_tab }
-
-// Types into a number's field, and finishes the entry.
-pub fn enter(tab: BrowserTab, label: Str, text: Str) {
-  tab.type(label, text)
-  tab.press("enter")
-}
+// Reads back what the page shows.
+import test_tabs { BrowserTab, css }
 
 // The real advantage, the effort, each hauler's effort, the resets, the rope and the pulleys.
 pub fn figures(tab: BrowserTab) -> List<Text> { tab.texts(css(".figure .amount"))[..6] }
@@ -18,13 +13,6 @@ pub fn effort(tab: BrowserTab) -> Text { figures(tab)[1] }
 
 pub fn advice_shown(tab: BrowserTab) -> List<Text> { tab.texts(css(".advice h2, .advice p")) }
 
-// The part of the copied link that follows the site's name.
-pub fn copied_address(tab: BrowserTab) -> Text {
-  tab.click("Copy link")
-  (_, query) = (tab.copied() else panic("nothing was copied")).cut_text("/?")
-  "/?{query else panic("the link has no query")}"
-}
-
 // The heading over the inputs, which says which pitch they're for.
 pub fn selected(tab: BrowserTab) -> Text { tab.texts(css("#haul h2"))[0] }
 
@@ -37,41 +25,6 @@ pub fn lengths(tab: BrowserTab) -> List<Text> {
   }
 
   if found.is_empty() { [tab.value("Haul length")] } else { found }
-}
-
-// Adds a pitch of each of these lengths above the selected one.
-pub fn add_pitches(tab: BrowserTab, meters: [Int]) {
-  for length in meters {
-    tab.click("Add a pitch")
-    enter(tab, "Haul length", "{length}")
-  }
-}
-
-// One pitch of 100 m with a padded edge, and 50 m of rope.
-pub fn open_long_pitch() -> BrowserTab {
-  tab = open_tab("/")
-  enter(tab, "Haul length", "100")
-  tab.type("Edge", "padded")
-  enter(tab, "Rope carried", "50")
-  tab
-}
-
-// The example's pitch, then a short and steep one, and then a long and gentle one.
-pub fn open_three_pitches() -> BrowserTab {
-  tab = open_tab("/")
-  for (length, ground, slope, space, edge) in [
-    ("12", "scree", "70", "4", "padded"), ("45", "snow", "20", "10", "clear"),
-  ] {
-    tab.click("Add a pitch")
-    enter(tab, "Haul length", length)
-    tab.type("Ground", ground)
-    enter(tab, "Slope", slope)
-    enter(tab, "Working space", space)
-    tab.type("Edge", edge)
-  }
-
-  tab.click("Redirect to pull downhill")
-  tab
 }
 
 // The cells that a row has at every width.
