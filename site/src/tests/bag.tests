@@ -1,6 +1,6 @@
-import test_tabs { BrowserTab, css, open_tab }
+import test_tabs { css, open_tab }
 import ./helpers/opening { open_plan, open_three_pitches }
-import ./helpers/reading { effort, figures, spares, totals }
+import ./helpers/reading { effort, figures, pulley_names, spares, totals }
 import ./helpers/steps { enter }
 import ../rules/bag { Bag }
 import ../rules/plan { Plan }
@@ -8,11 +8,10 @@ import ../rules/rig { Rig }
 
 with test_tabs
 
-fn names(tab: BrowserTab) -> List<Text> { tab.texts(css(".pulley label > span:first-child")) }
-
 test "a worse pulley raises the effort, and a worse spare doesn't change it" {
   tab = open_tab("/")
-  expect names(tab) == ["Pulley A", "Pulley B", "Pulley C", "Pulley D spare", "Pulley E spare"]
+  expect pulley_names(tab)
+    == ["Pulley A", "Pulley B", "Pulley C", "Pulley D spare", "Pulley E spare"]
   enter(tab, "Pulley D", "10")
   expect effort(tab) == "349 N"
   enter(tab, "Pulley A", "50")
@@ -91,7 +90,7 @@ test "two tabs that change the plan keep each other's changes" {
   first.click("Add a pulley")
   for tab in [first, second] {
     expect tab.texts(css(".wheel text")) == ["D", "70%", "C", "80%", "B", "60%"]
-    expect names(tab).last() == "Pulley A spare"
+    expect pulley_names(tab).last() == "Pulley A spare"
   }
 }
 
@@ -117,5 +116,5 @@ test "a click isn't lost to the refusal of the number that was being typed" {
   tab.click("Remove pulley E")
   expect tab.texts(css(".dial [role=alert]"))
     == ["Enter a whole number from 10 to 100. It's still 80."]
-  expect names(tab).last() == "Pulley D spare"
+  expect pulley_names(tab).last() == "Pulley D spare"
 }

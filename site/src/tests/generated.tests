@@ -1,10 +1,10 @@
 // The three rules, as the page shows them on generated plans.
 import test_tabs { BrowserTab, css }
-import ./helpers/comparing { expect_page_to_show, haulers_asked_for, number_in, rows }
+import ./helpers/comparing { expect_page_to_show }
 import ./helpers/comparing_route { expect_summary_to_show }
 import ./helpers/model
 import ./helpers/opening { open_plan, open_plans }
-import ./helpers/reading { figures }
+import ./helpers/reading { figures, haulers_asked_for, number_in, rows }
 import ./helpers/steps { enter }
 import ../rules/bag { Bag }
 import ../rules/plan { Edge, Plan }
@@ -21,9 +21,9 @@ test "the page shows what the plain model works out" (plan: Plan) {
 // is.
 test "every rig is shown in full, with a redirect and without" {
   is_redirected = each(false, true)
-  (base, top) = model.rigs[each(0..21)].layers()
+  rig = model.rigs[each(0..21)].as_rig()
   bag = Bag.of([97, 89, 83, 79, 73, 71, 67, 61, 59])
-  plan = Plan { rig: Rig { base, top }, is_redirected, bag }
+  plan = Plan { rig, is_redirected, bag }
   expect_page_to_show(open_plan(plan), plan)
 }
 
@@ -130,8 +130,7 @@ test "the page recommends no rig that the team lacks a meter or a pulley for" (
 }
 
 test "each rig is recommended as the usual one down to its last meter and pulley, and no further" {
-  (base, top) = model.rigs[each(0..21)].layers()
-  (rig, margin) = (Rig { base, top }, each(Margin.all))
+  (rig, margin) = (model.rigs[each(0..21)].as_rig(), each(Margin.all))
   var plan = fitted(Plan { rig, usual_rig: rig, is_redirected: true }, 90, margin, true)
   (plan.haulers, plan.pull_each) = (12, 600)
   tab = open_plan(plan)

@@ -1,9 +1,8 @@
 // The advice shouldn't depend on the order in which the pulleys happened to be entered.
 import test_tabs { css }
-import ./helpers/comparing { haulers_asked_for }
 import ./helpers/model
 import ./helpers/opening { open_plan }
-import ./helpers/reading { effort }
+import ./helpers/reading { effort, haulers_asked_for, number_in }
 import ../rules/advice { recommend }
 import ../rules/bag { Bag }
 import ../rules/forces { forces }
@@ -102,9 +101,8 @@ test "the page asks for the fewest haulers that any rig needs in any order" (
   // The model lists the simplest rig first, so that one is kept in a tie.
   var fewest = Int.max_value(), title = ""
   for listed in model.rigs.filter(it => it.can_be_built(plan)) {
-    (base, top) = listed.layers()
     for bag in bags {
-      haulers = forces(Rig { base, top }, Plan { ..plan, bag }).effort().ceil_div(pull_each)
+      haulers = forces(listed.as_rig(), Plan { ..plan, bag }).effort().ceil_div(pull_each)
       if haulers < fewest { (fewest, title) = (haulers, listed.title) }
     }
   }
@@ -121,6 +119,6 @@ test "the page asks for the fewest haulers that any rig needs in any order" (
     == ["But with the pulleys in another order, the {title} would need {fewest} haulers."]
   tab.click("Reorder and show it")
   expect tab.texts(css("#rig h2, .other-order p")) == [title]
-  expect comparing.number_in(effort(tab), " N") <= fewest * pull_each
+  expect number_in(effort(tab), " N") <= fewest * pull_each
   expect haulers_asked_for(tab, plan) == (fewest, fewest)
 }

@@ -1,10 +1,11 @@
 // Generated changes, made with the page's own controls. A figure that lagged behind one, or a
 // change that went to the wrong place, would break the rules with every calculation right.
 import test_tabs { BrowserTab, css }
-import ./helpers/comparing { expect_page_to_show, rig_to_recommend, rows }
+import ./helpers/comparing { expect_page_to_show, rig_to_recommend }
 import ./helpers/comparing_route { expect_summary_to_show }
 import ./helpers/model
 import ./helpers/opening { open_plan, open_plans }
+import ./helpers/reading { rows }
 import ./helpers/steps { enter }
 import ../rules/bag { Bag, Pulley }
 import ../rules/order { best_order }
@@ -96,8 +97,7 @@ fn take_step(step: Step, tab: BrowserTab, edit plan: Plan) {
     }
     :follow_advice => if rig_to_recommend(rows(tab), plan) is some(best) {
       if best != model.chosen(plan) { tab.click("Show this rig") }
-      (base, top) = best.layers()
-      plan.rig = Rig { base, top }
+      plan.rig = best.as_rig()
     }
     :sort_by_effort => tab.click(css("#rigs th button", text: "Effort"))
   }

@@ -1,12 +1,9 @@
 // A rig is stretched over as much of the working space as the rope allows.
 import test_tabs { BrowserTab, css, open_tab }
-import ./helpers/comparing { rows }
-import ./helpers/reading { figures }
+import ./helpers/reading { advice_shown, figures, rows }
 import ./helpers/steps { enter }
 
 with test_tabs
-
-fn advice_shown(tab: BrowserTab) -> List<Text> { tab.texts(css(".advice h2, .advice p")) }
 
 // The chosen rig's verdict, effort, resets and rope, and the words under that rope.
 fn chosen_rig(tab: BrowserTab) -> List<Text> {

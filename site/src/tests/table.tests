@@ -1,5 +1,5 @@
 import test_tabs { BrowserTab, css, open_tab }
-import ./helpers/reading { figures }
+import ./helpers/reading { figures, number_in }
 import ./helpers/steps { enter }
 
 with test_tabs
@@ -37,10 +37,7 @@ test "with zero friction, every rig shows its exact whole-number advantage" {
   expect column(tab, 2) == column(tab, 3)
 }
 
-fn efforts(tab: BrowserTab) -> List<Int> {
-  column(tab, 4)
-    .map(text => text.replace(",", "").replace(" N", "").to_int() else panic("not an effort"))
-}
+fn efforts(tab: BrowserTab) -> List<Int> { column(tab, 4).map(text => number_in(text, " N")) }
 
 test "no effort in the table falls as the pulleys get worse" {
   tab = open_tab("/")

@@ -1,9 +1,8 @@
 // The team's usual rig, with answers that were worked out by hand.
 import test_tabs { BrowserTab, css, open_tab }
-import ./helpers/comparing { rows }
 import ./helpers/model
 import ./helpers/opening { open_three_pitches }
-import ./helpers/reading { advice_shown, effort, recommended, route_advice }
+import ./helpers/reading { advice_shown, effort, recommended, route_advice, rows }
 import ./helpers/steps { enter }
 
 with test_tabs

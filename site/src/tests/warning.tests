@@ -4,7 +4,7 @@ import test_tabs { BrowserTab, css, open_tab, wait }
 import ./helpers/comparing_route { calculated_effort, works }
 import ./helpers/model { ModelRig }
 import ./helpers/opening { open_plans, open_three_pitches, use_a_real_browser }
-import ./helpers/reading { advice_shown, route_advice }
+import ./helpers/reading { advice_shown, pulley_names, route_advice }
 import ./helpers/steps { enter }
 import ../rules/bag { Bag }
 import ../rules/plan { Plan }
@@ -44,8 +44,7 @@ test "the best order for one pitch warns of the chosen rig and the route's on an
   expect warning_at(tab, best_order)
     == "That would make the 2:1 on 3:1 too heavy on pitch 2, and the 3:1 on 2:1 too heavy on pitch 2."
   tab.click(best_order)
-  expect tab.texts(css(".pulley label > span:first-child"))
-    == ["Pulley B", "Pulley A", "Pulley C", "Pulley D", "Pulley E spare"]
+  expect pulley_names(tab) == ["Pulley B", "Pulley A", "Pulley C", "Pulley D", "Pulley E spare"]
   expect efforts(tab) == ["346 N", "440 N"]
 }
 

@@ -1,36 +1,8 @@
-// Reads the page back, and compares all of its figures with the plain model.
+// Compares all of the figures for one pitch with the plain model.
 import test_tabs { BrowserTab, css }
 import ./model { ModelRig }
+import ./reading { Row, number_in, rows }
 import ../../rules/plan { Plan }
-
-// The number in a text such as "1,677 N", which has to end with this unit.
-pub fn number_in(text: Str, unit: Str) -> Int {
-  text.strip_suffix(unit)?.replace(",", "").to_int() else panic("{text} isn't a number of{unit}")
-}
-
-// The haulers that the banner asks for, and the fewest that it or the line under it does. Advice
-// that gives no number asks for no more than the team has.
-pub fn haulers_asked_for(tab: BrowserTab, plan: Plan) -> (Int, Int) {
-  in_banner = haulers_in(tab.texts(css(".advice p"))[0]) else plan.haulers
-  line = tab.texts(css(".other-order p")).first() else return (in_banner, in_banner)
-  (in_banner, haulers_in(line) else plan.haulers)
-}
-
-fn haulers_in(sentence: Str) -> Int? {
-  sentence.strip_suffix(" haulers.")?.cut_last(' ').1?.to_int()
-}
-
-pub data Row { rig: ModelRig, cells: List<Text>, effort: Int }
-
-// The table's rows from the simplest rig, however it's sorted on the page.
-pub fn rows(tab: BrowserTab) -> List<Row> {
-  cells = tab.texts(css("#rigs tbody td"))
-  expect cells.size == 21 * 8
-  model.rigs.map(rig => {
-    start = cells.find(rig.title) else panic("the table has no {rig.title}")
-    Row { rig, cells: cells[start..start + 8], effort: number_in(cells[start + 3], " N") }
-  })
-}
 
 fn is_cut_to_hundredths(text: Str, unit: Str, exact: F64) -> Bool {
   text.strip_suffix(unit)?.to_float() is some(shown) and exact - 0.010001 < shown <= exact + 1e-9
@@ -40,11 +12,11 @@ fn counted(number: Int, noun: Str) -> Text {
   if number == 1 { "1 {noun}" } else { "{number.with_commas()} {noun}s" }
 }
 
-pub fn verdict(row: Row, plan: Plan) -> Text {
-  pulleys = row.rig.pulleys_on(plan) - plan.bag.pulleys.size
-  meters = row.rig.rope_on(plan) - plan.rope
+pub fn verdict(rig: ModelRig, effort: Int, plan: Plan) -> Text {
+  pulleys = rig.pulleys_on(plan) - plan.bag.pulleys.size
+  meters = rig.rope_on(plan) - plan.rope
   var problems = List<Text>()
-  if row.effort > plan.haulers * plan.pull_each { problems.push("Too heavy") }
+  if effort > plan.haulers * plan.pull_each { problems.push("Too heavy") }
   if pulleys > 0 { problems.push("{counted(pulleys, "pulley")} short") }
   if meters > 0 { problems.push("{meters} m of rope short") }
   if not problems.is_empty() { return problems.join(", ") }
@@ -58,7 +30,8 @@ pub fn shortening(rig: ModelRig, plan: Plan) -> Text? {
 }
 
 pub fn rig_to_recommend(table: [Row], plan: Plan) -> ModelRig? {
-  working = table.filter(row => verdict(row, plan).starts_with("Works")).map(row => row.rig)
+  working =
+    table.filter(row => verdict(row.rig, row.effort, plan).starts_with("Works")).map(row => row.rig)
   if working.any(rig => rig == model.usual(plan)) { model.usual(plan) } else { working.first() }
 }
 
@@ -95,7 +68,7 @@ fn expect_table(table: [Row], plan: Plan, load: Int) {
       "{rig.pulleys_on(plan)}",
       "{rig.rope_on(plan)} m{shortening(rig, plan).map(words => " {words}") else ""}",
       "{rig.resets_on(plan)}",
-      if best == rig { badge } else { verdict(row, plan) },
+      if best == rig { badge } else { verdict(rig, row.effort, plan) },
     ]
   }
 }
@@ -116,7 +89,7 @@ fn expect_banner(tab: BrowserTab, table: [Row], plan: Plan) {
 // Why the usual rig isn't recommended.
 fn excuse(usual: Row, plan: Plan) -> Text {
   start = "Your usual rig, the {usual.rig.title}, is"
-  problems = verdict(usual, plan).replace(", ", " and ")
+  problems = verdict(usual.rig, usual.effort, plan).replace(", ", " and ")
   if problems == "Too heavy" { return "{start} too heavy here." }
   gear = problems.strip_prefix("Too heavy and ") else return "{start} {problems} here."
   "{start} too heavy here. It's also {gear}."
@@ -190,10 +163,10 @@ fn expect_figures(tab: BrowserTab, row: Row, plan: Plan, load: Int, pitch: Int?)
 
   expect tab.texts(css(".playback span"))[0]
     .ends_with(" of {counted(rig.resets_on(plan), "reset")}")
-  expect tab.texts(css("#rig h2, .verdict")) == [rig.title, verdict(row, plan)]
+  judged = verdict(rig, row.effort, plan)
+  expect tab.texts(css("#rig h2, .verdict")) == [rig.title, judged]
   which = pitch.map(number => "Pitch {number} · ") else ""
-  expect tab.texts(css(".pocket > *"))
-    == ["{which}{rig.title} gives {gain}", "{effort} · {verdict(row, plan)}"]
+  expect tab.texts(css(".pocket > *")) == ["{which}{rig.title} gives {gain}", "{effort} · {judged}"]
 }
 
 fn expect_drawing(tab: BrowserTab, row: Row, plan: Plan, load: Int) {

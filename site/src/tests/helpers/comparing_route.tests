@@ -1,17 +1,13 @@
-// Reads the summary back, and compares it with the plain model. A route here is a plan for each
-// pitch. The efforts come from rules/, and comparing.tests compares those with the model.
+// Compares the summary with the plain model. A route here is a plan for each pitch.
 import test_tabs { BrowserTab, css }
-import ./comparing { Row, shortening, verdict }
+import ./comparing { shortening, verdict }
 import ./model { ModelRig }
 import ./reading { pitch_rows, route_advice, selected, spares, totals }
 import ../../rules/forces { forces }
 import ../../rules/plan { Plan }
-import ../../rules/rig { Rig }
 
-pub fn calculated_effort(rig: ModelRig, plan: Plan) -> Int {
-  (base, top) = rig.layers()
-  forces(Rig { base, top }, plan).effort()
-}
+// This comes from rules/, and comparing.tests compares such efforts with the model's.
+pub fn calculated_effort(rig: ModelRig, plan: Plan) -> Int { forces(rig.as_rig(), plan).effort() }
 
 pub fn works(rig: ModelRig, plan: Plan, haulers: Int) -> Bool {
   rig.can_be_built(plan) and calculated_effort(rig, plan) <= haulers * plan.pull_each
@@ -66,6 +62,7 @@ fn most(numbers: [Int]) -> Int { numbers.sorted()[numbers.size - 1] }
 
 fn row(plan: Plan) -> Text {
   rig = model.chosen(plan)
+  effort = calculated_effort(rig, plan)
   on_paper = if plan.is_frictionless { ", on paper" } else { "" }
   advised = usual_for([plan]) else simplest_for([plan], plan.haulers)
   [
@@ -74,10 +71,9 @@ fn row(plan: Plan) -> Text {
     Text(plan.ground.label),
     Text(plan.edge.label),
     advised.map(best => "{best.title}{on_paper}") else "No rig will do",
-    "{calculated_effort(rig, plan).with_commas()} N",
+    "{effort.with_commas()} N",
     "{rig.resets_on(plan)}",
-    verdict(Row { rig, cells: [], effort: calculated_effort(rig, plan) }, plan)
-      + (shortening(rig, plan).map(words => " {words}") else ""),
+    verdict(rig, effort, plan) + (shortening(rig, plan).map(words => " {words}") else ""),
   ].join(" | ")
 }
 

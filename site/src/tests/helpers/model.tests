@@ -1,7 +1,7 @@
 // A plain model of a haul, written from README.md, for the page's tests to compare with. It takes
-// a Plan only as data, and calls nothing in rules/. Keep it that way.
+// a Plan and a Rig only as data, and calls nothing in rules/. Keep it that way.
 import ../../rules/plan { Plan }
-import ../../rules/rig { Arrangement }
+import ../../rules/rig { Arrangement, Rig }
 
 // `base` and `top` count strands, and `crossings` is of the working space, without a redirect.
 pub data ModelRig { title: Text, base: Int, top: Int, pulleys: Int, crossings: Int }
@@ -37,12 +37,12 @@ pub const rigs: List<ModelRig> = [
 
 const by_strands: List<Arrangement> = [:direct, :two, :three, :four, :five]
 
-pub fn ModelRig.layers(self) -> (Arrangement, Arrangement) {
-  (by_strands[@base - 1], by_strands[@top - 1])
+pub fn ModelRig.as_rig(self) -> Rig {
+  Rig { base: by_strands[@base - 1], top: by_strands[@top - 1] }
 }
 
 pub fn chosen(plan: Plan) -> ModelRig {
-  rigs.first_where(rig => rig.layers() == (plan.rig.base, plan.rig.top)) else panic("no such rig")
+  rigs.first_where(rig => rig.as_rig() == plan.rig) else panic("no such rig")
 }
 
 pub fn usual(plan: Plan) -> ModelRig? { plan.usual_rig.map(rig => chosen(Plan { rig })) }

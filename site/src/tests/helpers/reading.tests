@@ -1,5 +1,7 @@
 // Reads back what the page shows.
 import test_tabs { BrowserTab, css }
+import ./model { ModelRig }
+import ../../rules/plan { Plan }
 
 // The real advantage, the effort, each hauler's effort, the resets, the rope and the pulleys.
 pub fn figures(tab: BrowserTab) -> List<Text> { tab.texts(css(".figure .amount"))[..6] }
@@ -41,9 +43,41 @@ pub fn route_advice(tab: BrowserTab) -> List<Text> {
   tab.texts(css(".route-advice h3, .route-advice p"))
 }
 
+// In the bag's order and with their badges, as in "Pulley E spare".
+pub fn pulley_names(tab: BrowserTab) -> List<Text> {
+  tab.texts(css(".pulley label > span:first-child"))
+}
+
 // The letters of the pulleys that are marked as spare.
 pub fn spares(tab: BrowserTab) -> List<Text> {
-  tab.texts(css(".pulley label > span:first-child"))
-    .filter(name => name.ends_with(" spare"))
-    .map(name => name.replace("Pulley ", "").replace(" spare", ""))
+  pulley_names(tab).filter_map(name => name.strip_suffix(" spare")?.replace("Pulley ", ""))
+}
+
+// The number in a text such as "1,677 N", which has to end with this unit.
+pub fn number_in(text: Str, unit: Str) -> Int {
+  text.strip_suffix(unit)?.replace(",", "").to_int() else panic("{text} isn't a number of{unit}")
+}
+
+// The haulers that the banner asks for, and the fewest that it or the line under it does. Advice
+// that gives no number asks for no more than the team has.
+pub fn haulers_asked_for(tab: BrowserTab, plan: Plan) -> (Int, Int) {
+  in_banner = haulers_in(tab.texts(css(".advice p"))[0]) else plan.haulers
+  line = tab.texts(css(".other-order p")).first() else return (in_banner, in_banner)
+  (in_banner, haulers_in(line) else plan.haulers)
+}
+
+fn haulers_in(sentence: Str) -> Int? {
+  sentence.strip_suffix(" haulers.")?.cut_last(' ').1?.to_int()
+}
+
+pub data Row { rig: ModelRig, cells: List<Text>, effort: Int }
+
+// The rows of the table of rigs, from the simplest, however it's sorted on the page.
+pub fn rows(tab: BrowserTab) -> List<Row> {
+  cells = tab.texts(css("#rigs tbody td"))
+  expect cells.size == 21 * 8
+  model.rigs.map(rig => {
+    start = cells.find(rig.title) else panic("the table has no {rig.title}")
+    Row { rig, cells: cells[start..start + 8], effort: number_in(cells[start + 3], " N") }
+  })
 }
