@@ -83,17 +83,6 @@ test "a full bag has spares and a better order, which is no better without frict
   expect not tab.is_visible("Use the best order")
 }
 
-test "two tabs that change the plan keep each other's changes" {
-  (first, second) = (open_tab("/"), open_tab("/"))
-  first.click("Remove pulley A")
-  enter(second, "Pulley B", "60")
-  first.click("Add a pulley")
-  for tab in [first, second] {
-    expect tab.texts(css(".wheel text")) == ["D", "70%", "C", "80%", "B", "60%"]
-    expect pulley_names(tab).last() == "Pulley A spare"
-  }
-}
-
 test "the order that's offered makes a stack easier, even if its best pulley isn't first" {
   bag = Bag.of([50, 90, 50, 50, 60])
   tab = open_plan(Plan { rig: Rig(:five, top: :two), haulers: 2, pull_each: 207, bag })
@@ -104,17 +93,4 @@ test "the order that's offered makes a stack easier, even if its best pulley isn
 
   // With 60% in the 2:1 and 90% at the head of the 5:1, it's 1.6 × 2.6875.
   expect tab.texts(css(".pocket b")) == ["390 N · Works"]
-}
-
-test "a click isn't lost to the refusal of the number that was being typed" {
-  tab = open_tab("/")
-  tab.resize(1400, 1000)
-
-  // Asking for the layout also moves this test to a real browser, where a click can miss.
-  expect tab.bounding_box("Pulley C").y < tab.bounding_box("Remove pulley E").y
-  tab.type("Pulley C", "900")
-  tab.click("Remove pulley E")
-  expect tab.texts(css(".dial [role=alert]"))
-    == ["Enter a whole number from 10 to 100. It's still 80."]
-  expect pulley_names(tab).last() == "Pulley D spare"
 }

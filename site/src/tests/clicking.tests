@@ -2,7 +2,7 @@
 import json
 import test_tabs { BrowserTab, css, open_tab }
 import ./helpers/opening { open_page, use_a_real_browser }
-import ./helpers/reading { effort, selected }
+import ./helpers/reading { effort, pulley_names, selected }
 import ../rules/bag { Bag }
 import ../rules/plan { Plan }
 import ../rules/route { Pitch, Route }
@@ -21,6 +21,19 @@ test "a click isn't lost when the number that it finishes moves the page" {
   expect tab.bounding_box("Stack none").y > top
   expect (tab.value("Pulley A"), tab.texts(css("#rig h2")), effort(tab))
     == ("50", ["3:1 Z-rig"], "872 N")
+}
+
+test "a click isn't lost to the refusal of the number that was being typed" {
+  tab = open_tab("/")
+  tab.resize(1400, 1000)
+
+  // Asking for the layout also moves this test to a real browser, where a click can miss.
+  expect tab.bounding_box("Pulley C").y < tab.bounding_box("Remove pulley E").y
+  tab.type("Pulley C", "900")
+  tab.click("Remove pulley E")
+  expect tab.texts(css(".dial [role=alert]"))
+    == ["Enter a whole number from 10 to 100. It's still 80."]
+  expect pulley_names(tab).last() == "Pulley D spare"
 }
 
 // On this plan every kind of control is there, and the entries below change what's above them.

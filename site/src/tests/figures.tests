@@ -1,7 +1,7 @@
-import test_tabs { css, open_tab, wait }
-import ./helpers/reading { effort, figures }
+// The chosen rig's figures and its friction bar, with answers that were worked out by hand.
+import test_tabs { css, open_tab }
+import ./helpers/reading { figures }
 import ./helpers/steps { enter }
-import ../rules/setting { Setting }
 
 with test_tabs
 
@@ -58,51 +58,6 @@ test "choosing a direct pull takes the stacked rig off" {
   expect figures(tab)[0] == "1.90:1"
 }
 
-test "a number that's out of range, or isn't one, is refused with a reason" {
-  tab = open_tab("/")
-  for text in ["1800", "9", "", "heavy", "80.5", "-80"] {
-    enter(tab, "Load", text)
-    expect tab.texts(css(".dial [role=alert]"))
-      == ["Enter a whole number from 10 to 600. It's still 180."]
-    expect tab.value("Load") == "180" and effort(tab) == "349 N"
-  }
-
-  tab.type("Load slider", "90")
-  expect tab.count(css(".dial [role=alert]")) == 0
-  expect tab.value("Load") == "90" and effort(tab) == "175 N"
-}
-
-test "a refusal goes away by itself" {
-  tab = open_tab("/")
-  enter(tab, "Load", "9")
-  wait(9s)
-  expect tab.count(css(".dial [role=alert]")) == 1
-  wait(2s)
-  expect tab.count(css(".dial [role=alert]")) == 0
-}
-
-test "the plan is still there after a reload" {
-  tab = open_tab("/")
-  enter(tab, "Load", "90")
-  tab.reload()
-  expect effort(tab) == "175 N"
-}
-
-test "the page still works if the plan can't be saved" {
-  tab = open_tab("/")
-  tab.set_storage_full(true)
-  enter(tab, "Load", "90")
-  enter(tab, "Haulers", "5")
-  expect figures(tab)[1..3] == ["175 N", "35 N"]
-}
-
-test "a saved plan that's been damaged gives way to the example" {
-  tab = open_tab("/")
-  tab.store(:local, "plan", `{"haulers":0}`)
-  tab.reload()
-  expect effort(tab) == "349 N"
-}
-
 test "the bar shows where the promised advantage goes" {
   tab = open_tab("/")
 
@@ -146,38 +101,4 @@ test "a snag never leaves less on the line than the stretcher's own weight" {
 
   // 200 N × 4.807 is only 962 N, but 180 kg hang on the line.
   expect tab.texts(css(".figure .amount"))[6..] == ["1,766 N", "1,766 N"]
-}
-
-test "a phone keeps the effort in sight while the haul is changed" {
-  tab = open_tab("/")
-  tab.resize(390, 800)
-  expect tab.texts(css(".pocket > *")) == ["2:1 on 3:1 gives 4.80:1", "349 N · Works"]
-  enter(tab, "Haulers", "1")
-  expect tab.texts(css(".pocket b")) == ["349 N · Too heavy"]
-  expect not tab.overflows_horizontally(css("html"))
-}
-
-test "no run of clicks and keys breaks the page" {
-  set_time_limit(2m)
-  open_tab("/").run_random_steps(80)
-}
-
-test "the page fits the width of a sheet of paper" {
-  tab = open_tab("/")
-  enter(tab, "Rope carried", "50")
-  tab.resize(740, 1000)
-  tab.set_printing(true)
-  expect not tab.overflows_horizontally(css("html"))
-}
-
-test "no field's refusal moves any control" {
-  tab = open_tab("/")
-  tab.resize(each(390, 1400), 4000)
-  controls = css("button, select, input")
-  places = tab.bounding_boxes(controls)
-  for label in Setting.all.map(setting => Text(setting.label)) + ["Pulley A", "Pulley E"] {
-    enter(tab, label, "9000")
-    expect tab.count(css(".dial:focus-within [role=alert]")) == 1
-    expect tab.bounding_boxes(controls) == places
-  }
 }

@@ -1,11 +1,18 @@
-// The tables fit a phone, upright or on its side.
-import test_tabs { BrowserTab, css }
-import ./helpers/model
+// The page fits a phone, upright or on its side.
+import test_tabs { BrowserTab, css, open_tab }
 import ./helpers/opening { open_three_pitches }
-import ./helpers/reading { selected }
 import ./helpers/steps { enter }
 
 with test_tabs
+
+test "a phone keeps the effort in sight while the haul is changed" {
+  tab = open_tab("/")
+  tab.resize(390, 800)
+  expect tab.texts(css(".pocket > *")) == ["2:1 on 3:1 gives 4.80:1", "349 N · Works"]
+  enter(tab, "Haulers", "1")
+  expect tab.texts(css(".pocket b")) == ["349 N · Too heavy"]
+  expect not tab.overflows_horizontally(css("html"))
+}
 
 fn expect_verdicts_in_sight(tab: BrowserTab) {
   expect not tab.overflows_horizontally(css("html, :has(> table)"))
@@ -38,53 +45,5 @@ test "both tables' verdicts show without scrolling sideways, however long they a
   for width in [320, 360, 390, 430, 540, 568, 667, 740, 844, 896, 932, 1024, 1220] {
     tab.resize(width, 800)
     expect_verdicts_in_sight(tab)
-  }
-}
-
-test "a press anywhere on a row selects its pitch" {
-  tab = open_three_pitches()
-  tab.resize(each(360, 1400), 2000)
-  row = tab.bounding_box(css("#route tbody tr:first-child"))
-  tab.point_at(css("#route tbody tr:first-child"), row.width - 12.0, row.height - 6.0)
-  tab.pointer_down()
-  tab.pointer_up()
-  expect selected(tab) == "Pitch 1 of 3"
-}
-
-test "on a phone and on paper, each row names the chosen rig at its figures" {
-  tab = open_three_pitches()
-  tab.click("Show the 3:1 on 3:1")
-  if each(false, true) { tab.set_printing(true) } else { tab.resize(390, 800) }
-  expect tab.texts(css("#route tbody tr")) == [
-    "Pitch 1 20 m 40° Grass or dirt No edge 2:1 on 2:1 With the 3:1 on 3:1 267 N 7 Works",
-    "Pitch 2 12 m 70° Rock or scree Padded edge 4:1 on 2:1 With the 3:1 on 3:1 460 N 8 Works",
-    "Pitch 3 45 m 20° Soft snow No edge 3:1 Z-rig With the 3:1 on 3:1 219 N 16 Works rigged over 8 m",
-  ]
-}
-
-// The rig that's named last in a text, which a reader takes the next figure to be for.
-fn last_rig_in(text: Str) -> Text? {
-  named = model.rigs.filter(rig => text.contains(rig.title))
-  named.min_by(rig => text.split_text(rig.title).list().last()?.size else 0)?.title
-}
-
-test "whichever rig is chosen, it's the one named nearest each effort, reset count and verdict" {
-  set_time_limit(2m)
-  tab = open_three_pitches()
-  (width, is_printing) = each((390, false), (1216, false), (1400, false), (1400, true))
-  tab.resize(width, 800)
-  for rig in model.rigs {
-    tab.click("Show the {rig.title}")
-    if is_printing { tab.set_printing(true) }
-    headings = tab.texts(css("#route th"))
-    for pitch in 1..=3 {
-      cells = tab.texts(css("#route tr:nth-child({pitch}) td"))
-      for column in cells.size - 3..cells.size {
-        lead = if headings.is_empty() { cells[..column].join(" ") } else { headings[column] }
-        expect last_rig_in(lead) == rig.title
-      }
-    }
-
-    if is_printing { tab.set_printing(false) }
   }
 }

@@ -7,6 +7,14 @@ import ../rules/plan { Plan }
 
 with test_tabs
 
+test "the page fits the width of a sheet of paper" {
+  tab = open_tab("/")
+  enter(tab, "Rope carried", "50")
+  tab.resize(740, 1000)
+  tab.set_printing(true)
+  expect not tab.overflows_horizontally(css("html"))
+}
+
 test "a sheet that's printed in a reset, or at the top, has every strand's tension" {
   tab = open_tab("/")
   enter(tab, "Haul length", "16")
@@ -65,4 +73,16 @@ test "a printed sheet gives the usual rig" {
   tab.type("Usual rig", "4:1 Tackle")
   tab.set_printing(true)
   expect tab.is_visible("Usual rig") and tab.value("Usual rig") == "4:1 Tackle"
+}
+
+test "a printed sheet says which rigs are shortened" {
+  tab = open_tab("/")
+  enter(tab, "Working space", "50")
+  tab.resize(740, 1000)
+  tab.set_printing(true)
+  for place in [".advice", ".figure", "tr:has([aria-current=true])"] {
+    expect tab.has_text(css(place), "rigged over 15 m")
+  }
+
+  expect not tab.overflows_horizontally(css("html, :has(> table)"))
 }

@@ -1,6 +1,6 @@
 // Generated changes, made with the page's own controls. A figure that lagged behind one, or a
 // change that went to the wrong place, would break the rules with every calculation right.
-import test_tabs { BrowserTab, css }
+import test_tabs { BrowserTab, css, open_tab }
 import ./helpers/comparing { expect_page_to_show, rig_to_recommend }
 import ./helpers/comparing_route { expect_summary_to_show }
 import ./helpers/model
@@ -182,4 +182,9 @@ test "the summary keeps up with any run of changes to a route" (steps: RouteStep
   }
 
   expect_page_to_show(tab, plans[at], pitch: if plans.size > 1 { at + 1 } else { none })
+}
+
+test "no run of clicks and keys breaks the page" {
+  set_time_limit(2m)
+  open_tab("/").run_random_steps(80)
 }

@@ -61,15 +61,3 @@ test "a rig is only short of rope if not even a meter of it fits" {
   enter(tab, "Rope carried", "23")
   expect advice_shown(tab) == ["No rig will do", "Even a direct pull needs 24 m of rope."]
 }
-
-test "a printed sheet says which rigs are shortened" {
-  tab = open_tab("/")
-  enter(tab, "Working space", "50")
-  tab.resize(740, 1000)
-  tab.set_printing(true)
-  for place in [".advice", ".figure", "tr:has([aria-current=true])"] {
-    expect tab.has_text(css(place), "rigged over 15 m")
-  }
-
-  expect not tab.overflows_horizontally(css("html, :has(> table)"))
-}

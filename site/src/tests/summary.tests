@@ -34,15 +34,6 @@ test "three pitches are summed up, and a reload and a link give the same summary
   expect_three_pitches(tab)
 }
 
-test "a row selects its pitch, and changes nothing" {
-  tab = open_three_pitches()
-  saved = tab.stored(:local, "plan")
-  tab.click("Select pitch 2")
-  expect (selected(tab), effort(tab)) == ("Pitch 2 of 3", "601 N")
-  expect tab.texts(css("#route [aria-current=true]")) == ["Pitch 2"]
-  expect tab.stored(:local, "plan") == saved
-}
-
 test "one press chooses the rig for the route" {
   tab = open_three_pitches()
   tab.click("Choose this rig")

@@ -1,11 +1,45 @@
-// Nothing that's entered is lost, however links, Start over and Undo are mixed in two tabs.
+// The browser keeps the plan, and nothing that's entered is lost, even in two tabs.
 import test_tabs { BrowserTab, css, open_tab }
+import ./helpers/reading { effort, figures, pulley_names }
 import ./helpers/steps { enter }
 import ../rules/link
 import ../rules/plan { Plan }
 import ../rules/route { Route }
 
 with test_tabs
+
+test "the plan is still there after a reload" {
+  tab = open_tab("/")
+  enter(tab, "Load", "90")
+  tab.reload()
+  expect effort(tab) == "175 N"
+}
+
+test "the page still works if the plan can't be saved" {
+  tab = open_tab("/")
+  tab.set_storage_full(true)
+  enter(tab, "Load", "90")
+  enter(tab, "Haulers", "5")
+  expect figures(tab)[1..3] == ["175 N", "35 N"]
+}
+
+test "a saved plan that's been damaged gives way to the example" {
+  tab = open_tab("/")
+  tab.store(:local, "plan", `{"haulers":0}`)
+  tab.reload()
+  expect effort(tab) == "349 N"
+}
+
+test "two tabs that change the plan keep each other's changes" {
+  (first, second) = (open_tab("/"), open_tab("/"))
+  first.click("Remove pulley A")
+  enter(second, "Pulley B", "60")
+  first.click("Add a pulley")
+  for tab in [first, second] {
+    expect tab.texts(css(".wheel text")) == ["D", "70%", "C", "80%", "B", "60%"]
+    expect pulley_names(tab).last() == "Pulley A spare"
+  }
+}
 
 // A plan is known here by its load. There are few, so that the same plan often comes up again.
 type Load = Int where 10 <= it <= 14
