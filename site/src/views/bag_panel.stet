@@ -6,7 +6,8 @@ import ../rules/bag { Bag, Pulley, Tag, carabiner_efficiency }
 import ../rules/order { best_order }
 import ../rules/spoiling { spoiled_by }
 import ../rules/whole_route { spare_pulleys }
-import ./dial { Dial, finish_entry }
+import ./dial { Dial }
+import ./press
 import ./reordering { OrderWarning, ReorderButton }
 
 const new_pulley_efficiency = 90
@@ -16,7 +17,7 @@ live easiest_order = best_order(planner.plan.rig, planner.plan)
 live spares = spare_pulleys(planner.route)
 
 fn reorder(move: sortable.Move<Tag>) {
-  finish_entry()
+  press.finish_entry()
   planner.change(it => {
     var pulleys = copy it.bag.pulleys
     move.apply(edit pulleys, pulley => pulley.tag)

@@ -1,10 +1,10 @@
-import browser
 import ./slider { Slider }
 
 const refusal_time = 10s
 
 // A whole number that can be typed or slid. A typed one counts once it's finished, so the page
-// never plans for the 1 and the 18 on the way to 180.
+// never plans for the 1 and the 18 on the way to 180. Enter finishes it, and so does a press on
+// another control, as press.stet describes.
 pub view Dial(
   label: Str,
   unit: Str,
@@ -74,45 +74,4 @@ fn read_number(text: Str) -> Int? {
   }
 
   respelled.to_int()
-}
-
-// A browser finishes an entry in the middle of a press elsewhere. The page can then move or change
-// under the pointer, and the click is lost. So an entry is finished just before the control acts.
-task finish_entries_in_time {
-  // A slider acts as soon as it's pressed. The others wait for the click, so the field keeps the
-  // focus until then. A tap comes here too, but a scroll doesn't.
-  document.on_mousedown(event => {
-    (field, control) = leaving_for(event.target) else return
-    if control.matches("[type=range]") { field.blur() } else { event.prevent_default() }
-  })
-
-  // A slider may keep a tap to itself, with no mousedown or click.
-  document.on_pointerup(event => {
-    (field, control) = leaving_for(event.target) else return
-    if control.matches("[type=range]") { field.blur() }
-  })
-
-  // By now the control is sure to get its click, wherever the entry moves it.
-  document.on_click(event => {
-    (field, control) = leaving_for(event.target) else return
-    field.blur()
-    control.focus(focus_visible: false, prevent_scroll: true)
-  }, capture: true)
-}
-
-// The field that's being typed in, and the control that's pressed. A select or another field is
-// left to the browser, since it only has to take the focus.
-fn leaving_for(target: EventTarget?) -> (HTMLElement, Element)? {
-  field = try field_in_use()
-  control = try target?.as<Element>()?.closest("button, label, input, select")
-  if control.matches("select, .entry input") { none } else { (field, control) }
-}
-
-// This is for a press that ends without a click, as a drag does.
-pub fn finish_entry() {
-  if field_in_use() is some(field) { field.blur() }
-}
-
-fn field_in_use() -> HTMLElement? {
-  document.query_selector(".entry input:focus")?.as<HTMLElement>()
 }

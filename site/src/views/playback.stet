@@ -1,20 +1,18 @@
 // The controls that play the haul, and the count of its resets.
 import icons { Icon }
 import ../player
+import ./press
 import ./slider { Slider }
 
 pub view Playback() {
   // A typed length counts just before the click, and stops the haul. Pause mustn't then start it.
-  var was_pause_pressed = false
+  live was_playing = press.snapshot(player.is_playing)
 
   <div class="playback">
     <button
       class="primary"
-      on.mousedown={@was_pause_pressed = player.is_playing}
-      on.click={
-        is_by_key = event.click_count == 0
-        if is_by_key or player.is_playing or not @was_pause_pressed { player.toggle() }
-      }
+      on.mousedown={@was_playing.remember()}
+      on.click={if player.is_playing or not @was_playing.before(event) { player.toggle() }}
     >
       <Icon name={if player.is_playing { icons.pause } else { icons.play }}/>
       if player.is_playing {

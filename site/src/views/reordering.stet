@@ -4,20 +4,17 @@ import ../planner
 import ../rules/order { best_order }
 import ../rules/rig { Rig }
 import ../rules/spoiling { Spoiled, spoiled_by }
-
-// A click finishes a typed number before it acts, and that can change the warning. So this keeps
-// what was said as the press began.
-var warned_at_press: List<Spoiled> = []
+import ./press
 
 // Shows this rig in its best order. `spoiled` is what the warning beside it says.
 pub view ReorderButton(rig: Rig, spoiled: List<Spoiled>, children: view(), ...button) {
+  // A typed number counts just before the click, and can change the warning.
+  live warned_of = press.snapshot(spoiled)
+
   <button
     ...
-    on.mousedown={@warned_at_press = spoiled}
-    on.click={
-      is_by_key = event.click_count == 0
-      reorder_for(rig, if is_by_key { spoiled } else { @warned_at_press })
-    }
+    on.mousedown={@warned_of.remember()}
+    on.click={reorder_for(rig, @warned_of.before(event))}
   >
     children()
   </button>

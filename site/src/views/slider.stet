@@ -1,4 +1,4 @@
-import ./dial { finish_entry }
+import ./press
 import ./touch
 
 // A browser moves its slider to wherever a finger lands, even one that's only scrolling past. This
@@ -10,7 +10,7 @@ pub view Slider(number: Int, on.slide: Int, ...input) {
     value={number}
     on.input={
       if touch.may_slide {
-        finish_entry()
+        press.finish_entry()
         on.slide(value)
       }
     }
