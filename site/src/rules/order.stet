@@ -1,7 +1,7 @@
-// Which pulley should go where in a rig.
+// Which pulley should go where in a rig, and when another order is worth offering.
 must not panic
 
-import ./advice { easiest_to_pull, haulers_needed, shortfall }
+import ./advice { easiest_to_pull, haulers_needed, is_workable, recommend, shortfall }
 import ./bag { Bag, Tag }
 import ./by_hand
 import ./forces { forces }
@@ -9,8 +9,45 @@ import ./needs { pulleys_needed }
 import ./plan { Plan }
 import ./rig { Rig, all_rigs }
 
+// A rig that's worth moving the pulleys for, and what the team would get by that.
+pub data Offer { rig: Rig, benefit: Benefit }
+pub type Benefit = a_rig_that_works | a_simpler_rig | fewer_haulers(Int)
+
+// `recommended` is what `recommend` gives for this plan. A team that can use its usual rig is left
+// with that.
+pub fn order_to_offer(plan: Plan, recommended: Rig?) -> Offer? {
+  claim terminates
+
+  spec is_the_advice = recommended == recommend(plan)
+  claim if is_the_advice and plan.usual_rig is some(usual) and is_workable(usual, plan) {
+    result is none
+  }
+
+  // The offer does what's said of it.
+  claim if is_the_advice and result is some(offer) {
+    match offer.benefit {
+      :a_rig_that_works => works_in_its_best_order(offer.rig, plan) and recommended is none
+      :a_simpler_rig => works_in_its_best_order(offer.rig, plan)
+        and recommended is some(rig)
+        and by_hand.is_simpler(offer.rig, rig)
+      :fewer_haulers(haulers) => offer.rig == fewer_haulers_in_another_order(plan)
+        and haulers == haulers_in_best_order(offer.rig, plan)
+    }
+  }
+
+  if recommended is some(rig) and rig == plan.usual_rig { return none }
+  if simplest_in_any_order(plan) is some(rig) {
+    if rig == recommended { return none }
+    benefit: Benefit = if recommended is none { :a_rig_that_works } else { :a_simpler_rig }
+    return Offer { rig, benefit }
+  }
+
+  fewest = try fewer_haulers_in_another_order(plan)
+  Offer { rig: fewest, benefit: :fewer_haulers(haulers_in_best_order(fewest, plan)) }
+}
+
 // The simplest rig that the team can build and pull, if it may move its pulleys about.
-pub fn simplest_in_any_order(plan: Plan) -> Rig? {
+fn simplest_in_any_order(plan: Plan) -> Rig? {
   claim terminates
   claim if result is some(rig) { works_in_its_best_order(rig, plan) }
   claim every other: Rig {
@@ -23,18 +60,16 @@ pub fn simplest_in_any_order(plan: Plan) -> Rig? {
 }
 
 fn works_in_its_best_order(rig: Rig, plan: Plan) -> Bool {
-  claim result
-    == (by_hand.has_the_gear(rig, plan)
-      and forces(rig, Plan { ..plan, bag: best_order(rig, plan) }).effort()
-        <= plan.haulers * plan.pull_each)
+  spec effort = forces(rig, in_best_order(rig, plan)).effort()
+  claim result == (by_hand.has_the_gear(rig, plan) and effort <= plan.haulers * plan.pull_each)
 
   shortfall(rig, plan).can_be_built()
-    and forces(rig, Plan { ..plan, bag: best_order(rig, plan) }).effort() <= plan.team_pull()
+    and forces(rig, in_best_order(rig, plan)).effort() <= plan.team_pull()
 }
 
 // The simplest of the rigs that need the fewest haulers, if moving the pulleys about makes that
 // fewer than any rig needs in the bag's order.
-pub fn fewer_haulers_in_another_order(plan: Plan) -> Rig? {
+fn fewer_haulers_in_another_order(plan: Plan) -> Rig? {
   claim terminates
   claim if result is some(rig) { by_hand.has_the_gear(rig, plan) }
 
@@ -61,11 +96,18 @@ pub fn fewer_haulers_in_another_order(plan: Plan) -> Rig? {
   if haulers_in_best_order(best, plan) < as_entered { best } else { none }
 }
 
-pub fn haulers_in_best_order(rig: Rig, plan: Plan) -> Int {
-  spec effort = forces(rig, Plan { ..plan, bag: best_order(rig, plan) }).effort()
+fn haulers_in_best_order(rig: Rig, plan: Plan) -> Int {
+  spec effort = forces(rig, in_best_order(rig, plan)).effort()
   claim (result - 1) * plan.pull_each < effort <= result * plan.pull_each
 
-  haulers_needed(rig, Plan { ..plan, bag: best_order(rig, plan) })
+  haulers_needed(rig, in_best_order(rig, plan))
+}
+
+fn in_best_order(rig: Rig, plan: Plan) -> Plan {
+  // The claims above call this too, so a slip here mustn't get past them.
+  claim result.bag == best_order(rig, plan) and Plan { ..result, bag: plan.bag } == plan
+
+  Plan { ..plan, bag: best_order(rig, plan) }
 }
 
 // The order of the bag in which this rig takes the least effort.

@@ -18,7 +18,7 @@ small { color: inherit; font-weight: 600; opacity: 0.92 }
 h2 { margin: 0; color: inherit; font-size: 1.15rem }
 p { margin: 0; font-size: 0.875rem; line-height: 1.35; opacity: 0.92 }
 
-button, .other-order :global(button) {
+button {
   flex: none;
   border-color: #fff;
   background: #fff;
@@ -28,23 +28,9 @@ button, .other-order :global(button) {
 
 button:disabled { background: none; color: #fff; opacity: 0.85 }
 
-.other-order, .split-offer {
-  display: flex;
-  align-items: center;
-  justify-content: space-between;
-  gap: 0.5rem 0.875rem;
-  margin-top: -0.625rem;
-  padding: 0.5rem 1rem;
-  border-radius: 14px;
-  background: #16345c;
-  color: #fff;
-}
-
-.other-order > div { display: grid; gap: 0.375rem }
-
 @media (max-width: 30rem) {
-  .advice, .other-order, .split-offer { flex-wrap: wrap }
-  button, .other-order :global(button) { width: 100% }
+  .advice { flex-wrap: wrap }
+  button { width: 100% }
 }
 
 @media print {

@@ -4,15 +4,9 @@ import icons { Icon }
 import ../planner
 import ../rules/advice { easiest_to_pull, haulers_needed, recommend, shortfall }
 import ../rules/needs { pulleys_needed, resets, rope_needed, shortened_to }
-import ../rules/order {
-  best_order, fewer_haulers_in_another_order, haulers_in_best_order, simplest_in_any_order,
-}
 import ../rules/plan { Plan }
 import ../rules/rig { Rig }
-import ../rules/split { pieces_to_offer }
-import ../rules/spoiling { spoiled_by }
-import ./reordering { OrderWarning, ReorderButton }
-import ./replacing { split_pitch }
+import ./offers { OtherOrderOffer, SplitOffer }
 import ./words { missing_gear, rigged_over }
 
 pub view AdviceBanner(plan: Plan) {
@@ -40,37 +34,8 @@ pub view AdviceBanner(plan: Plan) {
       </button>
     }
   </section>
-  if other_order(@best, plan) is some((rig, outcome)) {
-    spoiled = spoiled_by(best_order(rig, plan), planner.route)
-    <div class="other-order" role="status">
-      <div>
-        <p>"But with the pulleys in another order, the {outcome}."</p>
-        <OrderWarning spoiled={spoiled}/>
-      </div>
-      <ReorderButton rig={rig} spoiled={spoiled}>"Reorder and show it"</ReorderButton>
-    </div>
-  }
-  if pieces_to_offer(planner.route, planner.selected) is some(count) {
-    <div class="split-offer" role="status">
-      <p>
-        "If it were split into {count}, each piece would have a rig that works"
-        if plan.is_frictionless { " on paper." } else { "." }
-      </p>
-      <button on.click={split_pitch(count)}>"Split it into {count}"</button>
-    </div>
-  }
-}
-
-// The rig that's worth moving the pulleys for, and what would come of it.
-fn other_order(best: Rig?, plan: Plan) -> (Rig, Text)? {
-  if best is some(rig) and rig == plan.usual_rig { return none }
-  if simplest_in_any_order(plan) is some(rig) {
-    if rig == best { return none }
-    return (rig, "{if best is none { "" } else { "simpler " }}{rig.title()} would work")
-  }
-
-  fewest = try fewer_haulers_in_another_order(plan)
-  (fewest, "{fewest.title()} would need {haulers_in_best_order(fewest, plan)} haulers")
+  <OtherOrderOffer plan={plan} recommended={@best}/>
+  <SplitOffer plan={plan}/>
 }
 
 fn heading(best: Rig?, plan: Plan) -> Text {

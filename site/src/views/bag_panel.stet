@@ -3,17 +3,14 @@ import icons { Icon }
 import extra/sortable { Sortable }
 import ../planner
 import ../rules/bag { Bag, Pulley, Tag, carabiner_efficiency }
-import ../rules/order { best_order }
-import ../rules/spoiling { spoiled_by }
 import ../rules/whole_route { spare_pulleys }
 import ./dial { Dial }
+import ./offers { BestOrderOffer }
 import ./press
-import ./reordering { OrderWarning, ReorderButton }
 
 const new_pulley_efficiency = 90
 
 live carried = planner.plan.bag
-live easiest_order = best_order(planner.plan.rig, planner.plan)
 live spares = spare_pulleys(planner.route)
 
 fn reorder(move: sortable.Move<Tag>) {
@@ -68,14 +65,7 @@ pub view BagPanel() {
       </button>
     </div>
     if @carried.is_full() { <p class="hint">"No rig here can use more than these."</p> }
-    if @carried != @easiest_order {
-      spoiled = spoiled_by(@easiest_order, planner.route)
-      <p class="hint">"Another order would make the {planner.plan.rig.title()} easier to pull."</p>
-      <OrderWarning spoiled={spoiled}/>
-      <ReorderButton class="small" rig={planner.plan.rig} spoiled={spoiled}>
-        "Use the best order"
-      </ReorderButton>
-    }
+    <BestOrderOffer plan={planner.plan}/>
   </section>
 }
 
