@@ -4,7 +4,7 @@ import test_tabs { BrowserTab, css, open_tab, wait }
 import ./helpers/comparing_route { calculated_effort, works }
 import ./helpers/model { ModelRig }
 import ./helpers/opening { open_plans, open_three_pitches, use_a_real_browser }
-import ./helpers/reading { advice_shown, pulley_names, route_advice }
+import ./helpers/reading { advice_shown, pitch_column, pulley_names, route_advice }
 import ./helpers/steps { enter }
 import ../rules/bag { Bag }
 import ../rules/plan { Plan }
@@ -22,7 +22,7 @@ fn warning_at(tab: BrowserTab, button: Str) -> Text? {
   tab.texts(css("{place} .spoils")).first()
 }
 
-fn efforts(tab: BrowserTab) -> List<Text> { tab.texts(css("#route td:nth-child(8)")) }
+fn efforts(tab: BrowserTab) -> List<Text> { pitch_column(tab, "effort") }
 
 fn saved_route(tab: BrowserTab) -> Route {
   json.decode<Route>(tab.stored(:local, "plan") else panic("nothing is saved"))

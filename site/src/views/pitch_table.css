@@ -7,12 +7,12 @@
 .pitch-table :global(tr:has([aria-current="true"])) { --row-background: var(--accent) }
 .pitch-table :global(th) { background: var(--panel); vertical-align: bottom }
 .pitch-table :global(td) { min-width: 0; height: auto; padding-block: 0.375rem }
-.pitch-table :global(:is(th, td):first-child) { text-align: start }
+.pitch-table :global(.column-index) { text-align: start }
 
 /* The chosen rig is named over its figures, or in each row where there are no headings. */
 th small { display: block; color: var(--foreground); font-weight: 600 }
 th.numeric { text-align: end }
-.pitch-table :global(:is(th, td):nth-child(7)) { display: none }
+.pitch-table :global(.column-chosen) { display: none }
 
 /* Without room for its columns, a row takes four lines. The table's own cards would take ten. */
 @media print, (max-width: 76rem) {
@@ -33,12 +33,12 @@ th.numeric { text-align: end }
 
   .pitch-table :global(td) { padding: 0; border: 0; background: none; box-shadow: none }
   .pitch-table :global(td::before) { color: var(--muted-foreground) }
-  .pitch-table :global(td:nth-child(6)) { flex-basis: 100%; max-width: none }
-  .pitch-table :global(td:nth-child(6)::before) { content: "Recommended: " }
-  .pitch-table :global(td:nth-child(8)::before) { content: "Effort: " }
-  .pitch-table :global(td:nth-child(9)::before) { content: "Resets: " }
+  .pitch-table :global(td.column-recommended) { flex-basis: 100%; max-width: none }
+  .pitch-table :global(td.column-recommended::before) { content: "Recommended: " }
+  .pitch-table :global(td.column-effort::before) { content: "Effort: " }
+  .pitch-table :global(td.column-resets::before) { content: "Resets: " }
 
-  .pitch-table :global(td:nth-child(7)) {
+  .pitch-table :global(td.column-chosen) {
     display: block;
     flex-basis: 100%;
     max-width: none;

@@ -5,6 +5,7 @@ import ../planner
 import ../rules/advice { recommend, shortfall }
 import ../rules/forces { forces }
 import ../rules/needs { resets, shortened_to }
+import ../rules/rig { Rig }
 import ../rules/route { Route }
 import ./words { newtons, rigged_over, verdict }
 
@@ -45,19 +46,32 @@ fn row_for(index: Size, route: Route) -> Row {
   }
 }
 
-// The rows keep the route's order.
-live columns = [
-  data_table.column("index", "Pitch", sortable: false),
-  data_table.column("length", "Length", sortable: false, numeric: true),
-  data_table.column("slope", "Slope", sortable: false, numeric: true),
-  data_table.column("ground", "Ground", sortable: false, cell_class: "wrap"),
-  data_table.column("edge", "Edge", sortable: false, cell_class: "wrap"),
-  data_table.column("recommended", "Recommended", sortable: false, cell_class: "wrap"),
-  data_table.column("chosen", "Chosen", sortable: false, cell_class: "chosen"),
-  data_table.column("effort", "Effort", sortable: false, numeric: true),
-  data_table.column("resets", "Resets", sortable: false, numeric: true),
-  data_table.column("verdict", "Verdict", sortable: false, cell_class: "wrap"),
-]
+// Each column shows the Row's field of the same name. The chosen rig is named at each column that's
+// about it: over the heading, or by `chosen`, which leads into them in a row that has no headings.
+table PitchColumn | label: Str    | is_numeric: Bool | wraps: Bool | is_about_chosen: Bool {
+  index           | "Pitch"       | true             | false       | false
+  length          | "Length"      | true             | false       | false
+  slope           | "Slope"       | true             | false       | false
+  ground          | "Ground"      | false            | true        | false
+  edge            | "Edge"        | false            | true        | false
+  recommended     | "Recommended" | false            | true        | false
+  chosen          | "Chosen"      | false            | false       | false
+  effort          | "Effort"      | true             | false       | true
+  resets          | "Resets"      | true             | false       | true
+  verdict         | "Verdict"     | false            | true        | true
+}
+
+// The styles and the tests find a column by its class, such as "column-effort". No column sorts,
+// since the rows keep the route's order.
+live columns = PitchColumn.all.map(
+  column => data_table.column(
+    column.name,
+    column.label,
+    sortable: false,
+    numeric: column.is_numeric,
+    cell_class: if column.wraps { "column-{column.name} wrap" } else { "column-{column.name}" },
+  )
+)
 
 pub view PitchTable(route: Route) {
   live rows = List.filled_by(route.pitches.size, index => row_for(index, route))
@@ -65,14 +79,8 @@ pub view PitchTable(route: Route) {
 
   <div class="pitch-table">
     <data_table.Table table={@table} label="Pitches" cards={false}>
-      view header(index, column) {
-        if column.field is "effort" | "resets" | "verdict" {
-          <th scope="col" class.numeric={column.numeric}>
-            <small>{route.rig.title()}</small>" {column.label}"
-          </th>
-        } else {
-          <data_table.Header table={@table} index={index} column={column}/>
-        }
+      view header(index, _) {
+        <Heading column={PitchColumn.all[index]} chosen={route.rig}/>
       }
       view cell(row, field) {
         match field {
@@ -98,4 +106,11 @@ pub view PitchTable(route: Route) {
       "Pitch 1 is at the bottom. The effort, resets and verdict are for the {route.rig.title()}."
     </p>
   </div>
+}
+
+view Heading(column: PitchColumn, chosen: Rig) {
+  <th scope="col" class="column-{column.name}" class.numeric={column.is_numeric}>
+    if column.is_about_chosen { <small>{chosen.title()}</small>" " }
+    {column.label}
+  </th>
 }

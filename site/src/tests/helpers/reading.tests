@@ -29,12 +29,19 @@ pub fn lengths(tab: BrowserTab) -> List<Text> {
   if found.is_empty() { [tab.value("Haul length")] } else { found }
 }
 
-// The cells that a row has at every width.
+// Each row of the summary, with the cells that it has at every width.
 pub fn pitch_rows(tab: BrowserTab) -> List<Text> {
-  tab.texts(css("#route tbody td:not(.chosen)")).chunks(9).map(cells => cells.join(" | "))
+  List.filled_by(tab.count(css("#route tbody tr")), index => {
+    tab.texts(css("#route tr:nth-child({index + 1}) td:not(.column-chosen)")).join(" | ")
+  })
 }
 
-pub fn recommended(tab: BrowserTab) -> List<Text> { tab.texts(css("#route td:nth-child(6)")) }
+// One column of the summary, by its name in views/pitch_table.stet.
+pub fn pitch_column(tab: BrowserTab, name: Str) -> List<Text> {
+  tab.texts(css("#route td.column-{name}"))
+}
+
+pub fn recommended(tab: BrowserTab) -> List<Text> { pitch_column(tab, "recommended") }
 
 // The route's length, resets, rope, pulleys and hardest pitch.
 pub fn totals(tab: BrowserTab) -> List<Text> { tab.texts(css(".totals dd")) }
