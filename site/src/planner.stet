@@ -20,7 +20,7 @@ pub live has_several_pitches = @route.pitches.size > 1
 pub live selected: Size = within(@route, @last_selected)
 pub live selected_name = "Pitch {@selected + 1} of {@route.pitches.size}"
 pub live plan = @route.plan_on(@route.pitches[@selected])
-pub live earlier_plans = @shelved.value.plans
+pub live earlier_routes = @shelved.value.plans
 
 // Another tab can shorten the route, and the top pitch then stands in for one that has gone.
 fn within(whole: Route, index: Size) -> Size { min(index, whole.pitches.size - 1) }

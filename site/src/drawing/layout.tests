@@ -20,7 +20,7 @@ test "the drawing has as many pulleys and lanes as the figures count" (plan: Pla
 }
 
 // The tension in the strand that has an end at this point, or 0 if none has.
-fn tension_at(layout: Layout, lane: Int, x: F64) -> i128 {
+fn tension_at(layout: Layout, lane: Int, x: F64) -> Share {
   layout.strands.first_where(it => it.lane == lane and (it.from == x or it.to == x))?.share else 0
 }
 

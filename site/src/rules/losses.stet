@@ -4,17 +4,17 @@ must not panic
 import ./needs { pulleys_needed }
 import ./plan { Plan }
 import ./rig { Rig }
-import ./tension { Lineup, most_places, tensions, whole_pull }
+import ./tension { Lineup, Share, most_places, tensions, whole_pull }
 
 // The advantage that each pulley costs, from the haulers' end. Friction is switched on one pulley
 // at a time, so each is charged for what it takes of the tension that reaches it.
-pub fn losses(rig: Rig, plan: Plan) -> List<i128> {
+pub fn losses(rig: Rig, plan: Plan) -> List<Share> {
   claim terminates
 
   real = plan.lineup()
   var lineup: Lineup = [100; most_places]
-  var gain = rig.promised() * whole_pull
-  var lost = List<i128>()
+  var gain: Share = rig.promised() * whole_pull
+  var lost = List<Share>()
   for place in 0..pulleys_needed(rig, plan) {
     lineup[place] = real[place]
     remaining = tensions(rig, plan.is_redirected, lineup).on_load()

@@ -4,7 +4,7 @@ import ./plan { Plan, WorkingSpace }
 import ./rig { Rig }
 
 // Meters of rope for the knots, and for a tail that the haulers can hold.
-pub const spare_rope = 3
+pub const rope_for_knots = 3
 
 pub fn pulleys_needed(rig: Rig, plan: Plan) -> Int {
   claim result == by_hand.pulleys(rig, plan)
@@ -27,7 +27,7 @@ pub fn rigged_length(rig: Rig, plan: Plan) -> WorkingSpace {
     if result < longer <= plan.working_space { by_hand.rope(rig, plan, longer) > plan.rope }
   }
 
-  longest = (plan.rope - plan.haul_length - spare_rope) / crossings(rig, plan)
+  longest = (plan.rope - plan.haul_length - rope_for_knots) / crossings(rig, plan)
   longest.clamp(1, plan.working_space)
 }
 
@@ -35,7 +35,7 @@ pub fn rigged_length(rig: Rig, plan: Plan) -> WorkingSpace {
 pub fn rope_needed(rig: Rig, plan: Plan) -> Int {
   claim result == by_hand.rope(rig, plan, rigged_length(rig, plan))
 
-  plan.haul_length + crossings(rig, plan) * rigged_length(rig, plan) + spare_rope
+  plan.haul_length + crossings(rig, plan) * rigged_length(rig, plan) + rope_for_knots
 }
 
 // The length of a rig that fits the rope, but not over the whole working space.

@@ -29,11 +29,11 @@ pub table Ground | label: Str         | drag: Percent {
 
 pub Ground is Json
 
-type EdgeShare = Int where 50 <= it <= 100
+type EdgePercent = Int where 50 <= it <= 100
 
-// What the line runs over between the stretcher and the rig. `share` is roughly the percentage of
-// the tension above it that reaches the stretcher.
-pub table Edge | label: Str    | share: EdgeShare {
+// What the line runs over between the stretcher and the rig. `passes_on` is roughly the percentage
+// of the tension above it that reaches the stretcher.
+pub table Edge | label: Str    | passes_on: EdgePercent {
   clear        | "No edge"     | 100
   roller       | "Edge roller" | 90
   padded       | "Padded edge" | 70
@@ -98,13 +98,13 @@ pub type RigLoad = Int where 0 <= it <= 24_000
 // The tension in the line above the edge, which is what the rig has to haul.
 pub fn Plan.rig_load(self) -> RigLoad {
   // What the edge passes on is enough to move the stretcher, and a newton less wouldn't be.
-  spec share = if @is_frictionless { 100 } else { by_hand.passed_on_by(@edge) }
-  claim (result - 1) * share < @line_load() * 100 <= result * share
+  spec percent = if @is_frictionless { 100 } else { by_hand.passed_on_by(@edge) }
+  claim (result - 1) * percent < @line_load() * 100 <= result * percent
 
   // No edge helps.
   claim result >= @line_load()
 
-  if @is_frictionless { @line_load() } else { (@line_load() * 100).ceil_div(@edge.share) }
+  if @is_frictionless { @line_load() } else { (@line_load() * 100).ceil_div(@edge.passes_on) }
 }
 
 // The line holds weight × (sin slope + drag × cos slope).

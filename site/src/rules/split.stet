@@ -28,14 +28,14 @@ fn pieces_of(pitch: Pitch, count: Int) -> List<Pitch> {
       and Pitch { ..piece, haul_length: pitch.haul_length, edge: pitch.edge } == pitch
   }
 
-  (shortest, spare) = (pitch.haul_length / count, pitch.haul_length % count)
+  (shortest, left_over) = (pitch.haul_length / count, pitch.haul_length % count)
   var pieces = List<Pitch>()
   for i in 0..count {
-    invariant pieces.sum(piece => Int(piece.haul_length)) == i * shortest + min(i, spare)
+    invariant pieces.sum(piece => Int(piece.haul_length)) == i * shortest + min(i, left_over)
 
     pieces.push(Pitch {
       ..pitch,
-      haul_length: if i < spare { shortest + 1 } else { shortest },
+      haul_length: if i < left_over { shortest + 1 } else { shortest },
       edge: if i == count - 1 { pitch.edge } else { :clear },
     })
   }

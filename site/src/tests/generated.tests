@@ -192,14 +192,14 @@ test "a rougher edge lowers no effort on the page" (generated: Plan, other: Edge
 type SeveralPlans = List<Plan> where 2 <= it.size <= 8
 
 // A generated rope is seldom near a pitch's length, which is where the advice for a route turns.
-type SpareRope = Int where -60 <= it <= 14
+type RopeBeyondHaul = Int where -60 <= it <= 14
 
 test "the summary shows what the plain model works out" (
   generated: SeveralPlans,
-  spare: SpareRope?,
+  beyond: RopeBeyondHaul?,
 ) {
   var shared = generated[0]
-  if spare is some(meters) { shared.rope = max(10, shared.haul_length + meters) }
+  if beyond is some(meters) { shared.rope = max(10, shared.haul_length + meters) }
   plans = generated.map(plan => model.sharing(plan, shared))
   expect_summary_to_show(open_plans(plans), plans, 0)
 }

@@ -2,12 +2,12 @@
 import ../rules/forces { forces }
 import ../rules/losses { losses }
 import ../rules/plan { Plan }
-import ../rules/tension { whole_pull }
+import ../rules/tension { Share, whole_pull }
 
 pub view FrictionBar(plan: Plan) {
   live found = forces(plan.rig, plan)
   live lost = losses(plan.rig, plan)
-  live promised = plan.rig.promised() * whole_pull
+  live promised: Share = plan.rig.promised() * whole_pull
 
   <div class="friction">
     <h2>
@@ -23,11 +23,11 @@ pub view FrictionBar(plan: Plan) {
   </div>
 }
 
-fn percent(share: i128, whole: i128) -> F64 { (F64(share) * 100.0 / F64(whole)).round_to(2) }
+fn percent(share: Share, whole: Share) -> F64 { (F64(share) * 100.0 / F64(whole)).round_to(2) }
 
 fn letter_at(place: Int, plan: Plan) -> Text { plan.bag.pulleys.get(place)?.letter() else "?" }
 
-fn describe(lost: [i128], plan: Plan) -> Text {
+fn describe(lost: [Share], plan: Plan) -> Text {
   var parts = List<Text>()
   for place, loss in lost {
     if loss > 0 {

@@ -52,7 +52,7 @@ view PitchInputs() {
         on.change={planner.change(it => it.edge = value)}
       >
         for edge in Edge.all {
-          <option value={edge.name}>"{edge.label} (passes on {edge.share}%)"</option>
+          <option value={edge.name}>"{edge.label} (passes on {edge.passes_on}%)"</option>
         }
       </select>
       <small>"These percentages are rough."</small>

@@ -1,5 +1,5 @@
 // What the figures assume, for an instructor who has to decide how far to trust them.
-import ../rules/needs { spare_rope }
+import ../rules/needs { rope_for_knots }
 
 pub view Method() {
   <section class="panel">
@@ -26,7 +26,7 @@ pub view Method() {
       <div>
         <dt>"Rope"</dt>
         <dd>
-          "That's the haul, the rig's length for each time the rope runs along it, and {spare_rope} m for knots. A rig fills as much of the working space as the rope allows. A rig that's tied to the anchor uses the rope's other end."
+          "That's the haul, the rig's length for each time the rope runs along it, and {rope_for_knots} m for knots. A rig fills as much of the working space as the rope allows. A rig that's tied to the anchor uses the rope's other end."
         </dd>
       </div>
       <div>

@@ -7,7 +7,7 @@ import ./touch
 
 const old_route = "The route as it was"
 
-pub action replace_plan(
+pub action replace_route(
   replacement: Route,
   notice: Text,
   index: Size = 0,
@@ -16,7 +16,7 @@ pub action replace_plan(
   overlap if running
 
   (previous, was_selected) = planner.open(replacement, index: index)
-  is_shelved = planner.earlier_plans.has(previous)
+  is_shelved = planner.earlier_routes.has(previous)
   text = if is_shelved { "{notice} {what_was_there} is under Earlier plans." } else { notice }
   if await toasts.show_with_button(text, "Undo") { _ = planner.open(previous, index: was_selected) }
 }
@@ -24,7 +24,7 @@ pub action replace_plan(
 pub fn remove_pitch() {
   (route, index) = planner.latest()
   rest = route.without(index) else return
-  replace_plan(
+  replace_route(
     rest,
     "Removed pitch {index + 1}.",
     index: max(0, index - 1),
@@ -37,5 +37,5 @@ pub fn split_pitch(count: Int) {
   (route, index) = planner.latest()
   longer = split(route, index, count) else return
   notice = "Split pitch {index + 1} into {count}."
-  replace_plan(longer, notice, index: index, what_was_there: old_route)
+  replace_route(longer, notice, index: index, what_was_there: old_route)
 }

@@ -1,4 +1,4 @@
-// What applies to the whole plan: the friction switch, sharing, printing and starting over.
+// What applies to the whole route: the friction switch, sharing, printing and starting over.
 import browser
 import icons { Icon }
 import router
@@ -29,7 +29,7 @@ pub view Toolbar() {
       class="ghost"
       aria-label="Start over"
       disabled={planner.route == example}
-      on.click={replacing.replace_plan(example, "Back to the example.")}
+      on.click={replacing.replace_route(example, "Back to the example.")}
     >
       <Icon name={icons.rotate_ccw}/><span class="wide-only">"Start over"</span>
     </button>
@@ -46,12 +46,12 @@ action copy_link() {
   }
 }
 
-// The plan is taken out of the address, or a reload would undo every change made since.
+// The route is taken out of the address, or a reload would undo every change made since.
 task open_link {
   text = router.query("plan") else return
   router.replace("/")
   if link.decode(text) is some(shared) {
-    replacing.replace_plan(shared, "Opened the plan from the link.")
+    replacing.replace_route(shared, "Opened the plan from the link.")
   } else {
     toasts.show("That link is damaged, so the plan hasn't changed.", kind: :error, duration: 0s)
   }
