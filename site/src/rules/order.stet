@@ -29,7 +29,7 @@ pub fn order_to_offer(plan: Plan, recommended: Rig?) -> Offer? {
       :a_rig_that_works => works_in_its_best_order(offer.rig, plan) and recommended is none
       :a_simpler_rig => works_in_its_best_order(offer.rig, plan)
         and recommended is some(rig)
-        and by_hand.is_simpler(offer.rig, rig)
+        and if works_in_its_best_order(rig, plan) returns _ { by_hand.is_simpler(offer.rig, rig) }
       :fewer_haulers(haulers) => offer.rig == fewer_haulers_in_another_order(plan)
         and haulers == haulers_in_best_order(offer.rig, plan)
     }
