@@ -1,5 +1,6 @@
 // Lays a rig out for drawing. The stretcher is on the left and the anchor on the right, and each
 // strand has a lane of its own, counted up from the stretcher's line.
+import ../rules/places { Places, redirect_place }
 import ../rules/rig { Arrangement, Rig }
 import ../rules/tension { Share, Tensions, whole_pull }
 
@@ -25,7 +26,7 @@ pub type Rope = line | base | top
 // `share` is the strand's tension, as a share of the haulers' pull.
 pub data Strand { lane: Int, from: F64, to: F64, share: Share, rope: Rope }
 
-// A pulley between `lane` and the one above. `place` counts from the haulers, as a Lineup does.
+// A pulley between `lane` and the one above. `place` is its place in rules/places.stet.
 // `grab` is what it travels with, or none if it's on the anchor.
 pub data Wheel { place: Int, lane: Int, x: F64, share: Share, rope: Rope, grab: Grab? }
 
@@ -46,9 +47,9 @@ pub fn lay_out(rig: Rig, is_redirected: Bool, shares: Tensions, closed: F64) -> 
   var layout = Layout { strands: [line] }
 
   (base_x, top_x) = grab_positions(rig, closed)
-  top_place = if is_redirected { 1 } else { 0 }
-  layout.add_layer(rig.base, :base, base_x, shares.base, top_place + rig.top.pulleys())
-  layout.add_layer(rig.top, :top, top_x, shares.top, top_place)
+  places = Places(rig, is_redirected)
+  layout.add_layer(rig.base, :base, base_x, shares.base, places.base_start)
+  layout.add_layer(rig.top, :top, top_x, shares.top, places.top_start)
   if is_redirected { layout.add_redirect() }
 
   layout
@@ -112,7 +113,7 @@ fn Layout.add_layer(
 fn Layout.add_redirect(edit self) {
   turned = @end_strand(anchor_wheel_x)
   Strand { lane, share, rope, .. } = turned
-  @wheels.push(Wheel { place: 0, lane, x: anchor_wheel_x, share, rope, grab: none })
+  @wheels.push(Wheel { place: redirect_place, lane, x: anchor_wheel_x, share, rope, grab: none })
   @strands.push(Strand {
     lane: lane + 1,
     from: downhill_haulers_x,

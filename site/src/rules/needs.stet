@@ -1,5 +1,6 @@
 // What a rig asks of the team on a planned haul: pulleys, rope and resets.
 import ./by_hand
+import ./places { Places }
 import ./plan { Plan, WorkingSpace }
 import ./rig { Rig }
 
@@ -9,13 +10,13 @@ pub const rope_for_knots = 3
 pub fn pulleys_needed(rig: Rig, plan: Plan) -> Int {
   claim result == by_hand.pulleys(rig, plan)
 
-  rig.pulleys() + (if plan.is_redirected { 1 } else { 0 })
+  Places(rig, plan.is_redirected).count
 }
 
 // How many times the rope runs the length of the rig when it's stretched out. The stretcher's line
 // does so once, each traveling pulley has a strand on either side, and a redirect adds one.
 pub fn crossings(rig: Rig, plan: Plan) -> Int {
-  1 + 2 * rig.traveling_pulleys() + (if plan.is_redirected { 1 } else { 0 })
+  1 + 2 * rig.traveling_pulleys() + Places(rig, plan.is_redirected).redirects()
 }
 
 // The meters that the rig is stretched over: as much of the working space as the rope allows. One

@@ -5,7 +5,7 @@ import ./advice { easiest_to_pull, haulers_needed, is_workable, recommend, short
 import ./bag { Bag, Tag }
 import ./by_hand
 import ./forces { forces }
-import ./needs { pulleys_needed }
+import ./places { Places }
 import ./plan { Plan }
 import ./rig { Rig, all_rigs }
 
@@ -137,15 +137,16 @@ pub fn best_order(rig: Rig, plan: Plan) -> Bag {
 // pulleys, with the best of all in the redirect, and each layer should have its best nearest the
 // haulers. That leaves only the choice of which go in the top, and there are at most 70 of those.
 fn leading_tags(rig: Rig, plan: Plan) -> List<List<Tag>> {
+  places = Places(rig, plan.is_redirected)
   var tags = plan.bag.led_by([]).pulleys.map(pulley => pulley.tag)
-  tags.truncate(pulleys_needed(rig, plan))
-  redirects = min(tags.size, if plan.is_redirected { 1 } else { 0 })
-  places = min(tags.size, redirects + rig.top.pulleys())
+  tags.truncate(places.count)
+  redirects = min(tags.size, places.redirects())
+  leading = min(tags.size, places.base_start)
 
   var ways: List<List<Tag>> = [tags[..redirects]]
   for tag in tags[redirects..] {
-    ways += ways.filter(way => way.size < places).map(way => way + [tag])
+    ways += ways.filter(way => way.size < leading).map(way => way + [tag])
   }
 
-  ways.filter(way => way.size == places)
+  ways.filter(way => way.size == leading)
 }

@@ -1,6 +1,7 @@
 // Carries the haulers' pull through a rig, one imperfect pulley at a time.
 //
 // Tensions here are shares of that pull, counted so finely that they're all exact.
+import ./places { Places, redirect_place }
 import ./rig { Rig }
 
 part proofs/tension
@@ -50,18 +51,13 @@ pub fn tensions(rig: Rig, is_redirected: Bool, lineup: Lineup) -> Tensions {
   // Friction never adds to a pull, and it never takes all of one.
   claim whole_pull / 10 <= result.base.sum() <= rig.promised() * whole_pull
 
-  top_start = if is_redirected { 1 } else { 0 }
-  base_start = top_start + rig.top.pulleys()
-  pull = if is_redirected { whole_pull * lineup[0] / 100 } else { whole_pull }
+  Places { top_start, base_start, count } = Places(rig, is_redirected)
+  pull = if is_redirected { whole_pull * lineup[redirect_place] / 100 } else { whole_pull }
   top = weave(pull, lineup[top_start..base_start])
-  base = weave(top.sum(), lineup[base_start..base_start + rig.base.pulleys()])
+  base = weave(top.sum(), lineup[base_start..count])
   proof nothing_is_rounded(whole_pull, lineup[..top_start], most_places)
   proof nothing_is_rounded(pull, lineup[top_start..base_start], most_places - top_start)
-  proof nothing_is_rounded(
-    top.sum(),
-    lineup[base_start..base_start + rig.base.pulleys()],
-    most_places - base_start,
-  )
+  proof nothing_is_rounded(top.sum(), lineup[base_start..count], most_places - base_start)
   Tensions { top, base }
 }
 
