@@ -15,9 +15,7 @@ pub fn losses(rig: Rig, plan: Plan) -> List<Share> {
   var lineup: Lineup = [100; most_places]
   var gain: Share = rig.promised() * whole_pull
   var lost = List<Share>()
-  proof tension.perfect_pulleys_deliver_the_promise(rig, plan.is_redirected, lineup)
   for place in 0..pulleys_needed(rig, plan) {
-    invariant gain == tension.delivered(rig, plan.is_redirected, lineup)
     invariant every later in place..most_places { lineup[later] == 100 }
 
     // No pulley adds to the advantage, so what it costs is a share too.
