@@ -23,16 +23,21 @@ pub fn order_to_offer(plan: Plan, recommended: Rig?) -> Offer? {
     result is none
   }
 
-  // The offer does what's said of it.
-  claim if is_the_advice and result is some(offer) {
-    match offer.benefit {
-      :a_rig_that_works => works_in_its_best_order(offer.rig, plan) and recommended is none
-      :a_simpler_rig => works_in_its_best_order(offer.rig, plan)
-        and recommended is some(rig)
-        and if works_in_its_best_order(rig, plan) returns _ { by_hand.is_simpler(offer.rig, rig) }
-      :fewer_haulers(haulers) => offer.rig == fewer_haulers_in_another_order(plan)
+  // It's the simplest rig that would work, or else the one that would need the fewest haulers.
+  claim if result is some(offer) {
+    if offer.benefit is :fewer_haulers(haulers) {
+      simplest_in_any_order(plan) is none
+        and offer.rig == fewer_haulers_in_another_order(plan)
         and haulers == haulers_in_best_order(offer.rig, plan)
+    } else {
+      offer.rig == simplest_in_any_order(plan)
+        and (offer.benefit == :a_rig_that_works) == (recommended is none)
     }
+  }
+
+  // Nobody moves the pulleys for a rig that's no simpler than the one that they have.
+  claim if is_the_advice and recommended is some(rig) and result is some(offer) {
+    if works_in_its_best_order(rig, plan) returns _ { by_hand.is_simpler(offer.rig, rig) }
   }
 
   if recommended is some(rig) and rig == plan.usual_rig { return none }
