@@ -138,6 +138,10 @@ pub proof fn more_room_or_rope_never_hurts(rig: Rig, less: Plan, more: Plan) {
   claim if shortfall(rig, less).is_nothing() { shortfall(rig, more).is_nothing() }
   claim if recommend(less) is not none { recommend(more) is not none }
   claim resets(rig, more) <= resets(rig, less)
+
+  // The pulleys travel as far, in strokes that are no shorter.
+  prove needs.pulley_travel(rig, more) == needs.pulley_travel(rig, less)
+  prove rigged_length(rig, more) >= rigged_length(rig, less)
 }
 
 // The usual rig changes which rig is recommended, and nothing about any rig.
